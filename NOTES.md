@@ -1,0 +1,11 @@
+# Notes
+
+## Open questions
+- **Does every span end now?** SPEC.md says "any recent span" and "every span within the window", and its examples are the last minute, hour or day. We take a span to be the last n ticks. A span that ends earlier, such as 2 to 3 o'clock, can't be held to a relative error without keeping every bit, since it could be a single tick. Subtracting two estimates gives one, but with the error of both.
+
+## Rules that must always hold
+1. For every span up to the window, the estimate is within the error that I chose of the true count.
+2. A span with no bees reads zero, and a span with a bee never does.
+3. A bee that has left the window never comes back, however long the night and however often the stored timestamps wrap.
+4. A counter never needs more memory than it got when it was made, even in a swarm, and doubling the window adds only one more size of bucket.
+5. A tick takes constant time on average, whatever the window.
