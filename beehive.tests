@@ -1,0 +1,128 @@
+import random
+
+// Each error is a power of two or a whole percentage, so the tests can check it in whole numbers.
+table Accuracy | error: F64 | per_thousand: Int {
+  exact        | 0.0        | 0
+  fine         | 0.03       | 30
+  tenth        | 0.1        | 100
+  eighth       | 0.125      | 125
+  fifth        | 0.2        | 200
+  rough        | 0.34       | 340
+  half         | 0.5        | 500
+  loosest      | 0.99       | 990
+}
+
+// Checks every span against the bits themselves, of which the last is the latest.
+fn expect_accurate(counter: Counter, bits: [Bool], accuracy: Accuracy) {
+  var exact = 0
+  for span in 0..=counter.window() {
+    if 1 <= span <= bits.size and bits[bits.size - span] { exact += 1 }
+    estimate = counter.estimate(span)
+    expect (estimate - exact).abs() * 1000 <= exact * accuracy.per_thousand
+    expect (estimate == 0) == (exact == 0)
+  }
+}
+
+// Ticks through the bits, and checks every span after each of them.
+fn expect_always_accurate(window: Int, accuracy: Accuracy, bits: [Bool]) {
+  var counter = Counter(window, accuracy.error)
+  for at, bee in bits {
+    counter.tick(bee)
+    expect_accurate(counter, bits[..at + 1], accuracy)
+  }
+}
+
+fn every_estimate(counter: Counter) -> List<Int> {
+  var estimates = List<Int>()
+  for span in 0..=counter.window() { estimates.push(counter.estimate(span)) }
+  estimates
+}
+
+test "a new counter reads zero" { expect every_estimate(Counter(4, 0.1)) == [0, 0, 0, 0, 0] }
+
+test "estimates, worked by hand" {
+  var counter = Counter(12, 0.5)
+  for _ in 0..8 { counter.tick(true) }
+
+  // From the newest, the buckets have 1, 1, 2 and 4 bees.
+  expect every_estimate(counter) == [0, 1, 2, 3, 3, 6, 6, 6, 6, 6, 6, 6, 6]
+}
+
+test "a bee counts for exactly one window, and never again" {
+  window = each(1, 2, 3, 15, 16, 17)
+  var counter = Counter(window, 0.1)
+  counter.tick(true)
+  for age in 0..10 * window {
+    expect counter.estimate(window) == Int(age < window)
+    counter.tick(false)
+  }
+}
+
+test "every history of 11 ticks is estimated well" {
+  window = each(4, 7, 8, 11)
+  for history in 0..1 << 11 {
+    expect_always_accurate(window, :half, List.filled_by(11, at => (history >> at) & 1 == 1))
+  }
+}
+
+// A bee in every tick needs the most buckets, and each window cuts the last level at another place.
+test "a swarm fits in every small window, and so does the night after it" {
+  accuracy = each(Accuracy.all)
+  for window in 1..=40 {
+    expect_always_accurate(window, accuracy, List.filled_by(5 * window, at => at < 3 * window))
+  }
+}
+
+type SmallWindow = Int where 1 <= it <= 130
+
+// A stretch of ticks in which a bee passes with some chance, in quarters.
+data Spell { ticks: u8, quarters: Quarters }
+type Quarters = Int where 0 <= it <= 4
+type Spells = List<Spell> where it.size <= 8
+
+fn bits_of(spells: [Spell], seed: Int) -> List<Bool> {
+  var rng = random.new(seed), bits = List<Bool>()
+  for spell in spells {
+    for _ in 0..spell.ticks { bits.push(rng.below(4) < spell.quarters) }
+  }
+
+  bits
+}
+
+test "any traffic is estimated well" (
+  window: SmallWindow,
+  accuracy: Accuracy,
+  spells: Spells,
+  seed: Int,
+) {
+  expect_always_accurate(window, accuracy, bits_of(spells, seed))
+}
+
+test "the clock itself can wrap" {
+  var counter = Counter(32, 0.2)
+  counter.now = u64.max_value() - 40
+  bits = List.filled_by(120, at => at % 5 != 0)
+  for at, bee in bits {
+    counter.tick(bee)
+    expect_accurate(counter, bits[..at + 1], :fifth)
+  }
+}
+
+test "a window or an error that makes no sense is refused" {
+  expect Counter(each(0, -1, Int.min_value()), 0.1) fails :bad_window(_)
+  expect Counter(60, each(-0.1, 1.0, 5.0, F64.infinity(), 0.0 / 0.0)) fails :bad_error(_)
+  expect Counter(1 << 40, 1e-10) fails :too_precise
+}
+
+test "a span outside the window is refused" {
+  span = each(-1, 61, Int.max_value())
+  expect Counter(60, 0.1).estimate(span) fails BadSpan { span, window: 60 }
+}
+
+test "a refusal says what's allowed" {
+  expect "{SetupError.bad_window(0)}" == "the window has to be at least 1 tick, but it's 0"
+  expect "{SetupError.bad_error(5.0)}"
+    == "the error has to be at least 0 and below 1 (0.05 is 5%), but it's 5"
+  expect "{SetupError.too_precise}" == "such a small error needs 2^32 or more buckets of one size"
+  expect "{BadSpan { span: 61, window: 60 }}" == "a span has to be from 0 to 60 ticks, but it's 61"
+}
