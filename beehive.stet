@@ -81,6 +81,14 @@ pub inline fn Counter.tick(edit self, bee: Bool) {
   if bee { @add_bee() }
 }
 
+// Records a run of ticks with no bees, as after a sleep. The time that it takes depends on how many
+// buckets it drops, and not on how long the run is.
+pub fn Counter.skip(edit self, ticks: Int) {
+  require ticks >= 0
+
+  @advance(ticks)
+}
+
 // Estimates how many bees passed in the last `span` ticks, counting the latest one. The time before
 // the first tick had no bees.
 pub fn Counter.estimate(self, span: Int) -> Int fails BadSpan {

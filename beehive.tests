@@ -126,3 +126,44 @@ test "a refusal says what's allowed" {
   expect "{SetupError.too_precise}" == "such a small error needs 2^32 or more buckets of one size"
   expect "{BadSpan { span: 61, window: 60 }}" == "a span has to be from 0 to 60 ticks, but it's 61"
 }
+
+test "skipping is the same as ticking with no bees" (
+  window: SmallWindow,
+  spells: Spells,
+  seed: Int,
+  silence: u8,
+) {
+  var ticked = Counter(window, 0.2)
+  for bee in bits_of(spells, seed) { ticked.tick(bee) }
+  var skipped = copy ticked
+  for _ in 0..silence { ticked.tick(false) }
+  skipped.skip(silence)
+  for _ in 0..=window {
+    expect every_estimate(skipped) == every_estimate(ticked)
+    skipped.tick(true)
+    ticked.tick(true)
+  }
+}
+
+// The stamps have 6 bits, so after a multiple of 64 ticks a stale one would look new.
+test "no night is so long that old bees come back" {
+  var counter = Counter(64, 0.2)
+  for _ in 0..3 {
+    for _ in 0..100 { counter.tick(true) }
+    counter.skip(each(64, 65, 128, 1 << 32, 1 << 62, Int.max_value()))
+    expect every_estimate(counter).all(estimate => estimate == 0)
+  }
+}
+
+test "the longest window keeps a bee to its last tick" {
+  window = Int.max_value()
+  var counter = Counter(window, 0.1)
+  for _ in 0..3 {
+    counter.tick(true)
+    counter.skip(window - 1)
+    expect counter.estimate(window) == 1 and counter.estimate(window - 1) == 0
+  }
+
+  counter.tick(false)
+  expect counter.estimate(window) == 0
+}
