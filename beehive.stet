@@ -7,7 +7,7 @@
 pub module
 
 import ./layout { Layout, Level, Window, one_in_for }
-import ./stamps { Stamps }
+import ./stamps { Stamps, words_needed }
 
 pub type SetupError = bad_window(Int) | bad_error(F64) | too_precise
 
@@ -32,6 +32,8 @@ BadSpan is Shown {
 
 // A level's slots are used as a ring. Its buckets are in the `size` slots before `next`.
 type Ring { next: u32 = 0, size: u32 = 0 }
+
+const ring_bytes = 8
 
 pub type Counter {
   layout: Layout,
@@ -63,6 +65,12 @@ pub fn Counter.new(window: Int, error: F64) -> Counter fails SetupError {
   }
 }
 
+// Returns how many bytes `Counter.new` would allocate, without allocating them.
+pub fn bytes_needed(window: Int, error: F64) -> Size fails SetupError {
+  plan = layout_for(window, error)
+  plan.levels * ring_bytes + words_needed(plan.slots, plan.stamp_width()) * 8
+}
+
 fn layout_for(window: Int, error: F64) -> Layout fails SetupError {
   ticks = Window.of(window) else fail :bad_window(window)
 
@@ -77,6 +85,9 @@ pub fn Counter.window(self) -> Int { @layout.window }
 
 // Records one tick, and whether a bee passed in it.
 pub inline fn Counter.tick(edit self, bee: Bool) {
+  claim never allocates
+  claim terminates
+
   @advance(1)
   if bee { @add_bee() }
 }
@@ -86,12 +97,19 @@ pub inline fn Counter.tick(edit self, bee: Bool) {
 pub fn Counter.skip(edit self, ticks: Int) {
   require ticks >= 0
 
+  claim never allocates
+  claim terminates
+
   @advance(ticks)
 }
 
 // Estimates how many bees passed in the last `span` ticks, counting the latest one. The time before
 // the first tick had no bees.
 pub fn Counter.estimate(self, span: Int) -> Int fails BadSpan {
+  claim fails == (span < 0 or span > @window())
+  claim never allocates
+  claim terminates
+
   if span < 0 or span > @layout.window { fail BadSpan { span, window: @layout.window } }
 
   // This counts the whole of each bucket whose newest bee is in the span.
@@ -159,6 +177,8 @@ inline fn Counter.advance(edit self, ticks: Int) {
 // since an age that's outside the window may have wrapped.
 fn Counter.sweep(edit self, ticks: Int) {
   while @levels_in_use > 0 {
+    decreases (@levels_in_use, if @levels_in_use > 0 { @rings[@levels_in_use - 1].size } else { 0 })
+
     level = @levels_in_use - 1
     ticks_left = @layout.window - @age(level, @rings[level].size - 1)
     if ticks_left > ticks {

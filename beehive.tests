@@ -167,3 +167,22 @@ test "the longest window keeps a bee to its last tick" {
   counter.tick(false)
   expect counter.estimate(window) == 0
 }
+
+test bytes_needed {
+  60, 0.1             => 64    // 4 levels, and 26 stamps of 6 bits
+  86_400, 0.05        => 448   // 14 levels, and 154 stamps of 17 bits
+  86_400, 0.01        => 1360  // 11 levels, and 595 stamps of 17 bits
+  1_000_000_000, 0.01 => 5024  // 25 levels, and 1,284 stamps of 30 bits
+}
+
+test "no slot is spare, since a swarm fills every level" {
+  window = each(1, 2, 25, 64, 100, 1000)
+  var counter = Counter(window, each(0.5, 0.2, 0.1))
+  var fullest = List.filled(counter.rings.size, 0)
+  for _ in 0..4 * window {
+    counter.tick(true)
+    for level, ring in counter.rings { fullest[level] = max(fullest[level], Int(ring.size)) }
+  }
+
+  for level, size in fullest { expect size == counter.layout.capacity(level) }
+}
