@@ -6,6 +6,7 @@
 
 pub module
 
+import ./accuracy { best_guess }
 import ./layout { Layout, Level, Window, one_in_for }
 import ./stamps { Stamps, words_needed }
 
@@ -121,8 +122,7 @@ pub fn Counter.estimate(self, span: Int) -> Int fails BadSpan {
     bees += buckets * oldest_size
   }
 
-  // Only the oldest of them can have bees from before the span, so guess that half of its are.
-  bees - oldest_size / 2
+  best_guess(bees, oldest_size)
 }
 
 fn Counter.buckets_in_span(self, level: Level, span: Int) -> Size {
