@@ -18,6 +18,7 @@ const settings: List<(Int, Int)> = [
 const ticks_between_checks = 1009
 
 data Inaccurate { tick: Int, span: Int, estimate: Int, exact: Int }
+data TooSlow { window: Int, elapsed: Duration }
 
 fn main() {
   bits = traffic.invent(days: 365, seed: 2027)
@@ -29,9 +30,13 @@ fn main() {
   for (window, one_in) in settings {
     start = Clock.monotonic()
     worst = worst_error(bits, totals, window, one_in)
+    elapsed = Clock.monotonic() - start
     Console.print(
-      "window {window}, within 1 in {one_in}: {bits.size.with_commas()} ticks in {Clock.monotonic() - start}, at worst {(worst * 100.0).to_fixed(3)}% off"
+      "window {window}, within 1 in {one_in}: {bits.size.with_commas()} ticks in {elapsed}, at worst {(worst * 100.0).to_fixed(3)}% off"
     )
+
+    // It usually takes a fifth of a second, so this allows for a slow and busy machine.
+    if elapsed > 20s { fail TooSlow { window, elapsed } }
   }
 }
 
