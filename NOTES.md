@@ -9,3 +9,10 @@
 3. A bee that has left the window never comes back, however long the night and however often the stored timestamps wrap.
 4. A counter never needs more memory than it got when it was made, even in a swarm, and doubling the window adds only one more size of bucket.
 5. A tick takes constant time on average, whatever the window.
+
+## Other rules
+- The time before the first tick counts as silent, so a span may be longer than the counter has been running.
+- A bee that passed in the latest tick is in a span of 1, and stays in the window for exactly `window` ticks.
+- An error of 0 gives exact counts, but takes a slot for each tick, which is more than the bits themselves would.
+- An error that isn't 1 in a whole number is tightened to the next that is, so 3% is treated as 1 in 34.
+- A counter that would need 2^32 or more buckets of one size is refused as `too_precise`. Nothing else limits its memory, so call `bytes_needed` first if the settings come from outside.

@@ -143,8 +143,8 @@ inline fn Counter.age(self, level: Level, rank: Size) -> Int {
   @stamps.age(@layout.first_slot(level) + position, @now)
 }
 
-// Adds a bucket of one bee. Each merge leaves one bucket fewer, so there's less than one for each
-// bee.
+// Adds a bucket of one bee. A merge can reach every level, but each one removes a bucket, so there
+// are never more merges than bees.
 fn Counter.add_bee(edit self) {
   var time = @now
   for level in 0..@rings.size {
