@@ -1,6 +1,8 @@
 // Compares the counter with a plain exponential histogram, written from the spec's words. That has
 // one list of buckets and whole timestamps, so nothing in it is packed, cached or wrapped.
 import beehive { Counter }
+import random
+import ../demo/traffic { day, hour, minute }
 
 data Bucket { bees: Int, newest: i128 }
 
@@ -11,6 +13,10 @@ fn Plain.skip(edit self, ticks: Int) {
   @now += ticks
   cutoff = @now - @window
   @buckets.retain(bucket => bucket.newest > cutoff)
+}
+
+fn Plain.tick(edit self, bee: Bool) {
+  if bee { @add_bee() } else { @skip(1) }
 }
 
 fn Plain.add_bee(edit self) {
@@ -33,6 +39,15 @@ fn Plain.estimate(self, span: Int) -> Int {
   inside = @buckets.filter(bucket => bucket.newest > @now - span)
   oldest = inside.first() else return 0
   inside.sum(bucket => bucket.bees) - oldest.bees / 2
+}
+
+// An estimate only changes where a span takes in another bucket.
+fn expect_same(counter: Counter, plain: Plain) {
+  expect counter.estimate(plain.window) == plain.estimate(plain.window)
+  for bucket in plain.buckets {
+    age = Int(plain.now - bucket.newest)
+    for span in [age, age + 1] { expect counter.estimate(span) == plain.estimate(span) }
+  }
 }
 
 // A silence is measured in 256ths of the window, so that buckets leave a long window too.
@@ -64,12 +79,54 @@ test "it agrees with a plain histogram at every stamp width" (
 
     counter.skip(silence)
     plain.skip(silence)
+    expect_same(counter, plain)
+  }
+}
 
-    // An estimate only changes where a span takes in another bucket.
-    expect counter.estimate(window) == plain.estimate(window)
-    for bucket in plain.buckets {
-      age = Int(plain.now - bucket.newest)
-      for span in [age, age + 1] { expect counter.estimate(span) == plain.estimate(span) }
+// A stretch of ticks in which a bee passes with some chance, in eighths, and then a skip.
+data Spell { ticks: u8, eighths: Eighths, skipped: Skipped }
+type Eighths = Int where 0 <= it <= 8
+type Skipped = Int where 0 <= it <= 70
+type Spells = List<Spell> where it.size <= 12
+type FineOneIn = Int where 2 <= it <= 40
+type ShortWindow = Int where 1 <= it <= 600
+
+test "it agrees with a plain histogram after every tick" (
+  window: ShortWindow,
+  one_in: FineOneIn,
+  spells: Spells,
+  seed: Int,
+) {
+  var counter = Counter(window, 1.001 / F64(one_in))
+  var plain = Plain { window, one_in }, rng = random.new(seed)
+  for spell in spells {
+    for _ in 0..spell.ticks {
+      bee = rng.below(8) < spell.eighths
+      counter.tick(bee)
+      plain.tick(bee)
+      for span in [window, rng.below(window + 1)] {
+        expect counter.estimate(span) == plain.estimate(span)
+      }
+    }
+
+    counter.skip(spell.skipped)
+    plain.skip(spell.skipped)
+    expect_same(counter, plain)
+  }
+}
+
+test "it agrees with a plain histogram through two days and a swarm" {
+  set_time_limit(120s)
+  window = each(hour, day, 30 * day)
+  one_in = each(20, 100)
+  var counter = Counter(window, 1.0 / F64(one_in))
+  var plain = Plain { window, one_in }, rng = random.new(window)
+  for second, bee in traffic.invent(days: 2, seed: 3) {
+    counter.tick(bee)
+    plain.tick(bee)
+    if second % (7 * minute) != 0 { continue }
+    for span in [minute, hour, window, rng.below(window + 1)] {
+      expect counter.estimate(span) == plain.estimate(span)
     }
   }
 }
