@@ -168,21 +168,24 @@ test "the longest window keeps a bee to its last tick" {
   expect counter.estimate(window) == 0
 }
 
+// Each has an inbox of 128 stamps too.
 test bytes_needed {
-  60, 0.1             => 64    // 4 levels, and 26 stamps of 6 bits
-  86_400, 0.05        => 448   // 14 levels, and 154 stamps of 17 bits
-  86_400, 0.01        => 1360  // 11 levels, and 595 stamps of 17 bits
-  1_000_000_000, 0.01 => 5024  // 25 levels, and 1,284 stamps of 30 bits
+  60, 0.1             => 308   // 26 stamps of 2 bytes
+  86_400, 0.05        => 1128  // 154 stamps of 4 bytes
+  86_400, 0.01        => 2892  // 595 stamps of 4 bytes
+  1_000_000_000, 0.01 => 5648  // 1,284 stamps of 4 bytes
 }
 
-test "no slot is spare, since a swarm fills every level" {
+test "no bucket's slot is spare, since a swarm reaches the deepest" {
   window = each(1, 2, 25, 64, 100, 1000)
   var counter = Counter(window, each(0.5, 0.2, 0.1))
-  var fullest = List.filled(counter.rings.size, 0)
+  plan = counter.histogram.layout
+  var deepest = 0
   for _ in 0..4 * window {
     counter.tick(true)
-    for level, ring in counter.rings { fullest[level] = max(fullest[level], Int(ring.size)) }
+    bees = counter.histogram.bees
+    deepest = max(deepest, plan.depth_of(bees - 1, bees))
   }
 
-  for level, size in fullest { expect size == counter.layout.capacity(level) }
+  expect deepest == plan.slots - 1
 }

@@ -2,12 +2,15 @@
 //
 // Level j holds the buckets of 2^j bees. A level only merges when it has more buckets than it has
 // to keep, so a bucket of any size always has enough newer bees to make its own doubt small.
-
-import ./stamps { Width }
+//
+// Each level but the highest in use has the buckets that it keeps, or one more, as a binary number
+// has a 0 or a 1. So the number of bees alone says what all the buckets are, and nothing else about
+// them has to be stored. A bee's *rank* is how many bees are newer, and a slot's *depth* is how
+// many slots are for newer buckets.
 
 pub type Window = Int where it >= 1
 
-// A level's positions are stored as u32s, and it has up to one more bucket than this.
+// A level has up to one more bucket than this, which is fewer than 2^32.
 pub const max_one_in = (1 << 32) - 2
 
 // An estimate may be off by one bee in this many.
@@ -16,12 +19,30 @@ pub type OneIn = Int where 1 <= it <= max_one_in
 // A window is less than 2^63 ticks, so no bucket has that many bees.
 pub type Level = Int where 0 <= it <= 62
 
+pub type Count = Int where it >= 0
+
+// `newer` is the rank of the bucket's newest bee.
+pub data Bucket { newer: Int, size: Int }
+
 pub type Layout {
   pub readonly window: Window,
   pub readonly one_in: OneIn,
   pub readonly levels: Size,
   pub readonly slots: Size,
+
+  // The rest follow from `one_in`, and are stored because each estimate needs them. `kept` is for
+  // the levels above 0, and level 0 keeps twice as many, less `shortfall`.
+  kept: Kept,
+  kept_bits: KeptBits,
+  shortfall: Bit,
+
+  // For dividing by `kept + 1` with a multiplication and a shift.
+  reciprocal: u64,
 }
+
+type Kept = u32 where 1 <= it < 1 << 31
+type KeptBits = u8 where 1 <= it <= 31
+type Bit = u8 where it <= 1
 
 // Adds levels until one of them can't overflow, even with a bee in every tick.
 pub fn Layout.new(window: Window, one_in: OneIn) -> Layout {
@@ -34,13 +55,26 @@ pub fn Layout.new(window: Window, one_in: OneIn) -> Layout {
 
     // Only the newest bee of the oldest bucket has to be in the window.
     most = room.ceil_div(1 << level)
-    if most <= kept + 1 {
-      return Layout { window, one_in, levels: level + 1, slots: slots + most }
-    }
+    if most <= kept + 1 { return layout_with(window, one_in, level + 1, slots + most) }
 
     slots += kept + 1
     room -= kept << level
     level += 1
+  }
+}
+
+fn layout_with(window: Window, one_in: OneIn, levels: Size, slots: Size) -> Layout {
+  kept = buckets_kept(1, one_in)
+  (quotient, _) = (u64(1) << (kept.bit_width() - 1)).div_wide(0, u64(kept + 1))
+  Layout {
+    window,
+    one_in,
+    levels,
+    slots,
+    kept: u32(kept),
+    kept_bits: u8(kept.bit_width()),
+    shortfall: u8(2 * kept - one_in),
+    reciprocal: quotient + 1,
   }
 }
 
@@ -51,18 +85,57 @@ pub inline fn buckets_kept(level: Level, one_in: OneIn) -> Int {
 }
 
 // The levels lie one after another, starting with the smallest buckets.
-pub inline fn Layout.first_slot(self, level: Level) -> Size {
+pub inline fn Layout.first_depth(self, level: Level) -> Size {
   if level == 0 { return 0 }
   buckets_kept(0, @one_in) + 1 + (level - 1) * (buckets_kept(level, @one_in) + 1)
 }
 
 // The last level is cut short, to the buckets that can be in the window at once.
 pub inline fn Layout.capacity(self, level: Level) -> Size {
-  min(buckets_kept(level, @one_in) + 1, @slots - @first_slot(level))
+  min(buckets_kept(level, @one_in) + 1, @slots - @first_depth(level))
 }
 
-// A stamp has to tell the ages in the window apart, and those run from 0 to window - 1.
-pub fn Layout.stamp_width(self) -> Width { max((@window - 1).bit_width(), 1) }
+// Returns the bucket that holds the bee of this rank, when there are `bees` in all.
+pub inline fn Layout.bucket_of(self, rank: Count, bees: Count) -> Bucket {
+  size = 1 << @level_of(rank, bees)
+
+  // The buckets that are older than this one hold a multiple of its size.
+  Bucket { newer: rank - ((rank - bees) & (size - 1)), size }
+}
+
+// Returns the depth of the bucket that holds the bee of this rank.
+pub inline fn Layout.depth_of(self, rank: Count, bees: Count) -> Int {
+  level = @level_of(rank, bees)
+  steps = (rank + @shortfall - @extra_bees_below(level, bees)) >> level
+  level * (@kept + 1) + steps - @shortfall
+}
+
+// Returns the rank of the newest bee in the bucket at this depth. If a level has no extra bucket,
+// its last slot stands for the first bucket of the next level. A negative depth is its own rank.
+pub inline fn Layout.rank_at(self, depth: Int, bees: Count) -> Int {
+  place = depth + @shortfall
+  level: Level = Int(u64(max(place - @kept, 0)).mul_high(@reciprocal) >> (@kept_bits - 1))
+  steps = place - level * (@kept + 1)
+  (steps << level) + @extra_bees_below(level, bees) - @shortfall
+}
+
+// Returns 1 if a level has one more bucket than it keeps, and otherwise 0.
+pub inline fn Layout.extra_buckets(self, level: Level, bees: Count) -> Int {
+  ((bees + @shortfall) >> level) & 1
+}
+
+// Returns how many bees are in the extra buckets of the levels below this one.
+pub inline fn Layout.extra_bees_below(self, level: Level, bees: Count) -> Int {
+  (bees + @shortfall) & ((1 << level) - 1)
+}
+
+// Counting the shortfall, the levels below j keep `kept << j` bees, and have fewer than 2^j extra.
+// That sum has j more bits than `kept`, so a rank's width gives its level, or the one above.
+inline fn Layout.level_of(self, rank: Count, bees: Count) -> Level {
+  place = max(rank + @shortfall, @kept)
+  level: Level = place.bit_width() - @kept_bits
+  level - Int(place < (Int(@kept) << level) + @extra_bees_below(level, bees))
+}
 
 // Turns a relative error into the nearest "one in n" that's at least as strict. One in a whole
 // window is already exact, so it goes no further. Returns none if n would be over `max_one_in`.

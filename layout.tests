@@ -17,7 +17,7 @@ test "the levels fill the slots, with no gap or overlap" (window: Window, one_in
   layout = Layout(window, one_in)
   var next = 0
   for level in 0..layout.levels {
-    expect layout.first_slot(level) == next and layout.capacity(level) >= 1
+    expect layout.first_depth(level) == next and layout.capacity(level) >= 1
     next += layout.capacity(level)
   }
 
@@ -33,12 +33,52 @@ test "doubling the window adds at most one level" (window: Window, one_in: OneIn
 
 test "the longest window has a layout" {
   layout = Layout(Int.max_value(), each(1, 2, 100, max_one_in))
-  expect layout.levels <= 63 and layout.stamp_width() == 63
+  expect layout.levels <= 63
 }
 
-test "a stamp has no more bits than the window needs" {
-  widths = [1, 2, 3, 1024, 1025, 86_400].map(window => Layout(window, 1).stamp_width())
-  expect widths == [1, 1, 2, 10, 11, 17]
+// Makes the merges for one more bee, in a list of how many buckets each level has.
+fn add_bee(edit counts: [Int], one_in: OneIn) {
+  for level, edit count in counts {
+    count += 1
+    if count <= buckets_kept(level, one_in) + 1 { return }
+    count -= 2
+  }
+}
+
+test "the number of bees gives the buckets that merging them one at a time would" {
+  one_in = each(1, 2, 3, 6, 7, 8, 15)
+  layout = Layout(150, one_in)
+  var counts = List.filled(layout.levels, 0)
+  for bees in 1..=150 {
+    add_bee(edit counts, one_in)
+    var newer = 0
+    for level, count in counts {
+      size = 1 << level
+      for depth in layout.first_depth(level)..layout.first_depth(level) + count {
+        expect layout.rank_at(depth, bees) == newer
+        for rank in newer..newer + size {
+          expect layout.bucket_of(rank, bees) == Bucket { newer, size }
+          expect layout.depth_of(rank, bees) == depth
+        }
+
+        newer += size
+      }
+    }
+  }
+}
+
+// This reaches errors that are too fine for a test to allocate their counters.
+test "the first and last slots of every level lead to a rank and back" (one_in: OneIn) {
+  bees = 1 << 55
+  layout = Layout(bees, one_in)
+  for level in 0..layout.levels - 1 {
+    first = layout.first_depth(level)
+    kept = buckets_kept(level, one_in)
+    expect layout.rank_at(first + kept, bees) == layout.rank_at(first, bees) + (kept << level)
+    for depth in [first, first + kept - 1] {
+      expect layout.depth_of(layout.rank_at(depth, bees), bees) == depth
+    }
+  }
 }
 
 test one_in_for {

@@ -1,75 +1,123 @@
-// A fixed array of timestamps, each cut down to its low bits and packed with no gaps.
+// A fixed array of timestamps, each cut down to its low 16, 32 or 64 bits. Those are the widths
+// that vector instructions can compare and move.
 //
 // A stamp's age is still exact, provided that it's read less than 2^width ticks after its time.
 
-pub type Width = Int where 1 <= it <= 63
+import masks
 
-// A position in a 64-bit word.
-type Offset = Int where 0 <= it < 64
+// A search ends by comparing this many stamps at once, so an array needs at least as many.
+pub const search_block = 16
 
-pub type Stamps { width: Width, words: List<u64> }
+pub type Stamps = narrow(List<u16>) | medium(List<u32>) | wide(List<u64>)
 
-pub fn Stamps.new(slots: Size, width: Width) -> Stamps {
-  Stamps { width, words: List.filled(words_needed(slots, width), u64(0)) }
+// A stamp has to tell the ages in the window apart, and those run from 0 to window - 1.
+pub fn stamp_bytes(window: Int) -> Size {
+  if window <= 1 << 16 { 2 } else if window <= 1 << 32 { 4 } else { 8 }
 }
 
-// Each access touches the word where a stamp starts and the one after it, even if the stamp fits in
-// the first. That saves a branch that's hard to predict, and costs at most one spare word.
-pub fn words_needed(slots: Size, width: Width) -> Size {
-  require slots >= 1
+pub fn Stamps.new(slots: Size, window: Int) -> Stamps {
+  require slots >= search_block
 
-  (slots - 1) * width / 64 + 2
-}
-
-// Returns the low bits of the time that was stored in a slot.
-pub inline fn Stamps.get(self, slot: Size) -> u64 {
-  (word, offset) = @locate(slot)
-  read_field(@words[word], @words[word + 1], offset, @width)
+  match stamp_bytes(window) {
+    2 => :narrow(List.filled(slots, u16(0)))
+    4 => :medium(List.filled(slots, u32(0)))
+    else => :wide(List.filled(slots, u64(0)))
+  }
 }
 
 pub inline fn Stamps.set(edit self, slot: Size, time: u64) {
-  (word, offset) = @locate(slot)
-  (low, high) = write_field(@words[word], @words[word + 1], offset, @width, time)
-  @words[word] = low
-  @words[word + 1] = high
+  match edit self {
+    :narrow(stamps) => stamps[slot] = u16.wrap(time)
+    :medium(stamps) => stamps[slot] = u32.wrap(time)
+    :wide(stamps) => stamps[slot] = time
+  }
 }
 
 // Returns how many ticks ago a slot's time was.
-pub inline fn Stamps.age(self, slot: Size, now: u64) -> Int { ticks_since(@get(slot), now, @width) }
-
-inline fn Stamps.locate(self, slot: Size) -> (Size, Offset) {
-  bit = slot * @width
-  (bit / 64, bit % 64)
+pub inline fn Stamps.age(self, slot: Size, now: u64) -> Int {
+  match self {
+    :narrow(stamps) => stamps[slot].age(now)
+    :medium(stamps) => stamps[slot].age(now)
+    :wide(stamps) => Int(stamps[slot].age(now))
+  }
 }
 
-inline fn ticks_since(stamp: u64, now: u64, width: Width) -> Int {
-  Int((now -% stamp) & low_bits(width))
+// Returns the first slot from `start` on whose age is at most `age`, or `end` if there's none
+// before that. Those slots have to be in order, with the oldest first.
+pub inline fn Stamps.first_within(self, start: Size, end: Size, now: u64, age: u64) -> Size {
+  match self {
+    :narrow(stamps) => search(stamps, start, end, now, age)
+    :medium(stamps) => search(stamps, start, end, now, age)
+    :wide(stamps) => search(stamps, start, end, now, age)
+  }
 }
 
-// A field starts in the low word, and may run on into the high one. The high word's part is shifted
-// in two steps, since a shift by 64 isn't allowed.
-inline fn read_field(low: u64, high: u64, offset: Offset, width: Width) -> u64 {
-  ((low >> offset) | ((high <<% 1) <<% (63 - offset))) & low_bits(width)
+// Copies a run of stamps to an earlier place.
+pub inline fn Stamps.move_run(edit self, from: Size, to: Size, count: Size) {
+  match edit self {
+    :narrow(stamps) => stamps.copy_items(from, to, count)
+    :medium(stamps) => stamps.copy_items(from, to, count)
+    :wide(stamps) => stamps.copy_items(from, to, count)
+  }
 }
 
-inline fn write_field(low: u64, high: u64, offset: Offset, width: Width, value: u64) -> (u64, u64) {
-  flips = (read_field(low, high, offset, width) ^ value) & low_bits(width)
-  (low ^ (flips <<% offset), high ^ ((flips >> 1) >> (63 - offset)))
+// Copies `count` stamps to an earlier place, from every second slot.
+pub inline fn Stamps.move_alternate(edit self, from: Size, to: Size, count: Size) {
+  match edit self {
+    :narrow(stamps) => thin(edit stamps, from, to, count)
+    :medium(stamps) => thin(edit stamps, from, to, count)
+    :wide(stamps) => thin(edit stamps, from, to, count)
+  }
 }
 
-inline fn low_bits(width: Width) -> u64 { (u64(1) << width) - 1 }
+trait Stamp: Plain + Ordered {
+  low_bits(time: u64) -> Self
+  age(self, now: u64) -> Self
+}
 
-// A field gives back the low bits of what was written to it.
-pub proof fn field_reads_back(low: u64, high: u64, offset: Offset, width: Width, time: u64) {
-  spec words = write_field(low, high, offset, width, time)
+u16 is Stamp {
+  fn low_bits(time: u64) -> u16 { u16.wrap(time) }
+  fn age(self, now: u64) -> u16 { u16.wrap(now) -% self }
+}
 
-  claim read_field(words.0, words.1, offset, width) == time & low_bits(width) by bits
+u32 is Stamp {
+  fn low_bits(time: u64) -> u32 { u32.wrap(time) }
+  fn age(self, now: u64) -> u32 { u32.wrap(now) -% self }
+}
+
+u64 is Stamp {
+  fn low_bits(time: u64) -> u64 { time }
+  fn age(self, now: u64) -> u64 { now -% self }
+}
+
+// No branch here depends on a stamp, since the processor couldn't predict it.
+inline fn search<S: Stamp>(stamps: [S], start: Size, end: Size, now: u64, age: u64) -> Size {
+  limit = S.low_bits(age)
+
+  // The answer is from `low` to `low + size`.
+  var low = start, size: Size = end - start
+  while size > search_block {
+    half = size / 2
+    middle = low + half
+    low = if stamps[middle].age(now) > limit { middle } else { low }
+    size -= half
+  }
+
+  // The block may take in slots on either side, whose stamps mean nothing.
+  at = min(low, stamps.size - search_block)
+  block = stamps[at..at + search_block]
+  within = u64(masks.bitmask_x16(k => block[k].age(now) <= limit)) >> (low - at)
+  low + min(within.trailing_zeros(), size)
+}
+
+inline fn thin<S: Stamp>(edit stamps: [S], from: Size, to: Size, count: Size) {
+  for i in 0..count { stamps[to + i] = stamps[from + 2 * i] }
 }
 
 // Cutting a time down to its low bits doesn't change its age, wherever the stamp or the clock
 // wraps.
-pub proof fn age_survives_wrapping(time: u64, age: u64, width: Width) {
-  require age < u64(1) << width
-
-  claim ticks_since(time & low_bits(width), time +% age, width) == age by bits
+pub proof fn age_survives_wrapping(time: u64, age: u64) {
+  claim if age < 1 << 16 { u64(u16.wrap(time).age(time +% age)) == age } by bits
+  claim if age < 1 << 32 { u64(u32.wrap(time).age(time +% age)) == age } by bits
+  claim time.age(time +% age) == age by bits
 }

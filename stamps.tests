@@ -1,41 +1,83 @@
-test "stamps are packed with no gaps, lowest bit first" {
-  var stamps = Stamps(3, 24)
-  stamps.set(0, 0xaa_aaaa)
-  stamps.set(1, 0xbb_bbbb)
-  stamps.set(2, 0xff_c1c2c3)
-  expect stamps.words == [0xc2c3_bbbbbb_aaaaaa, 0xc1]
+// The longest window that each width of stamp is used for.
+const longest_windows = [1 << 16, 1 << 32, Int.max_value()]
+
+// Returns stamps whose ages at time 0 are their slots' numbers.
+fn numbered(slots: Size, window: Int) -> Stamps {
+  var stamps = Stamps(slots, window)
+  for slot in 0..slots { stamps.set(slot, u64.wrap(-slot)) }
+  stamps
 }
 
-test "it behaves like a list of the times' low bits" (width: Width, writes: List<(u8, u64)>) {
-  slots = 9
-  var stamps = Stamps(slots, width), model = List.filled(slots, u64(0))
-  for (pick, time) in writes {
+fn ages(stamps: Stamps, slots: Size) -> List<Int> {
+  List.filled_by(slots, slot => stamps.age(slot, 0))
+}
+
+test stamp_bytes {
+  1               => 2
+  1 << 16         => 2
+  (1 << 16) + 1   => 4
+  1 << 32         => 4
+  (1 << 32) + 1   => 8
+  Int.max_value() => 8
+}
+
+test "it behaves like a list of times" (writes: List<(u8, u16)>) {
+  slots = search_block
+  var stamps = Stamps(slots, each(longest_windows)), model = List.filled(slots, 0)
+  for (pick, age) in writes {
     slot = Int(pick) % slots
-    stamps.set(slot, time)
-    model[slot] = time % (u64(1) << width)
-    expect List.filled_by(slots, i => stamps.get(i)) == model
-  }
-}
-
-// With 65 slots, a stamp starts at every offset that its width can reach.
-test "at every width and offset, a write leaves its neighbors alone" {
-  width = each(1..=63)
-  all_ones = (u64(1) << width) - 1
-  var stamps = Stamps(65, width)
-  for slot in 0..65 { stamps.set(slot, u64.max_value()) }
-  for slot in 0..65 {
-    stamps.set(slot, 0)
-    for other in 0..65 {
-      expect stamps.get(other) == if other == slot { 0 } else { all_ones }
-    }
-
-    stamps.set(slot, all_ones)
+    stamps.set(slot, u64.wrap(-Int(age)))
+    model[slot] = age
+    expect ages(stamps, slots) == model
   }
 }
 
 test "an age is exact when the stamp wraps, and when the clock itself does" {
-  time = each(u64(0), 15, 16, 1000, u64.max_value() - 3)
-  var stamps = Stamps(1, 4)
+  window = each(longest_windows)
+  time = each(u64(0), 15, 0xffff, 0x1_0000, 0xffff_fffd, u64.max_value() - 3)
+  var stamps = Stamps(search_block, window)
   stamps.set(0, time)
   for age in 0..16 { expect stamps.age(0, time +% u64(age)) == age }
+  expect stamps.age(0, time +% u64(window - 1)) == window - 1
+}
+
+test "a search finds each stamp, whatever is in the slots around them" {
+  window = each(longest_windows)
+  stray_age = each(0, window - 1)
+  slots = 2 * search_block + 5
+  now = u64(20)  // The older stamps are from before the clock wrapped.
+  for start in [0, 3, search_block + 8, slots] {
+    for end in start..=slots {
+      var stamps = Stamps(slots, window)
+      for slot in 0..slots {
+        age = if start <= slot < end { end - slot } else { stray_age }
+        stamps.set(slot, now -% u64(age))
+      }
+
+      for age in 0..=slots {
+        expect stamps.first_within(start, end, now, u64(age)) == max(end - age, start)
+      }
+    }
+  }
+}
+
+test "moving stamps changes only the slots that they go to" {
+  window = each(longest_windows)
+  step = each(1, 2)
+  to = 2
+  for from in [2, 3, 4, 5, 11, 40] {
+    for count in 0..70 {
+      slots = max(from + step * count, search_block)
+      var stamps = numbered(slots, window)
+      if step == 1 {
+        stamps.move_run(from, to, count)
+      } else {
+        stamps.move_alternate(from, to, count)
+      }
+
+      moved =
+        List.filled_by(slots, i => if to <= i < to + count { from + step * (i - to) } else { i })
+      expect ages(stamps, slots) == moved
+    }
+  }
 }
