@@ -6,7 +6,8 @@
 
 pub module
 
-import ./histogram { Histogram }
+import ./batches { Batch, Past, no_batch }
+import ./histogram
 import ./layout { Layout, Window, one_in_for }
 
 pub type SetupError = bad_window(Int) | bad_error(F64) | too_precise
@@ -30,21 +31,12 @@ BadSpan is Shown {
   }
 }
 
-pub type Counter {
-  histogram: Histogram,
-
-  // Only differences between times matter, so this may wrap.
-  now: u64,
-
-  // No bucket leaves the window in fewer ticks than this. A merge can make it too early, which only
-  // costs a sweep that drops nothing.
-  ticks_to_sweep: Int,
-}
+pub type Counter { batch: Batch, past: Past }
 
 // Makes a counter for spans of up to `window` ticks. The error is relative, so 0.05 means 5%. All
 // of the counter's memory is allocated here.
 pub fn Counter.new(window: Int, error: F64) -> Counter fails SetupError {
-  Counter { histogram: Histogram(layout_for(window, error)), now: 0, ticks_to_sweep: window }
+  Counter { batch: no_batch, past: Past(layout_for(window, error)) }
 }
 
 // Returns how many bytes `Counter.new` would allocate, without allocating them.
@@ -62,15 +54,14 @@ fn layout_for(window: Int, error: F64) -> Layout fails SetupError {
 }
 
 // Returns the longest span that can be asked about.
-pub fn Counter.window(self) -> Int { @histogram.layout.window }
+pub fn Counter.window(self) -> Int { @past.histogram.layout.window }
 
 // Records one tick, and whether a bee passed in it.
 pub inline fn Counter.tick(edit self, bee: Bool) {
   claim never allocates
   claim terminates
 
-  @advance(1)
-  if bee { @histogram.add_bee(@now) }
+  @batch = @past.tick(@batch, bee)
 }
 
 // Records a run of ticks with no bees, as after a sleep. The time that it takes depends on how many
@@ -81,27 +72,16 @@ pub fn Counter.skip(edit self, ticks: Int) {
   claim never allocates
   claim terminates
 
-  @advance(ticks)
+  @batch = @past.skip(@batch, ticks)
 }
 
 // Estimates how many bees passed in the last `span` ticks, counting the latest one. The time before
 // the first tick had no bees.
-pub fn Counter.estimate(self, span: Int) -> Int fails BadSpan {
+pub inline fn Counter.estimate(self, span: Int) -> Int fails BadSpan {
   tested claim fails == (span < 0 or span > @window())
   claim never allocates
   claim terminates
 
   if span < 0 or span > @window() { fail BadSpan { span, window: @window() } }
-  if span == 0 { return 0 }
-  @histogram.guess(@histogram.bees_within(span, @now))
-}
-
-inline fn Counter.advance(edit self, ticks: Int) {
-  if ticks < @ticks_to_sweep {
-    @ticks_to_sweep -= ticks
-  } else {
-    @ticks_to_sweep = @histogram.sweep(@now, ticks)
-  }
-
-  @now = @now +% u64(ticks)
+  @past.estimate(@batch, span)
 }

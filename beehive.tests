@@ -100,7 +100,7 @@ test "any traffic is estimated well" (
 
 test "the clock itself can wrap" {
   var counter = Counter(32, 0.2)
-  counter.now = u64.max_value() - 40
+  counter.past = Past(layout_for(32, 0.2), time: u64.max_value() - 40)
   bits = List.filled_by(120, at => at % 5 != 0)
   for at, bee in bits {
     counter.tick(bee)
@@ -179,11 +179,11 @@ test bytes_needed {
 test "no bucket's slot is spare, since a swarm reaches the deepest" {
   window = each(1, 2, 25, 64, 100, 1000)
   var counter = Counter(window, each(0.5, 0.2, 0.1))
-  plan = counter.histogram.layout
+  plan = counter.past.histogram.layout
   var deepest = 0
   for _ in 0..4 * window {
     counter.tick(true)
-    bees = counter.histogram.bees
+    bees = counter.past.histogram.bees + counter.batch.count_ones() - 1
     deepest = max(deepest, plan.depth_of(bees - 1, bees))
   }
 

@@ -7,9 +7,10 @@
 // array has stamps that those merges would have dropped, but it has every bucket's too. The layout
 // says which those are, so putting off the merges changes no answer.
 
+import hint
 import ./accuracy { best_guess }
 import ./layout { Count, Layout, Level }
-import ./stamps { Stamps, stamp_bytes }
+import ./stamps { Stamps, row_size, stamp_bytes }
 
 pub type Histogram {
   pub readonly layout: Layout,
@@ -41,11 +42,13 @@ pub fn bytes_for(plan: Layout) -> Size { slots_for(plan) * stamp_bytes(plan.wind
 // A merge may move every stamp, so the inbox grows with them, to keep each bee's share constant.
 inline fn slots_for(plan: Layout) -> Size { plan.slots + max(128, plan.slots / 16) }
 
-pub inline fn Histogram.add_bee(edit self, now: u64) {
-  if @end == slots_for(@layout) { @merge() }
-  @stamps.set(@end, now)
-  @end += 1
-  @bees += 1
+// Adds a bee for each set bit. Bit 0 is for `now`, bit 1 for the tick before, and so on.
+pub inline fn Histogram.add_bees(edit self, ticks: u64, now: u64) {
+  count = ticks.count_ones()
+  if @end + count + row_size > slots_for(@layout) { @merge() }
+  @stamps.set_each(@end, ticks, now)
+  @end += count
+  @bees += count
 }
 
 // Counts the bees back to the oldest stamp in a span. Any others in the span share its bucket.
@@ -55,27 +58,28 @@ pub inline fn Histogram.bees_within(self, span: Int, now: u64) -> Count {
 }
 
 // Returns the estimate for a span whose oldest bee is in the same bucket as the `found`th newest.
-pub inline fn Histogram.guess(self, found: Count) -> Int {
+// The newest `waiting` bees haven't been added yet.
+pub inline fn Histogram.guess(self, found: Count, waiting: Count) -> Int {
   if found == 0 { return 0 }
-  oldest = @layout.bucket_of(found - 1, @bees)
+  oldest = @layout.bucket_of(found - 1, @bees + waiting)
   best_guess(oldest.newer + oldest.size, oldest.size)
 }
 
 // Drops the buckets that leave the window in the next `ticks`, and returns how many ticks after
-// those the next one could. This has to come before the clock moves, since an age that's outside
+// those are sure to drop none. This has to come before the clock moves, since an age that's outside
 // the window may have wrapped.
-pub fn Histogram.sweep(edit self, now: u64, ticks: Int) -> Int {
+pub inline fn Histogram.sweep(edit self, now: u64, ticks: Int) -> Int {
   while @bees > 0 {
     decreases @bees
 
     newer = @find_oldest()
     ticks_left = @layout.window - @stamps.age(@start, now)
-    if ticks_left > ticks { return ticks_left - ticks }
+    if ticks_left > ticks { return ticks_left - ticks - 1 }
     @bees = newer
   }
 
   @start = @end
-  @layout.window
+  @layout.window - 1
 }
 
 // Points `start` at the oldest bucket's stamp, and returns how many bees are in the other buckets.
@@ -90,7 +94,9 @@ inline fn Histogram.find_oldest(edit self) -> Count {
 inline fn Histogram.unmerged(self) -> Int { @end - @layout.slots }
 
 // Empties the inbox. Slots that aren't in use are moved like the others, which does no harm.
-fn Histogram.merge(edit self) {
+simd fn Histogram.merge(edit self) {
+  hint.no_inline()
+
   // Going up, each level merges its oldest buckets in pairs. It leaves the newer stamp of each pair
   // in its first slots, where they follow the next level's as the inbox follows level 0.
   var top = 0

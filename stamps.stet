@@ -8,6 +8,9 @@ import masks
 // A search ends by comparing this many stamps at once, so an array needs at least as many.
 pub const search_block = 16
 
+// Stamps are written this many at a time.
+pub const row_size = 8
+
 pub type Stamps = narrow(List<u16>) | medium(List<u32>) | wide(List<u64>)
 
 // A stamp has to tell the ages in the window apart, and those run from 0 to window - 1.
@@ -25,11 +28,13 @@ pub fn Stamps.new(slots: Size, window: Int) -> Stamps {
   }
 }
 
-pub inline fn Stamps.set(edit self, slot: Size, time: u64) {
+// Stores a time for each set bit, with the oldest in `slot`. Bit n is for n ticks before `now`. It
+// may also overwrite the `row_size` slots after those.
+pub inline fn Stamps.set_each(edit self, slot: Size, ticks: u64, now: u64) {
   match edit self {
-    :narrow(stamps) => stamps[slot] = u16.wrap(time)
-    :medium(stamps) => stamps[slot] = u32.wrap(time)
-    :wide(stamps) => stamps[slot] = time
+    :narrow(stamps) => spread(edit stamps, slot, ticks, now)
+    :medium(stamps) => spread(edit stamps, slot, ticks, now)
+    :wide(stamps) => spread(edit stamps, slot, ticks, now)
   }
 }
 
@@ -73,20 +78,24 @@ pub inline fn Stamps.move_alternate(edit self, from: Size, to: Size, count: Size
 trait Stamp: Plain + Ordered {
   low_bits(time: u64) -> Self
   age(self, now: u64) -> Self
+  minus(self, other: Self) -> Self
 }
 
 u16 is Stamp {
   fn low_bits(time: u64) -> u16 { u16.wrap(time) }
+  fn minus(self, other: u16) -> u16 { self -% other }
   fn age(self, now: u64) -> u16 { u16.wrap(now) -% self }
 }
 
 u32 is Stamp {
   fn low_bits(time: u64) -> u32 { u32.wrap(time) }
+  fn minus(self, other: u32) -> u32 { self -% other }
   fn age(self, now: u64) -> u32 { u32.wrap(now) -% self }
 }
 
 u64 is Stamp {
   fn low_bits(time: u64) -> u64 { time }
+  fn minus(self, other: u64) -> u64 { self -% other }
   fn age(self, now: u64) -> u64 { now -% self }
 }
 
@@ -108,6 +117,33 @@ inline fn search<S: Stamp>(stamps: [S], start: Size, end: Size, now: u64, age: u
   block = stamps[at..at + search_block]
   within = u64(masks.bitmask_x16(k => block[k].age(now) <= limit)) >> (low - at)
   low + min(within.trailing_zeros(), size)
+}
+
+// The positions of each byte's set bits, with the highest first.
+const set_bits: [[u8; 8]; 256] = list_set_bits()
+
+fn list_set_bits() -> [[u8; 8]; 256] {
+  var rows = [[u8(0); 8]; 256]
+  for byte in 0..256 {
+    for bit in 0..8 {
+      if (byte >> bit) & 1 == 1 { rows[byte][(byte >> bit).count_ones() - 1] = u8(bit) }
+    }
+  }
+
+  rows
+}
+
+inline fn spread<S: Stamp>(edit stamps: [S], slot: Size, ticks: u64, now: u64) {
+  var at = slot
+  var times = [S.low_bits(now -% 56); 8]
+  for part in 0..8 {
+    byte = Int((ticks >> (56 - 8 * part)) & 255)
+    edit row = stamps[at..at + 8]
+    ages = set_bits[byte]
+    for k in 0..8 { row[k] = times[k].minus(S.low_bits(ages[k])) }
+    for k in 0..8 { times[k] = times[k].minus(S.low_bits(u64.wrap(-8))) }
+    at += byte.count_ones()
+  }
 }
 
 inline fn thin<S: Stamp>(edit stamps: [S], from: Size, to: Size, count: Size) {

@@ -1,6 +1,14 @@
 // The longest window that each width of stamp is used for.
 const longest_windows = [1 << 16, 1 << 32, Int.max_value()]
 
+fn Stamps.set(edit self, slot: Size, time: u64) {
+  match edit self {
+    :narrow(stamps) => stamps[slot] = u16.wrap(time)
+    :medium(stamps) => stamps[slot] = u32.wrap(time)
+    :wide(stamps) => stamps[slot] = time
+  }
+}
+
 // Returns stamps whose ages at time 0 are their slots' numbers.
 fn numbered(slots: Size, window: Int) -> Stamps {
   var stamps = Stamps(slots, window)
@@ -80,4 +88,16 @@ test "moving stamps changes only the slots that they go to" {
       expect ages(stamps, slots) == moved
     }
   }
+}
+
+test "each set bit is stored as its time, after the stamps that were there" (bits: u64) {
+  ticks = each(bits, ~bits)
+  var stamps = numbered(3 + max(ticks.count_ones() + row_size, search_block), each(longest_windows))
+  stamps.set_each(3, ticks, 0)
+  var expected: List<Int> = [0, 1, 2]
+  for age in reverse 0..64 {
+    if (ticks >> age) & 1 == 1 { expected.push(age) }
+  }
+
+  expect ages(stamps, expected.size) == expected
 }
