@@ -9,8 +9,9 @@
 
 import hint
 import ./accuracy { best_guess }
-import ./layout { Count, Layout, Level }
-import ./stamps { Stamps, row_size, stamp_bytes }
+import ./layout { Count, Layout }
+import ./merging { spare_slots }
+import ./stamps { Stamps, stamp_bytes }
 
 pub type Histogram {
   pub readonly layout: Layout,
@@ -39,28 +40,32 @@ pub fn Histogram.new(plan: Layout) -> Histogram {
 
 pub fn bytes_for(plan: Layout) -> Size { slots_for(plan) * stamp_bytes(plan.window) }
 
-// A merge may move every stamp, so the inbox grows with them, to keep each bee's share constant.
-inline fn slots_for(plan: Layout) -> Size { plan.slots + max(128, plan.slots / 16) }
+fn slots_for(plan: Layout) -> Size { plan.slots + inbox_size(plan) + spare_slots }
+
+// It has to hold a word of bees, and more than 112 was hardly faster. A merge may move every stamp,
+// so the inbox grows with them, to keep each bee's share of that work constant.
+inline fn inbox_size(plan: Layout) -> Size { max(112, plan.slots / 16) }
 
 // Adds a bee for each set bit. Bit 0 is for `now`, bit 1 for the tick before, and so on.
 pub inline fn Histogram.add_bees(edit self, ticks: u64, now: u64) {
   count = ticks.count_ones()
-  if @end + count + row_size > slots_for(@layout) { @merge() }
+  if @unmerged() + count > inbox_size(@layout) { @merge() }
   @stamps.set_each(@end, ticks, now)
   @end += count
   @bees += count
 }
 
 // Counts the bees back to the oldest stamp in a span. Any others in the span share its bucket.
-pub inline fn Histogram.bees_within(self, span: Int, now: u64) -> Count {
-  slot = @stamps.first_within(@start, @end, now, u64(span - 1))
-  @layout.rank_at(@layout.slots - 1 - slot, @merged_bees) + @unmerged() + 1
+pub inline fn Histogram.bees_within(self, span: Int, now: u64) -> Int {
+  slot = @stamps.first_within(@start, @end, now, u64(span - 1)) else return 0
+  @layout.rank_at(@layout.slots - 1 - slot, @merged_bees) + (@unmerged() + 1)
 }
 
 // Returns the estimate for a span whose oldest bee is in the same bucket as the `found`th newest.
 // The newest `waiting` bees haven't been added yet.
-pub inline fn Histogram.guess(self, found: Count, waiting: Count) -> Int {
-  if found == 0 { return 0 }
+pub inline fn Histogram.guess(self, found: Int, waiting: Int) -> Int {
+  // Level 0 keeps this many buckets, of one bee each.
+  if found <= @layout.one_in { return found }
   oldest = @layout.bucket_of(found - 1, @bees + waiting)
   best_guess(oldest.newer + oldest.size, oldest.size)
 }
@@ -85,48 +90,19 @@ pub inline fn Histogram.sweep(edit self, now: u64, ticks: Int) -> Int {
 // Points `start` at the oldest bucket's stamp, and returns how many bees are in the other buckets.
 inline fn Histogram.find_oldest(edit self) -> Count {
   newer = @layout.bucket_of(@bees - 1, @bees).newer
-  rank = newer - @unmerged()
-  depth = if rank < 0 { rank } else { @layout.depth_of(rank, @merged_bees) }
+  depth = @layout.depth_of(newer - @unmerged(), @merged_bees)
   @start = @layout.slots - 1 - depth
   newer
 }
 
 inline fn Histogram.unmerged(self) -> Int { @end - @layout.slots }
 
-// Empties the inbox. Slots that aren't in use are moved like the others, which does no harm.
+// Empties the inbox.
 simd fn Histogram.merge(edit self) {
   hint.no_inline()
 
-  // Going up, each level merges its oldest buckets in pairs. It leaves the newer stamp of each pair
-  // in its first slots, where they follow the next level's as the inbox follows level 0.
-  var top = 0
-  while top + 1 < @layout.levels {
-    pairs = @arrivals(top + 1)
-    if pairs == 0 { break }
-    first = @first_slot(top)
-    newest = first + @arrivals(top) - @layout.extra_buckets(top, @bees)
-    @stamps.move_alternate(newest - 2 * (pairs - 1), first, pairs)
-    top += 1
-  }
-
-  // Going down, each level slides along to take in those that follow it.
-  for level in reverse 0..=top {
-    first = @first_slot(level)
-    @stamps.move_run(first + @arrivals(level), first, @layout.capacity(level))
-  }
-
+  merging.merge(edit @stamps, @layout, @unmerged(), @merged_bees, @bees)
   @end = @layout.slots
   @merged_bees = @bees
   if @bees == 0 { @start = @end } else { _ = @find_oldest() }
-}
-
-// Returns how many new buckets a merge gives a level. They hold the inbox's bees, less what the
-// levels below gain.
-inline fn Histogram.arrivals(self, level: Level) -> Size {
-  gained = @layout.extra_bees_below(level, @bees) - @layout.extra_bees_below(level, @merged_bees)
-  (@unmerged() - gained) >> level
-}
-
-inline fn Histogram.first_slot(self, level: Level) -> Size {
-  @layout.slots - @layout.first_depth(level) - @layout.capacity(level)
 }

@@ -97,14 +97,17 @@ pub inline fn Layout.capacity(self, level: Level) -> Size {
 
 // Returns the bucket that holds the bee of this rank, when there are `bees` in all.
 pub inline fn Layout.bucket_of(self, rank: Count, bees: Count) -> Bucket {
+  if rank < @one_in { return Bucket { newer: rank, size: 1 } }
   size = 1 << @level_of(rank, bees)
 
   // The buckets that are older than this one hold a multiple of its size.
   Bucket { newer: rank - ((rank - bees) & (size - 1)), size }
 }
 
-// Returns the depth of the bucket that holds the bee of this rank.
-pub inline fn Layout.depth_of(self, rank: Count, bees: Count) -> Int {
+// Returns the depth of the bucket that holds the bee of this rank. A negative rank is its own
+// depth.
+pub inline fn Layout.depth_of(self, rank: Int, bees: Count) -> Int {
+  if rank < @one_in { return rank }
   level = @level_of(rank, bees)
   steps = (rank + @shortfall - @extra_bees_below(level, bees)) >> level
   level * (@kept + 1) + steps - @shortfall
@@ -121,20 +124,22 @@ pub inline fn Layout.rank_at(self, depth: Int, bees: Count) -> Int {
 
 // Returns 1 if a level has one more bucket than it keeps, and otherwise 0.
 pub inline fn Layout.extra_buckets(self, level: Level, bees: Count) -> Int {
-  ((bees + @shortfall) >> level) & 1
+  Int(((u64(bees) + @shortfall) >> level) & 1)
 }
 
 // Returns how many bees are in the extra buckets of the levels below this one.
 pub inline fn Layout.extra_bees_below(self, level: Level, bees: Count) -> Int {
-  (bees + @shortfall) & ((1 << level) - 1)
+  Int((u64(bees) + @shortfall) & ((u64(1) << level) - 1))
 }
 
+// Returns the level of a rank that's at least `one_in`.
+//
 // Counting the shortfall, the levels below j keep `kept << j` bees, and have fewer than 2^j extra.
 // That sum has j more bits than `kept`, so a rank's width gives its level, or the one above.
 inline fn Layout.level_of(self, rank: Count, bees: Count) -> Level {
-  place = max(rank + @shortfall, @kept)
+  place = rank + @shortfall
   level: Level = place.bit_width() - @kept_bits
-  level - Int(place < (Int(@kept) << level) + @extra_bees_below(level, bees))
+  level - Int((place - @extra_bees_below(level, bees)) >> level < @kept)
 }
 
 // Turns a relative error into the nearest "one in n" that's at least as strict. One in a whole

@@ -47,9 +47,9 @@ pub inline fn Stamps.age(self, slot: Size, now: u64) -> Int {
   }
 }
 
-// Returns the first slot from `start` on whose age is at most `age`, or `end` if there's none
-// before that. Those slots have to be in order, with the oldest first.
-pub inline fn Stamps.first_within(self, start: Size, end: Size, now: u64, age: u64) -> Size {
+// Returns the first slot from `start` up to `end` whose age is at most `age`. Those slots have to
+// be in order, with the oldest first.
+pub inline fn Stamps.first_within(self, start: Size, end: Size, now: u64, age: u64) -> Size? {
   match self {
     :narrow(stamps) => search(stamps, start, end, now, age)
     :medium(stamps) => search(stamps, start, end, now, age)
@@ -57,25 +57,7 @@ pub inline fn Stamps.first_within(self, start: Size, end: Size, now: u64, age: u
   }
 }
 
-// Copies a run of stamps to an earlier place.
-pub inline fn Stamps.move_run(edit self, from: Size, to: Size, count: Size) {
-  match edit self {
-    :narrow(stamps) => stamps.copy_items(from, to, count)
-    :medium(stamps) => stamps.copy_items(from, to, count)
-    :wide(stamps) => stamps.copy_items(from, to, count)
-  }
-}
-
-// Copies `count` stamps to an earlier place, from every second slot.
-pub inline fn Stamps.move_alternate(edit self, from: Size, to: Size, count: Size) {
-  match edit self {
-    :narrow(stamps) => thin(edit stamps, from, to, count)
-    :medium(stamps) => thin(edit stamps, from, to, count)
-    :wide(stamps) => thin(edit stamps, from, to, count)
-  }
-}
-
-trait Stamp: Plain + Ordered {
+pub trait Stamp: Plain + Ordered {
   low_bits(time: u64) -> Self
   age(self, now: u64) -> Self
   minus(self, other: Self) -> Self
@@ -99,24 +81,32 @@ u64 is Stamp {
   fn age(self, now: u64) -> u64 { now -% self }
 }
 
-// No branch here depends on a stamp, since the processor couldn't predict it.
-inline fn search<S: Stamp>(stamps: [S], start: Size, end: Size, now: u64, age: u64) -> Size {
+// The first test goes the same way all night. No later branch depends on a stamp, since the
+// processor couldn't predict it.
+inline fn search<S: Stamp>(stamps: [S], start: Size, end: Size, now: u64, age: u64) -> Size? {
   limit = S.low_bits(age)
+  if start >= end or stamps[end - 1].age(now) > limit { return none }
 
-  // The answer is from `low` to `low + size`.
+  // The answer is from `low` to `low + size`. A pass reads three stamps, so that they load
+  // together.
   var low = start, size: Size = end - start
   while size > search_block {
-    half = size / 2
-    middle = low + half
-    low = if stamps[middle].age(now) > limit { middle } else { low }
-    size -= half
+    quarter = size / 4
+    (first, second, third) = (low + quarter, low + 2 * quarter, low + 3 * quarter)
+
+    // The last is read first, so that its bounds check covers the others.
+    third_age = stamps[third].age(now)
+    low = if stamps[first].age(now) > limit { first } else { low }
+    low = if stamps[second].age(now) > limit { second } else { low }
+    low = if third_age > limit { third } else { low }
+    size -= 3 * quarter
   }
 
   // The block may take in slots on either side, whose stamps mean nothing.
   at = min(low, stamps.size - search_block)
   block = stamps[at..at + search_block]
-  within = u64(masks.bitmask_x16(k => block[k].age(now) <= limit)) >> (low - at)
-  low + min(within.trailing_zeros(), size)
+  within = masks.bitmask_x16(k => block[k].age(now) <= limit) >> (low - at)
+  low + within.trailing_zeros()
 }
 
 // The positions of each byte's set bits, with the highest first.
@@ -133,6 +123,7 @@ fn list_set_bits() -> [[u8; 8]; 256] {
   rows
 }
 
+// Writes a row of stamps for each byte of the ticks, and moves on by as many as were its bees.
 inline fn spread<S: Stamp>(edit stamps: [S], slot: Size, ticks: u64, now: u64) {
   var at = slot
   var times = [S.low_bits(now -% 56); 8]
@@ -144,10 +135,6 @@ inline fn spread<S: Stamp>(edit stamps: [S], slot: Size, ticks: u64, now: u64) {
     for k in 0..8 { times[k] = times[k].minus(S.low_bits(u64.wrap(-8))) }
     at += byte.count_ones()
   }
-}
-
-inline fn thin<S: Stamp>(edit stamps: [S], from: Size, to: Size, count: Size) {
-  for i in 0..count { stamps[to + i] = stamps[from + 2 * i] }
 }
 
 // Cutting a time down to its low bits doesn't change its age, wherever the stamp or the clock

@@ -52,7 +52,7 @@ test "an age is exact when the stamp wraps, and when the clock itself does" {
 test "a search finds each stamp, whatever is in the slots around them" {
   window = each(longest_windows)
   stray_age = each(0, window - 1)
-  slots = 2 * search_block + 5
+  slots = 5 * search_block + 5
   now = u64(20)  // The older stamps are from before the clock wrapped.
   for start in [0, 3, search_block + 8, slots] {
     for end in start..=slots {
@@ -63,29 +63,10 @@ test "a search finds each stamp, whatever is in the slots around them" {
       }
 
       for age in 0..=slots {
-        expect stamps.first_within(start, end, now, u64(age)) == max(end - age, start)
+        first = max(end - age, start)
+        found = stamps.first_within(start, end, now, u64(age))
+        if first < end { expect found == first } else { expect found is none }
       }
-    }
-  }
-}
-
-test "moving stamps changes only the slots that they go to" {
-  window = each(longest_windows)
-  step = each(1, 2)
-  to = 2
-  for from in [2, 3, 4, 5, 11, 40] {
-    for count in 0..70 {
-      slots = max(from + step * count, search_block)
-      var stamps = numbered(slots, window)
-      if step == 1 {
-        stamps.move_run(from, to, count)
-      } else {
-        stamps.move_alternate(from, to, count)
-      }
-
-      moved =
-        List.filled_by(slots, i => if to <= i < to + count { from + step * (i - to) } else { i })
-      expect ages(stamps, slots) == moved
     }
   }
 }
