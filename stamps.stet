@@ -125,6 +125,13 @@ fn list_set_bits() -> [[u8; 8]; 256] {
 
 // Writes a row of stamps for each byte of the ticks, and moves on by as many as were its bees.
 inline fn spread<S: Stamp>(edit stamps: [S], slot: Size, ticks: u64, now: u64) {
+  // A lone bee is usual for a caller that skips, or if buckets leave so often that batches are
+  // short.
+  if ticks.count_ones() == 1 {
+    stamps[slot] = S.low_bits(now -% u64(ticks.trailing_zeros()))
+    return
+  }
+
   var at = slot
   var times = [S.low_bits(now -% 56); 8]
   for part in 0..8 {

@@ -72,7 +72,7 @@ test "a search finds each stamp, whatever is in the slots around them" {
 }
 
 test "each set bit is stored as its time, after the stamps that were there" (bits: u64) {
-  ticks = each(bits, ~bits)
+  ticks = each(bits, ~bits, u64(1) << (bits % 64))
   var stamps = numbered(3 + max(ticks.count_ones() + row_size, search_block), each(longest_windows))
   stamps.set_each(3, ticks, 0)
   var expected: List<Int> = [0, 1, 2]
