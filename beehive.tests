@@ -145,12 +145,12 @@ test "skipping is the same as ticking with no bees" (
   }
 }
 
-// The stamps have 6 bits, so after a multiple of 64 ticks a stale one would look new.
+// The stamps have 16 bits, so after a multiple of 2^16 ticks a stale one would look new.
 test "no night is so long that old bees come back" {
   var counter = Counter(64, 0.2)
   for _ in 0..3 {
     for _ in 0..100 { counter.tick(true) }
-    counter.skip(each(64, 65, 128, 1 << 32, 1 << 62, Int.max_value()))
+    counter.skip(each(64, 65, 128, 1 << 16, 1 << 32, 1 << 62, Int.max_value()))
     expect every_estimate(counter).all(estimate => estimate == 0)
   }
 }
@@ -168,7 +168,7 @@ test "the longest window keeps a bee to its last tick" {
   expect counter.estimate(window) == 0
 }
 
-// Each has an inbox of 128 stamps too.
+// Each has 128 more slots, for the inbox and those that are spare.
 test bytes_needed {
   60, 0.1             => 308   // 26 stamps of 2 bytes
   86_400, 0.05        => 1128  // 154 stamps of 4 bytes

@@ -3,11 +3,12 @@ import beehive { Counter }
 import random
 import ../demo/traffic { day, hour, minute }
 
-// The stamps of the first window wrap every 64 ticks, and those of the second have no spare values.
-// The last has one bit more than fits in a u32, and keeps the whole year.
+// The stamps of the first three windows wrap every 2^16 ticks, and the third's have no spare
+// values. The last has one bit more than fits in a u32, and keeps the whole year.
 const settings: List<(Int, Int)> = [
   (minute, 10),
   (4096, 50),
+  (1 << 16, 50),
   (day, 20),
   (day, 100),
   (30 * day, 1000),
@@ -35,7 +36,7 @@ fn main() {
       "window {window}, within 1 in {one_in}: {bits.size.with_commas()} ticks in {elapsed}, at worst {(worst * 100.0).to_fixed(3)}% off"
     )
 
-    // It usually takes a fifth of a second, so this allows for a slow and busy machine.
+    // It usually takes under a fifth of a second, so this allows for a slow and busy machine.
     if elapsed > 20s { fail TooSlow { window, elapsed } }
   }
 }

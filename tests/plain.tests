@@ -63,6 +63,32 @@ test "it agrees with a plain histogram at every stamp width" (
   steps: Steps,
 ) {
   window = max((Int.max_value() >> (63 - bits)) - shorter, 1)
+  expect_same_after_each(steps, window, one_in)
+}
+
+test "it agrees with a plain histogram where the stamps only just fit" (
+  one_in: OneIn,
+  steps: Steps,
+) {
+  expect_same_after_each(steps, each(1 << 16, 1 << 32) + each(0, 1), one_in)
+}
+
+test "a swarm leaves a window that uses every value of its stamps" {
+  window = each(1 << 16, 1 << 32) + each(0, 1)
+  var counter = Counter(window, 0.25), plain = Plain { window, one_in: 4 }
+  for _ in 0..3 {
+    for at in 0..400 {
+      counter.tick(at % 3 != 0)
+      plain.tick(at % 3 != 0)
+      expect_same(counter, plain)
+    }
+
+    counter.skip(window - 410)
+    plain.skip(window - 410)
+  }
+}
+
+fn expect_same_after_each(steps: [Step], window: Int, one_in: Int) {
   var counter = Counter(window, 1.001 / F64(one_in))
   var plain = Plain { window, one_in }
   for step in steps {
