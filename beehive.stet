@@ -78,7 +78,7 @@ pub fn Counter.skip(edit self, ticks: Int) {
 // Estimates how many bees passed in the last `span` ticks, counting the latest one. The time before
 // the first tick had no bees.
 pub inline fn Counter.estimate(self, span: Int) -> Int fails BadSpan {
-  tested claim fails == (span < 0 or span > @window())
+  claim fails == (span < 0 or span > @window())
   claim never allocates
   claim terminates
 
