@@ -1,7 +1,6 @@
 // Collects ticks in a word, and gives them to the histogram a batch at a time. A tick is then a
 // shift and an add, with no branch on whether a bee passed.
 
-import hint
 import ./histogram { Histogram }
 import ./layout { Layout }
 
@@ -41,7 +40,6 @@ pub fn Past.new(plan: Layout, time: u64 = 0) -> Past { Past { histogram: Histogr
 pub inline fn Past.tick(edit self, batch: Batch, bee: Bool) -> Batch {
   if batch < no_batch { return batch * 2 + u64(bee) }
 
-  hint.cold_path()
   @next_batch(batch) * 2 + u64(bee)
 }
 
@@ -66,8 +64,6 @@ pub inline fn Past.estimate(self, batch: Batch, span: Int) -> Int {
 }
 
 simd fn Past.next_batch(edit self, full: Batch) -> Batch {
-  hint.no_inline()
-
   @end_batch(full, @batch_size)
   if @safe_ticks == 0 { @safe_ticks = 1 + @histogram.sweep(@time, 1) }
   @start_batch()

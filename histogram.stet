@@ -7,7 +7,6 @@
 // array has stamps that those merges would have dropped, but it has every bucket's too. The layout
 // says which those are, so putting off the merges changes no answer.
 
-import hint
 import ./accuracy { best_guess }
 import ./layout { Count, Layout }
 import ./merging { spare_slots }
@@ -99,8 +98,6 @@ inline fn Histogram.unmerged(self) -> Int { @end - @layout.slots }
 
 // Empties the inbox.
 simd fn Histogram.merge(edit self) {
-  hint.no_inline()
-
   merging.merge(edit @stamps, @layout, @unmerged(), @merged_bees, @bees)
   @end = @layout.slots
   @merged_bees = @bees
