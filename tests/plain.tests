@@ -156,3 +156,31 @@ test "it agrees with a plain histogram through two days and a swarm" {
     }
   }
 }
+
+// Each of these has over 1,800 slots, so its inbox is larger than the least, and one merge moves
+// many rows of stamps. There's one for each width of stamp, and one that's exact.
+const fine_settings: List<(Int, Int)> = [(2500, 2500), (9000, 1001), (70_000, 600), (1 << 40, 201)]
+
+test "it agrees with a plain histogram when it's so fine that its inbox grows" {
+  set_time_limit(120s)
+  (window, one_in) = each(fine_settings)
+  var counter = Counter(window, 1.0001 / F64(one_in))
+  var plain = Plain { window, one_in }, rng = random.new(window)
+
+  // The first swarm overfills the two short windows, and the nights drop buckets from all four.
+  for (ticks, eighths) in [(10_000, 8), (3000, 4), (3000, 1), (3000, 7)] {
+    for at in 0..ticks {
+      bee = rng.below(8) < eighths
+      counter.tick(bee)
+      plain.tick(bee)
+      if at % 7 != 0 { continue }
+      for span in [window, rng.below(min(window, 20_000) + 1)] {
+        expect counter.estimate(span) == plain.estimate(span)
+      }
+    }
+
+    expect_same(counter, plain)
+    counter.skip(window / 3)
+    plain.skip(window / 3)
+  }
+}
