@@ -8,6 +8,10 @@
 // them has to be stored. A bee's *rank* is how many bees are newer, and a slot's *depth* is how
 // many slots are for newer buckets.
 
+part proofs/layout
+
+import ./buckets
+
 pub type Window = Int where it >= 1
 
 // A level has up to one more bucket than this, which is fewer than 2^32.
@@ -16,8 +20,7 @@ pub const max_one_in = (1 << 32) - 2
 // An estimate may be off by one bee in this many.
 pub type OneIn = Int where 1 <= it <= max_one_in
 
-// A window is less than 2^63 ticks, so no bucket has that many bees.
-pub type Level = Int where 0 <= it <= 62
+pub type Level = buckets.Level
 
 pub type Count = Int where it >= 0
 
@@ -32,13 +35,48 @@ pub type Layout {
 
   // The rest follow from `one_in`, and are stored because each estimate needs them. `kept` is for
   // the levels above 0, and level 0 keeps twice as many, less `shortfall`.
-  kept: Kept,
+  pub readonly kept: Kept,
   kept_bits: KeptBits,
-  shortfall: Bit,
+  pub readonly shortfall: Bit,
 
   // For dividing by `kept + 1` with a multiplication and a shift.
   reciprocal: u64,
 }
+  claim @one_in + @shortfall == 2 * @kept
+  claim 1 << (@kept_bits - 1) <= @kept < 1 << @kept_bits
+  claim 0 < @reciprocal * (@kept + 1) - (1 << (63 + @kept_bits)) <= @kept + 1
+  claim is_sized(@window, @one_in, @levels, @slots)
+
+// The last slot is for the oldest head that can be in the window, and no fewer levels would do.
+pub spec fn is_sized(window: Window, one_in: OneIn, levels: Int, slots: Int) -> Bool {
+  kept = (one_in + 1) / 2
+  shortfall = 2 * kept - one_in
+  oldest = window - 1 + shortfall
+  top = levels - 1
+  0 <= top <= 62
+    and oldest >> top <= 2 * kept
+    and (top == 0 or oldest >> (top - 1) > 2 * kept)
+    and slots - 1 + shortfall == top * (kept + 1) + (oldest >> top)
+}
+
+// These are the definitions in buckets.stet, for ranks and depths.
+pub spec fn Layout.head(self, rank: Int, bees: Int) -> Int {
+  buckets.head_of(@kept, rank + @shortfall, bees + @shortfall) - @shortfall
+}
+
+pub spec fn Layout.level(self, rank: Int, bees: Int) -> Int {
+  buckets.level_of(@kept, rank + @shortfall, bees + @shortfall)
+}
+
+pub spec fn Layout.depth(self, rank: Int, bees: Int) -> Int {
+  buckets.slot_of(@kept, rank + @shortfall, bees + @shortfall) - @shortfall
+}
+
+pub spec fn Layout.head_at(self, depth: Int, bees: Int) -> Int {
+  buckets.head_at(@kept, depth + @shortfall, bees + @shortfall) - @shortfall
+}
+
+pub spec fn Layout.is_head(self, rank: Int, bees: Int) -> Bool { @head(rank, bees) == rank }
 
 type Kept = u32 where 1 <= it < 1 << 31
 type KeptBits = u8 where 1 <= it <= 31
@@ -46,15 +84,27 @@ type Bit = u8 where it <= 1
 
 // Adds levels until one of them can't overflow, even with a bee in every tick.
 pub fn Layout.new(window: Window, one_in: OneIn) -> Layout {
+  claim result.window == window and result.one_in == one_in
+
   // The ticks that are left for this level, after the bees that the levels below have to keep.
   var room = window, slots = 0, level = 0
   loop {
     decreases room
 
+    spec half = (one_in + 1) / 2
+    spec shortfall = 2 * half - one_in
+
+    invariant 0 <= level <= 62 and room >= 1
+    invariant if level == 0 { room == window and slots == 0 }
+    invariant if level > 0 { room == window + shortfall - (half << level) }
+    invariant if level > 0 { slots + shortfall == level * (half + 1) + half }
+    invariant if level > 0 { (window - 1 + shortfall) >> (level - 1) > 2 * half }
+
     kept = buckets_kept(level, one_in)
 
     // Only the newest bee of the oldest bucket has to be in the window.
     most = room.ceil_div(1 << level)
+    proof level_has_room(level, room, half, most)
     if most <= kept + 1 { return layout_with(window, one_in, level + 1, slots + most) }
 
     slots += kept + 1
@@ -64,6 +114,9 @@ pub fn Layout.new(window: Window, one_in: OneIn) -> Layout {
 }
 
 fn layout_with(window: Window, one_in: OneIn, levels: Size, slots: Size) -> Layout {
+  proved require is_sized(window, one_in, levels, slots)
+  claim result.window == window and result.one_in == one_in
+
   kept = buckets_kept(1, one_in)
   (quotient, _) = (u64(1) << (kept.bit_width() - 1)).div_wide(0, u64(kept + 1))
   Layout {
@@ -92,13 +145,22 @@ pub inline fn Layout.first_depth(self, level: Level) -> Size {
 
 // The last level is cut short, to the buckets that can be in the window at once.
 pub inline fn Layout.capacity(self, level: Level) -> Size {
+  claim if level == 0 { result == min(@one_in + 1, @slots) }
+
   min(buckets_kept(level, @one_in) + 1, @slots - @first_depth(level))
 }
 
 // Returns the bucket that holds the bee of this rank, when there are `bees` in all.
 pub inline fn Layout.bucket_of(self, rank: Count, bees: Count) -> Bucket {
+  claim result.newer == @head(rank, bees) and result.size == 1 << @level(rank, bees)
+  claim result.newer <= rank < result.newer + result.size
+  claim if rank < bees { result.newer + result.size <= bees }
+
+  proof buckets.bucket_has_room(@kept, rank + @shortfall, bees + @shortfall)
   if rank < @one_in { return Bucket { newer: rank, size: 1 } }
-  size = 1 << @level_of(rank, bees)
+  level = @level_of(rank, bees)
+  size = 1 << level
+  proof head_by_masking(level, rank + @shortfall, bees + @shortfall)
 
   // The buckets that are older than this one hold a multiple of its size.
   Bucket { newer: rank - ((rank - bees) & (size - 1)), size }
@@ -107,6 +169,8 @@ pub inline fn Layout.bucket_of(self, rank: Count, bees: Count) -> Bucket {
 // Returns the depth of the bucket that holds the bee of this rank. A negative rank is its own
 // depth.
 pub inline fn Layout.depth_of(self, rank: Int, bees: Count) -> Int {
+  claim result == @depth(rank, bees)
+
   if rank < @one_in { return rank }
   level = @level_of(rank, bees)
   steps = (rank + @shortfall - @extra_bees_below(level, bees)) >> level
@@ -116,19 +180,27 @@ pub inline fn Layout.depth_of(self, rank: Int, bees: Count) -> Int {
 // Returns the rank of the newest bee in the bucket at this depth. If a level has no extra bucket,
 // its last slot stands for the first bucket of the next level. A negative depth is its own rank.
 pub inline fn Layout.rank_at(self, depth: Int, bees: Count) -> Int {
+  claim result == @head_at(depth, bees)
+
   place = depth + @shortfall
+  proof division_is_exact(self, max(place - @kept, 0))
   level: Level = Int(u64(max(place - @kept, 0)).mul_high(@reciprocal) >> (@kept_bits - 1))
   steps = place - level * (@kept + 1)
+  proof buckets.slot_in_level(@kept, level, steps, bees + @shortfall)
   (steps << level) + @extra_bees_below(level, bees) - @shortfall
 }
 
 // Returns 1 if a level has one more bucket than it keeps, and otherwise 0.
 pub inline fn Layout.extra_buckets(self, level: Level, bees: Count) -> Int {
+  claim result == ((bees + @shortfall) >> level) & 1
+
   Int(((u64(bees) + @shortfall) >> level) & 1)
 }
 
 // Returns how many bees are in the extra buckets of the levels below this one.
 pub inline fn Layout.extra_bees_below(self, level: Level, bees: Count) -> Int {
+  claim result == buckets.extra_below(level, bees + @shortfall)
+
   Int((u64(bees) + @shortfall) & ((u64(1) << level) - 1))
 }
 
@@ -137,8 +209,17 @@ pub inline fn Layout.extra_bees_below(self, level: Level, bees: Count) -> Int {
 // Counting the shortfall, the levels below j keep `kept << j` bees, and have fewer than 2^j extra.
 // That sum has j more bits than `kept`, so a rank's width gives its level, or the one above.
 inline fn Layout.level_of(self, rank: Count, bees: Count) -> Level {
+  spec step = buckets.step_of(result, rank + @shortfall, bees + @shortfall)
+
+  proved require rank >= @one_in
+  claim result == @level(rank, bees)
+  claim @head(rank, bees) + @shortfall == buckets.place_of(result, step, bees + @shortfall)
+  claim @depth(rank, bees) + @shortfall == result * (@kept + 1) + step
+  claim @kept <= step <= 2 * @kept
+
   place = rank + @shortfall
   level: Level = place.bit_width() - @kept_bits
+  proof width_gives_level(@kept, @kept_bits, place, bees + @shortfall, level)
   level - Int((place - @extra_bees_below(level, bees)) >> level < @kept)
 }
 
@@ -147,7 +228,12 @@ inline fn Layout.level_of(self, rank: Count, bees: Count) -> Level {
 pub fn one_in_for(error: F64, window: Window) -> OneIn? {
   require 0.0 <= error < 1.0
 
+  // n * error is at least 1. A fused multiply-add rounds only once, so its sign is exact.
+  claim if result is some(n) { n == window or F64(n).mul_add(error, -1.0) >= 0.0 }
+  claim if window <= 4_000_000_000 or error >= 1e-9 { result is not none }
+
   if error * F64(window) <= 1.0 { return OneIn.of(window) }
+  prove if window <= 4_000_000_000 or error >= 1e-9 { error >= 2.4e-10 }
   nearest = try (1.0 / error).ceil().to_int(1, max_one_in)
 
   // The division may have rounded down to a whole number. A fused multiply-add has the exact sign.
