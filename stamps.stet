@@ -13,6 +13,46 @@ pub const row_size = 8
 
 pub type Stamps = narrow(List<u16>) | medium(List<u32>) | wide(List<u64>)
 
+pub spec fn Stamps.size(self) -> Int {
+  match self {
+    :narrow(stamps) => stamps.size
+    :medium(stamps) => stamps.size
+    :wide(stamps) => stamps.size
+  }
+}
+
+// How many ticks it takes for a stamp to wrap.
+pub spec fn Stamps.period(self) -> Int {
+  match self {
+    :narrow(_) => 1 << 16
+    :medium(_) => 1 << 32
+    :wide(_) => 1 << 64
+  }
+}
+
+// Whether a slot has this time's stamp. A proof's times are whole, and never wrap.
+pub spec fn Stamps.has(self, slot: Int, time: Int) -> Bool {
+  match self {
+    :narrow(stamps) => has_stamp(stamps, slot, time)
+    :medium(stamps) => has_stamp(stamps, slot, time)
+    :wide(stamps) => has_stamp(stamps, slot, time)
+  }
+}
+
+pub spec fn has_stamp<S: Stamp>(stamps: [S], slot: Int, time: Int) -> Bool {
+  0 <= slot < stamps.size and stamps[slot] == S.low_bits(u64.wrap(time))
+}
+
+// The age that a slot's stamp shows, which is its true age if that's less than the period.
+pub spec fn Stamps.shown_age(self, slot: Int, now: u64) -> Int {
+  if not (0 <= slot < @size()) { return 0 }
+  match self {
+    :narrow(stamps) => Int(stamps[slot].age(now))
+    :medium(stamps) => Int(stamps[slot].age(now))
+    :wide(stamps) => Int(stamps[slot].age(now))
+  }
+}
+
 // A stamp has to tell the ages in the window apart, and those run from 0 to window - 1.
 pub fn stamp_bytes(window: Int) -> Size {
   if window <= 1 << 16 { 2 } else if window <= 1 << 32 { 4 } else { 8 }
@@ -20,6 +60,8 @@ pub fn stamp_bytes(window: Int) -> Size {
 
 pub fn Stamps.new(slots: Size, window: Int) -> Stamps {
   require slots >= search_block
+
+  claim result.size() == slots and result.period() >= window
 
   match stamp_bytes(window) {
     2 => :narrow(List.filled(slots, u16(0)))
@@ -40,6 +82,8 @@ pub inline fn Stamps.set_each(edit self, slot: Size, ticks: u64, now: u64) {
 
 // Returns how many ticks ago a slot's time was.
 pub inline fn Stamps.age(self, slot: Size, now: u64) -> Int {
+  claim result == @shown_age(slot, now)
+
   match self {
     :narrow(stamps) => stamps[slot].age(now)
     :medium(stamps) => stamps[slot].age(now)
@@ -50,6 +94,17 @@ pub inline fn Stamps.age(self, slot: Size, now: u64) -> Int {
 // Returns the first slot from `start` up to `end` whose age is at most `age`. Those slots have to
 // be in order, with the oldest first.
 pub inline fn Stamps.first_within(self, start: Size, end: Size, now: u64, age: u64) -> Size? {
+  spec is_sorted = every older in start..end, newer in older..end {
+    @shown_age(older, now) >= @shown_age(newer, now)
+  }
+
+  spec first = result else end
+
+  claim if is_sorted and end <= @size() and age < @period() {
+    (result is none or start <= first < end and @shown_age(first, now) <= age)
+      and every slot in start..first { @shown_age(slot, now) > age }
+  }
+
   match self {
     :narrow(stamps) => search(stamps, start, end, now, age)
     :medium(stamps) => search(stamps, start, end, now, age)
@@ -84,6 +139,17 @@ u64 is Stamp {
 // The first test goes the same way all night. No later branch depends on a stamp, since the
 // processor couldn't predict it.
 inline fn search<S: Stamp>(stamps: [S], start: Size, end: Size, now: u64, age: u64) -> Size? {
+  spec is_sorted = end <= stamps.size and every older in start..end, newer in older..end {
+    stamps[older].age(now) >= stamps[newer].age(now)
+  }
+
+  spec found = result else end
+
+  claim if is_sorted {
+    (result is none or start <= found < end and stamps[found].age(now) <= S.low_bits(age))
+      and every slot in start..found { stamps[slot].age(now) > S.low_bits(age) }
+  }
+
   limit = S.low_bits(age)
   if start >= end or stamps[end - 1].age(now) > limit { return none }
 
@@ -91,6 +157,10 @@ inline fn search<S: Stamp>(stamps: [S], start: Size, end: Size, now: u64, age: u
   // together.
   var low = start, size: Size = end - start
   while size > search_block {
+    invariant start <= low < low + size <= end
+    invariant if is_sorted { low == start or stamps[low].age(now) > limit }
+    invariant if is_sorted { stamps[min(low + size, end - 1)].age(now) <= limit }
+
     quarter = size / 4
     (first, second, third) = (low + quarter, low + 2 * quarter, low + 3 * quarter)
 
@@ -150,4 +220,14 @@ pub proof fn age_survives_wrapping(time: u64, age: u64) {
   claim if age < 1 << 16 { u64(u16.wrap(time).age(time +% age)) == age } by bits
   claim if age < 1 << 32 { u64(u32.wrap(time).age(time +% age)) == age } by bits
   claim time.age(time +% age) == age by bits
+}
+
+pub proof fn Stamps.age_is_exact(self, slot: Int, time: Int, now: Int) {
+  require @has(slot, time), 0 <= now - time < @period()
+
+  claim @shown_age(slot, u64.wrap(now)) == now - time
+
+  prove u64.wrap(now) == u64.wrap(time) +% u64(now - time)
+
+  age_survives_wrapping(u64.wrap(time), u64(now - time))
 }
