@@ -4,6 +4,7 @@
 // A stamp's age is still exact, provided that it's read less than 2^width ticks after its time.
 
 import masks
+import ./history { times_in }
 
 // A search ends by comparing this many stamps at once, so an array needs at least as many.
 pub const search_block = 16
@@ -27,6 +28,15 @@ pub spec fn Stamps.period(self) -> Int {
     :narrow(_) => 1 << 16
     :medium(_) => 1 << 32
     :wide(_) => 1 << 64
+  }
+}
+
+pub spec fn Stamps.value(self, slot: Int) -> Int? {
+  if not (0 <= slot < @size()) { return none }
+  match self {
+    :narrow(stamps) => Int(stamps[slot])
+    :medium(stamps) => Int(stamps[slot])
+    :wide(stamps) => Int(stamps[slot])
   }
 }
 
@@ -73,6 +83,12 @@ pub fn Stamps.new(slots: Size, window: Int) -> Stamps {
 // Stores a time for each set bit, with the oldest in `slot`. Bit n is for n ticks before `now`. It
 // may also overwrite the `row_size` slots after those.
 pub inline fn Stamps.set_each(edit self, slot: Size, ticks: u64, now: u64) {
+  spec end = slot + ticks.count_ones()
+
+  claim @size() == (old self).size() and @period() == (old self).period()
+  claim every at in slot..end { @has(at, times_in(ticks, now)[end - 1 - at]) }
+  claim every at in 0..slot { @value(at) == (old self).value(at) }
+
   match edit self {
     :narrow(stamps) => spread(edit stamps, slot, ticks, now)
     :medium(stamps) => spread(edit stamps, slot, ticks, now)
@@ -195,9 +211,16 @@ fn list_set_bits() -> [[u8; 8]; 256] {
 
 // Writes a row of stamps for each byte of the ticks, and moves on by as many as were its bees.
 inline fn spread<S: Stamp>(edit stamps: [S], slot: Size, ticks: u64, now: u64) {
+  spec end = slot + ticks.count_ones()
+  spec bees = times_in(ticks, now)
+
+  claim every i in slot..end { has_stamp(stamps, i, bees[end - 1 - i]) }
+  claim every i in 0..min(slot, stamps.size) { stamps[i] == (old stamps)[i] }
+
   // A lone bee is usual for a caller that skips, or if buckets leave so often that batches are
   // short.
   if ticks.count_ones() == 1 {
+    proof history.time_of_bit(ticks, now, ticks.trailing_zeros())
     stamps[slot] = S.low_bits(now -% u64(ticks.trailing_zeros()))
     return
   }
@@ -205,10 +228,26 @@ inline fn spread<S: Stamp>(edit stamps: [S], slot: Size, ticks: u64, now: u64) {
   var at = slot
   var times = [S.low_bits(now -% 56); 8]
   for part in 0..8 {
+    invariant at == slot + if part == 0 { 0 } else { (ticks >> (64 - 8 * part)).count_ones() }
+    invariant at <= end
+    invariant every k in 0..8 { times[k] == S.low_bits(u64.wrap(now - 56 + 8 * part)) }
+    invariant every i in slot..at { has_stamp(stamps, i, bees[end - 1 - i]) }
+    invariant every i in 0..min(slot, stamps.size) { stamps[i] == (old stamps)[i] }
+
+    spec shift = 56 - 8 * part
+    proof counting_a_byte(ticks, shift, 0)
     byte = Int((ticks >> (56 - 8 * part)) & 255)
     edit row = stamps[at..at + 8]
     ages = set_bits[byte]
     for k in 0..8 { row[k] = times[k].minus(S.low_bits(ages[k])) }
+    prove every k in 0..byte.count_ones() {
+      k < 8 and has_stamp(stamps, at + k, bees[end - 1 - at - k])
+    } by {
+      table_is_right(byte, k)
+      counting_a_byte(ticks, shift, ages[k])
+      history.time_of_bit(ticks, now, shift + ages[k])
+    }
+
     for k in 0..8 { times[k] = times[k].minus(S.low_bits(u64.wrap(-8))) }
     at += byte.count_ones()
   }
@@ -230,4 +269,36 @@ pub proof fn Stamps.age_is_exact(self, slot: Int, time: Int, now: Int) {
   prove u64.wrap(now) == u64.wrap(time) +% u64(now - time)
 
   age_survives_wrapping(u64.wrap(time), u64(now - time))
+}
+
+proof fn table_is_right(byte: Int, k: Int) {
+  spec bit = set_bits[byte][k]
+
+  require 0 <= byte < 256, 0 <= k < byte.count_ones(), k < 8
+
+  claim bit < 8 and (byte >> bit) & 1 == 1 and (byte >> bit).count_ones() == k + 1
+
+  cases byte
+}
+
+proof fn counting_a_byte(word: u64, shift: Int, bit: Int) {
+  spec byte = Int((word >> shift) & 255)
+  spec above = if shift == 56 { 0 } else { (word >> (shift + 8)).count_ones() }
+
+  require 0 <= shift <= 56, 0 <= bit < 8
+
+  claim (word >> (shift + bit)).count_ones() == above + (byte >> bit).count_ones()
+  claim (word >> (shift + bit)) & 1 == (byte >> bit) & 1
+  claim (word >> shift).count_ones() <= word.count_ones() and byte.count_ones() <= 8
+
+  spec rest = word >> shift
+  prove word >> (shift + bit) == rest >> bit by bits
+  prove above == (rest >> 8).count_ones() by {
+    prove if shift < 56 { word >> (shift + 8) == rest >> 8 } by bits
+  }
+
+  history.ones_split(word, shift)
+  history.ones_split(rest >> bit, 8 - bit)
+  prove (rest >> bit) >> (8 - bit) == rest >> 8 by bits
+  prove Int((rest >> bit) & history.low_bits(8 - bit)) == byte >> bit by bits
 }
