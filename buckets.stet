@@ -82,6 +82,11 @@ pub proof fn buckets_are_unbroken(kept: Kept, between: Int, place: Int, total: I
   claim level_of(kept, between, total) == level_of(kept, place, total)
 }
 
+// The pairs that `added` more bees make.
+pub spec fn new_pairs(added: Int, before: Int, total: Int) -> Int {
+  (added + (before & 1) - (total & 1)) >> 1
+}
+
 // Say that `added` bees have come since there were `before`, and that whole buckets may have left.
 // Then each head was a head before, or is one of the new bees, so no merge needs a stamp that has
 // been thrown away.
@@ -93,7 +98,7 @@ pub proof fn heads_were_heads(kept: Kept, place: Int, total: Int, added: Int, be
   claim is_head(kept, place - added, before)
 
   if not is_single(kept, place - added, before) {
-    pairs = (added + (before & 1) - (total & 1)) >> 1
+    pairs = new_pairs(added, before, total)
     heads_were_heads(kept, pair_of(place, total), total >> 1, pairs, before >> 1)
   }
 }
@@ -186,5 +191,77 @@ pub proof fn no_level_above(kept: Kept, level: Level, place: Int, total: Int) {
   if level > 0 and not is_single(kept, place, total) {
     halving(level, place, total)
     no_level_above(kept, level - 1, pair_of(place, total), total >> 1)
+  }
+}
+
+// The buckets that a level gains from `added` more bees.
+pub spec fn arrivals(level: Level, added: Int, before: Int, total: Int) -> Int {
+  (added + extra_below(level, before) - extra_below(level, total)) >> level
+}
+
+pub proof fn arrivals_above(level: Level, added: Int, before: Int, total: Int) {
+  spec above = arrivals(level + 1, added, before, total)
+
+  require level < 62
+
+  claim above == new_pairs(arrivals(level, added, before, total), before >> level, total >> level)
+  claim above == arrivals(level, new_pairs(added, before, total), before >> 1, total >> 1)
+
+  cases level
+}
+
+// A level's arrivals push its old buckets along by as many steps, unless those have all left.
+pub proof fn old_buckets_line_up(
+  kept: Kept,
+  level: Level,
+  step: Int,
+  added: Int,
+  before: Int,
+  total: Int,
+) {
+  spec place = place_of(level, step + arrivals(level, added, before, total), total)
+
+  require is_head(kept, total - added, before), level == 0 or step >= kept
+  decreases level
+
+  claim if place < total { place == place_of(level, step, before) + added }
+
+  if level > 0 {
+    arrivals_above(level - 1, added, before, total)
+    halving(level, step, before)
+    halving(level, step + arrivals(level, added, before, total), total)
+    old_buckets_line_up(
+      kept,
+      level - 1,
+      step,
+      new_pairs(added, before, total),
+      before >> 1,
+      total >> 1,
+    )
+    prove place_of(level - 1, step, before >> 1) >= kept by { cases level }
+  }
+}
+
+// From the first level that has no arrivals, each bucket stays in its slot.
+pub proof fn old_buckets_stay(
+  kept: Kept,
+  level: Level,
+  slot: Int,
+  added: Int,
+  before: Int,
+  total: Int,
+) {
+  spec place = head_at(kept, slot, total)
+
+  require is_head(kept, total - added, before), added >= 0 or total <= kept
+  require arrivals(level, added, before, total) <= 0, slot >= level * (kept + 1) + kept
+  decreases slot
+
+  claim if place < total { place == head_at(kept, slot, before) + added }
+
+  if total > kept and slot > 2 * kept {
+    if level > 0 { arrivals_above(level - 1, added, before, total) }
+    pairs = new_pairs(added, before, total)
+    old_buckets_stay(kept, max(level - 1, 0), slot - (kept + 1), pairs, before >> 1, total >> 1)
   }
 }

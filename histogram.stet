@@ -8,6 +8,7 @@
 // says which those are, so putting off the merges changes no answer.
 
 import ./accuracy { best_guess }
+import ./history { History }
 import ./layout { Count, Layout }
 import ./merging { spare_slots }
 import ./stamps { Stamps, stamp_bytes }
@@ -24,6 +25,9 @@ pub type Histogram {
   // others may hold anything.
   start: Size,
   end: Size,
+
+  // Every bee that has been added, and the time that ages are taken from.
+  pub readonly told: ProofOnly<History>,
 }
 
 pub fn Histogram.new(plan: Layout) -> Histogram {
@@ -34,6 +38,7 @@ pub fn Histogram.new(plan: Layout) -> Histogram {
     merged_bees: 0,
     start: plan.slots,
     end: plan.slots,
+    told: proof_only(History { now: 0, times: [] }),
   }
 }
 
@@ -98,7 +103,7 @@ inline fn Histogram.unmerged(self) -> Int { @end - @layout.slots }
 
 // Empties the inbox.
 simd fn Histogram.merge(edit self) {
-  merging.merge(edit @stamps, @layout, @unmerged(), @merged_bees, @bees)
+  merging.merge(edit @stamps, @layout, @unmerged(), @merged_bees, @bees, @told)
   @end = @layout.slots
   @merged_bees = @bees
   if @bees == 0 { @start = @end } else { _ = @find_oldest() }

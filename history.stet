@@ -15,6 +15,9 @@ pub spec fn History.after_silence(self, ticks: Int) -> History {
 // The true number of bees in the last `span` ticks.
 pub spec fn History.bees_in(self, span: Int) -> Int { @times.count(time => time > @now - span) }
 
+// When the bee of this rank passed. It means nothing if there's no such bee.
+pub spec fn History.time_of(self, rank: Int) -> Int { @times.get(rank) else 0 }
+
 // No bee is from the future, and no two share a tick.
 pub spec fn History.is_possible(self) -> Bool {
   (every rank in 0..@times.size { @times[rank] <= @now - rank })

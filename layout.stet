@@ -76,6 +76,12 @@ pub spec fn Layout.head_at(self, depth: Int, bees: Int) -> Int {
   buckets.head_at(@kept, depth + @shortfall, bees + @shortfall) - @shortfall
 }
 
+// The rank of the bee in a slot of the array, whose levels were laid out for `merged` bees, and
+// which has `unmerged` more after them.
+pub spec fn Layout.rank_in(self, slot: Int, merged: Int, unmerged: Int) -> Int {
+  @head_at(@slots - 1 - slot, merged) + unmerged
+}
+
 pub spec fn Layout.is_head(self, rank: Int, bees: Int) -> Bool { @head(rank, bees) == rank }
 
 type Kept = u32 where 1 <= it < 1 << 31

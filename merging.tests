@@ -20,7 +20,14 @@ test "a merge of any number of bees leaves each bucket's newest in its slot" {
     var bees = 0
     while bees + unmerged <= plan.window {
       for i in 0..unmerged { slots[plan.slots + i] = u32(bees + i + 1) }
-      merge_levels(edit slots, plan, unmerged, bees, bees + unmerged)
+      merge_levels(
+        edit slots,
+        plan,
+        unmerged,
+        bees,
+        bees + unmerged,
+        proof_only(History { now: 0, times: [] }),
+      )
       bees += unmerged
       for depth in 0..=plan.depth_of(bees - 1, bees) {
         expect slots[plan.slots - 1 - depth] == bees - plan.rank_at(depth, bees)
