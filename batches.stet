@@ -2,6 +2,7 @@
 // shift and an add, with no branch on whether a bee passed.
 
 import ./histogram { Histogram }
+import ./history { History }
 import ./layout { Layout }
 
 const max_batch = 63
@@ -32,9 +33,14 @@ pub type Past {
 
   // A batch ends before any bucket leaves, so an estimate never has to drop one.
   batch_size: BatchSize = 0,
+
+  // Every tick up to that time.
+  told: ProofOnly<History>,
 }
 
-pub fn Past.new(plan: Layout, time: u64 = 0) -> Past { Past { histogram: Histogram(plan), time } }
+pub fn Past.new(plan: Layout, time: u64 = 0) -> Past {
+  Past { histogram: Histogram(plan), time, told: proof_only(History { now: time, times: [] }) }
+}
 
 // Returns the batch after one more tick.
 pub inline fn Past.tick(edit self, batch: Batch, bee: Bool) -> Batch {
@@ -57,7 +63,7 @@ pub inline fn Past.estimate(self, batch: Batch, span: Int) -> Int {
   } else if span == @histogram.layout.window {
     waiting + @histogram.bees
   } else {
-    waiting + @histogram.bees_within(span - ticks, @time)
+    waiting + @histogram.bees_within(span - ticks, @time, @told)
   }
 
   @histogram.guess(found, waiting)
@@ -65,7 +71,7 @@ pub inline fn Past.estimate(self, batch: Batch, span: Int) -> Int {
 
 simd fn Past.next_batch(edit self, full: Batch) -> Batch {
   @end_batch(full, @batch_size)
-  if @safe_ticks == 0 { @safe_ticks = 1 + @histogram.sweep(@time, 1) }
+  if @safe_ticks == 0 { @safe_ticks = 1 + @histogram.sweep(@time, 1, @told) }
   @start_batch()
 }
 
@@ -74,7 +80,7 @@ simd fn Past.skip_batches(edit self, batch: Batch, ticks: Int) -> Batch {
   @safe_ticks = if ticks <= @safe_ticks {
     @safe_ticks - ticks
   } else {
-    @histogram.sweep(@time, ticks)
+    @histogram.sweep(@time, ticks, @told)
   }
 
   @time = @time +% u64(ticks)
@@ -87,7 +93,7 @@ inline fn Past.end_batch(edit self, batch: Batch, ticks: BatchSize) {
   @time = @time +% u64(ticks)
   @last_ticks = (@last_ticks <<% ticks) | bees
   @safe_ticks -= ticks
-  if bees != 0 { @histogram.add_bees(bees, @time) }
+  if bees != 0 { @histogram.add_bees(bees, @time, @told) }
 }
 
 inline fn Past.start_batch(edit self) -> Batch {

@@ -7,10 +7,12 @@
 // array has stamps that those merges would have dropped, but it has every bucket's too. The layout
 // says which those are, so putting off the merges changes no answer.
 
+part proofs/histogram
+
 import ./accuracy { best_guess }
-import ./history { History }
+import ./history { History, times_in }
 import ./layout { Count, Layout }
-import ./merging { spare_slots }
+import ./merging { has_stamps, spare_slots }
 import ./stamps { Stamps, stamp_bytes }
 
 pub type Histogram {
@@ -25,12 +27,53 @@ pub type Histogram {
   // others may hold anything.
   start: Size,
   end: Size,
+}
 
-  // Every bee that has been added, and the time that ages are taken from.
-  pub readonly told: ProofOnly<History>,
+// Whether the fields are right for the bees that have been added.
+pub spec fn Histogram.is_valid(self, told: History) -> Bool {
+  @has_buckets(told) and @start <= @end and @rank_in(@start) < @bees and every rank in 0..@bees {
+    if @layout.is_head(rank, @bees) { @slot_of(rank) >= @start }
+  }
+}
+
+// The same, whatever `start` is. Only whole buckets leave, so the bees that were there at the last
+// merge still end where one of its buckets did.
+spec fn Histogram.has_buckets(self, told: History) -> Bool {
+  unmerged = @end - @layout.slots
+  @stamps.size() == slots_for(@layout)
+    and @stamps.period() >= @layout.window
+    and 0 <= unmerged <= inbox_size(@layout)
+    and @bees <= min(told.times.size, @layout.most_bees())
+    and @bees - unmerged <= @merged_bees <= @layout.most_bees()
+    and @layout.is_head(@bees - unmerged, @merged_bees)
+    and has_stamps(@stamps, @layout, told, @merged_bees, unmerged, @bees)
+}
+
+spec fn Histogram.rank_in(self, slot: Int) -> Int {
+  @layout.rank_in(slot, @merged_bees, @end - @layout.slots)
+}
+
+spec fn Histogram.slot_of(self, rank: Int) -> Int {
+  @layout.slots - 1 - @layout.depth(rank - (@end - @layout.slots), @merged_bees)
+}
+
+// The time in the `start` slot. No bucket's is older.
+pub spec fn Histogram.oldest_time(self, told: History) -> Int { told.time_of(@rank_in(@start)) }
+
+// Whether every bucket is still in the window at this time.
+pub spec fn Histogram.lasts_until(self, told: History, time: Int) -> Bool {
+  @bees == 0 or @oldest_time(told) > time - @layout.window
+}
+
+// Whether every bee that has been dropped is out of the window at this time.
+pub spec fn Histogram.is_complete_at(self, told: History, time: Int) -> Bool {
+  @bees == told.times.size or told.time_of(@bees) <= time - @layout.window
 }
 
 pub fn Histogram.new(plan: Layout) -> Histogram {
+  claim result.layout == plan and result.bees == 0
+  claim result.is_valid(History { now: 0, times: [] })
+
   Histogram {
     layout: plan,
     stamps: Stamps(slots_for(plan), plan.window),
@@ -38,7 +81,6 @@ pub fn Histogram.new(plan: Layout) -> Histogram {
     merged_bees: 0,
     start: plan.slots,
     end: plan.slots,
-    told: proof_only(History { now: 0, times: [] }),
   }
 }
 
@@ -51,17 +93,41 @@ fn slots_for(plan: Layout) -> Size { plan.slots + inbox_size(plan) + spare_slots
 inline fn inbox_size(plan: Layout) -> Size { max(112, plan.slots / 16) }
 
 // Adds a bee for each set bit. Bit 0 is for `now`, bit 1 for the tick before, and so on.
-pub inline fn Histogram.add_bees(edit self, ticks: u64, now: u64) {
+pub inline fn Histogram.add_bees(edit self, ticks: u64, now: u64, told: ProofOnly<History>) {
+  spec next = told.with_bees(ticks)
+  spec oldest = if old @bees > 0 {
+    (old self).oldest_time(told)
+  } else {
+    next.time_of(ticks.count_ones() - 1)
+  }
+
+  proved require @is_valid(told), now == u64.wrap(told.now), ticks != 0
+  proved require told.is_possible(), next.is_possible(), oldest > told.now - @layout.window
+  claim @layout == old @layout and @bees == old @bees + ticks.count_ones()
+  claim @is_valid(next) and @oldest_time(next) >= oldest
+
   count = ticks.count_ones()
-  if @unmerged() + count > inbox_size(@layout) { @merge() }
+  if @unmerged() + count > inbox_size(@layout) { @merge(told) }
+  spec was = self
   @stamps.set_each(@end, ticks, now)
   @end += count
   @bees += count
+  proof adding_keeps_buckets(was, self, told, ticks)
 }
 
 // Counts the bees back to the oldest stamp in a span. Any others in the span share its bucket.
-pub inline fn Histogram.bees_within(self, span: Int, now: u64) -> Int {
-  slot = @stamps.first_within(@start, @end, now, u64(span - 1)) else return 0
+pub inline fn Histogram.bees_within(self, span: Int, now: u64, told: ProofOnly<History>) -> Int {
+  proved require @is_valid(told), told.is_possible(), @lasts_until(told, told.now)
+  proved require now == u64.wrap(told.now), 1 <= span <= @layout.window
+  claim 0 <= result <= @bees and (result == 0 or told.time_of(result - 1) > told.now - span)
+  claim every rank in result..@bees {
+    if @layout.is_head(rank, @bees) { told.time_of(rank) <= told.now - span }
+  }
+
+  proof @ages_are_exact(told)
+  found = @stamps.first_within(@start, @end, now, u64(span - 1))
+  proof @heads_before(told, found else @end, span)
+  slot = found else return 0
   @layout.rank_at(@layout.slots - 1 - slot, @merged_bees) + (@unmerged() + 1)
 }
 
@@ -77,13 +143,26 @@ pub inline fn Histogram.guess(self, found: Int, waiting: Int) -> Int {
 // Drops the buckets that leave the window in the next `ticks`, and returns how many ticks after
 // those are sure to drop none. This has to come before the clock moves, since an age that's outside
 // the window may have wrapped.
-pub inline fn Histogram.sweep(edit self, now: u64, ticks: Int) -> Int {
+pub inline fn Histogram.sweep(edit self, now: u64, ticks: Int, told: ProofOnly<History>) -> Int {
+  spec later = told.now + ticks
+
+  proved require @is_valid(told), told.is_possible(), now == u64.wrap(told.now), ticks >= 0
+  proved require @lasts_until(told, told.now), @is_complete_at(told, later)
+  claim @layout == old @layout and @bees <= old @bees and 0 <= result < @layout.window
+  claim @is_valid(told) and @is_complete_at(told, later) and @lasts_until(told, later + result)
+
+  proof if @bees > 0 { @oldest_is_stored(told) }
   while @bees > 0 {
     decreases @bees
+    invariant @layout == old @layout and @bees <= old @bees
+    invariant @has_buckets(told) and @is_complete_at(told, later)
+    invariant @bees == 0 or told.time_of(@layout.head(@bees - 1, @bees)) > told.now - @layout.window
 
-    newer = @find_oldest()
+    newer = @find_oldest(told)
+    proof @stamps.age_is_exact(@start, told.time_of(newer), told.now)
     ticks_left = @layout.window - @stamps.age(@start, now)
     if ticks_left > ticks { return ticks_left - ticks - 1 }
+    proof @layout.head_of_bucket(newer - 1, newer)
     @bees = newer
   }
 
@@ -92,8 +171,14 @@ pub inline fn Histogram.sweep(edit self, now: u64, ticks: Int) -> Int {
 }
 
 // Points `start` at the oldest bucket's stamp, and returns how many bees are in the other buckets.
-inline fn Histogram.find_oldest(edit self) -> Count {
+inline fn Histogram.find_oldest(edit self, told: ProofOnly<History>) -> Count {
+  proved require @has_buckets(told), @bees > 0
+  claim self == Histogram { ..old self, start: @start } and @is_valid(told)
+  claim result == @layout.head(@bees - 1, @bees) and result == @rank_in(@start) and @start < @end
+  claim @layout.is_head(result - (@end - @layout.slots), @merged_bees)
+
   newer = @layout.bucket_of(@bees - 1, @bees).newer
+  proof @oldest_is_deepest(told)
   depth = @layout.depth_of(newer - @unmerged(), @merged_bees)
   @start = @layout.slots - 1 - depth
   newer
@@ -102,9 +187,17 @@ inline fn Histogram.find_oldest(edit self) -> Count {
 inline fn Histogram.unmerged(self) -> Int { @end - @layout.slots }
 
 // Empties the inbox.
-simd fn Histogram.merge(edit self) {
-  merging.merge(edit @stamps, @layout, @unmerged(), @merged_bees, @bees, @told)
+simd fn Histogram.merge(edit self, told: ProofOnly<History>) {
+  // A merge may move every stamp, so it has to wait for bees in proportion to the slots.
+  proved require 40 * (@end - @layout.slots) >= @layout.slots
+  proved require @is_valid(told), told.is_possible()
+  claim @layout == old @layout and @bees == old @bees and @end == @layout.slots
+  claim @is_valid(told) and (@bees == 0 or @oldest_time(told) >= (old self).oldest_time(told))
+
+  proof if @bees > 0 { @oldest_is_stored(told) }
+  proof @layout.count_is_head(@bees)
+  merging.merge(edit @stamps, @layout, @unmerged(), @merged_bees, @bees, told)
   @end = @layout.slots
   @merged_bees = @bees
-  if @bees == 0 { @start = @end } else { _ = @find_oldest() }
+  if @bees == 0 { @start = @end } else { _ = @find_oldest(told) }
 }

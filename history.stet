@@ -12,6 +12,11 @@ pub spec fn History.after_silence(self, ticks: Int) -> History {
   History { now: @now + ticks, times: @times }
 }
 
+// Adds bees to the latest ticks, where bit n is for n ticks before now.
+pub spec fn History.with_bees(self, word: u64) -> History {
+  History { now: @now, times: times_in(word, @now) + @times }
+}
+
 // The true number of bees in the last `span` ticks.
 pub spec fn History.bees_in(self, span: Int) -> Int { @times.count(time => time > @now - span) }
 
@@ -77,4 +82,18 @@ pub proof fn ones_split(word: u64, at: Int) {
 
 proof fn ones_by_halving(word: u64) {
   claim word.count_ones() == (word >> 1).count_ones() + (word & 1) by bits
+}
+
+pub proof fn times_move_with_now(word: u64, now: Int, other: Int) {
+  decreases word
+
+  claim every rank in 0..word.count_ones() {
+    times_in(word, now)[rank] == times_in(word, other)[rank] + now - other
+  }
+
+  if word != 0 {
+    times_move_with_now(word >> 1, now - 1, other - 1)
+    unfold times_in(word, now)
+    unfold times_in(word, other)
+  }
 }

@@ -59,6 +59,9 @@ pub spec fn is_sized(window: Window, one_in: OneIn, levels: Int, slots: Int) -> 
     and slots - 1 + shortfall == top * (kept + 1) + (oldest >> top)
 }
 
+// The oldest bucket's head is in the window, though its other bees may not be.
+pub spec fn Layout.most_bees(self) -> Int { @window - 1 + (1 << (@levels - 1)) }
+
 // These are the definitions in buckets.stet, for ranks and depths.
 pub spec fn Layout.head(self, rank: Int, bees: Int) -> Int {
   buckets.head_of(@kept, rank + @shortfall, bees + @shortfall) - @shortfall

@@ -302,3 +302,12 @@ proof fn counting_a_byte(word: u64, shift: Int, bit: Int) {
   prove (rest >> bit) >> (8 - bit) == rest >> 8 by bits
   prove Int((rest >> bit) & history.low_bits(8 - bit)) == byte >> bit by bits
 }
+
+// Times that are a whole turn of the clock apart have the same stamp.
+pub proof fn Stamps.has_wrapped(self, slot: Int, now: Int, age: Int) {
+  require @has(slot, u64.wrap(now) - age)
+
+  claim @has(slot, now - age)
+
+  prove u64.wrap(u64.wrap(now) - age) == u64.wrap(now - age)
+}

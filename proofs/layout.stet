@@ -69,6 +69,65 @@ proof fn head_by_masking(level: Level, place: Int, total: Int) {
   cases level
 }
 
+// Every bucket has a slot, however many bees there are in the window.
+pub proof fn Layout.bucket_fits(self, rank: Int, bees: Int) {
+  require rank < bees <= @most_bees()
+
+  claim @depth(rank, bees) < @slots and @level(rank, bees) < @levels
+
+  spec top = @levels - 1
+  spec oldest = @window - 1 + @shortfall
+  prove (bees + @shortfall) >> top <= (oldest >> top) + 1 by { cases top }
+  buckets.no_level_above(@kept, top, rank + @shortfall, bees + @shortfall)
+  if top > 0 { buckets.level_above(top - 1, 0, oldest) }
+}
+
+// These restate buckets.stet's lemmas for ranks and depths.
+pub proof fn Layout.head_of_bucket(self, rank: Int, bees: Int) {
+  spec head = @head(rank, bees)
+
+  claim @is_head(head, bees) and @head_at(@depth(rank, bees), bees) == head
+  claim min(rank, 0) <= head <= rank < head + (1 << @level(rank, bees))
+
+  buckets.slot_leads_to_head(@kept, rank + @shortfall, bees + @shortfall)
+  buckets.bucket_has_room(@kept, rank + @shortfall, bees + @shortfall)
+  @same_bucket(head, rank, bees)
+}
+
+pub proof fn Layout.same_bucket(self, between: Int, rank: Int, bees: Int) {
+  require @head(rank, bees) <= between <= rank
+
+  claim @head(between, bees) == @head(rank, bees) and @level(between, bees) == @level(rank, bees)
+
+  buckets.buckets_are_unbroken(@kept, between + @shortfall, rank + @shortfall, bees + @shortfall)
+}
+
+pub proof fn Layout.heads_were_heads(self, rank: Int, bees: Int, added: Int, before: Int) {
+  require added >= 0, @is_head(bees - added, before) or bees - added == before
+  require rank <= bees, @is_head(rank, bees)
+
+  claim @is_head(rank - added, before)
+
+  @count_is_head(before)
+  buckets.heads_were_heads(@kept, rank + @shortfall, bees + @shortfall, added, before + @shortfall)
+}
+
+pub proof fn Layout.count_is_head(self, bees: Int) {
+  claim @is_head(bees, bees)
+
+  buckets.total_is_head(@kept, bees + @shortfall)
+}
+
+pub proof fn Layout.in_order(self, newer: Int, older: Int, bees: Int) {
+  require newer <= older
+
+  claim @head_at(newer, bees) <= @head_at(older, bees)
+  claim @depth(newer, bees) <= @depth(older, bees)
+
+  buckets.slots_are_in_order(@kept, newer + @shortfall, older + @shortfall, bees + @shortfall)
+  buckets.places_are_in_order(@kept, newer + @shortfall, older + @shortfall, bees + @shortfall)
+}
+
 // Doubling the window adds at most one size of bucket.
 pub proof fn doubling_adds_one_level(short: Layout, long: Layout) {
   require short.one_in == long.one_in, long.window <= 2 * short.window

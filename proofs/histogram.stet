@@ -1,0 +1,172 @@
+// The lemmas behind histogram.stet's claims.
+
+part of histogram
+
+// Each bucket's head has a slot, even if the merges that make that bucket are still to come.
+proof fn Histogram.head_has_slot(self, told: History, rank: Int) {
+  spec unmerged = @end - @layout.slots
+
+  require @has_buckets(told), 0 <= rank < @bees, @layout.is_head(rank, @bees)
+
+  claim 0 <= @slot_of(rank) < @end and @rank_in(@slot_of(rank)) == rank
+  claim @layout.is_head(rank - unmerged, @merged_bees)
+
+  @layout.heads_were_heads(rank, @bees, unmerged, @merged_bees)
+  @layout.head_of_bucket(rank - unmerged, @merged_bees)
+  @layout.bucket_fits(rank - unmerged, @merged_bees)
+}
+
+proof fn Histogram.ranks_are_in_order(self, first: Int, last: Int) {
+  require first <= last
+
+  claim @rank_in(first) >= @rank_in(last)
+
+  @layout.in_order(@layout.slots - 1 - last, @layout.slots - 1 - first, @merged_bees)
+}
+
+// No bucket's head is older than the bee in the `start` slot.
+pub proof fn Histogram.head_is_stored(self, told: History, rank: Int) {
+  require @is_valid(told), told.is_possible(), 0 <= rank < @bees, @layout.is_head(rank, @bees)
+
+  claim rank <= @rank_in(@start) and told.time_of(rank) >= @oldest_time(told)
+
+  @head_has_slot(told, rank)
+  @ranks_are_in_order(@start, @slot_of(rank))
+}
+
+proof fn Histogram.oldest_is_stored(self, told: History) {
+  spec oldest = @layout.head(@bees - 1, @bees)
+
+  require @is_valid(told), told.is_possible(), @bees > 0
+
+  claim 0 <= oldest <= @rank_in(@start) and told.time_of(oldest) >= @oldest_time(told)
+
+  @layout.head_of_bucket(@bees - 1, @bees)
+  @head_is_stored(told, oldest)
+}
+
+proof fn Histogram.oldest_is_deepest(self, told: History) {
+  spec unmerged = @end - @layout.slots
+  spec oldest = @layout.head(@bees - 1, @bees)
+
+  require @has_buckets(told), @bees > 0
+
+  claim 0 <= oldest < @bees
+    and 0 <= @slot_of(oldest) < @end
+    and @rank_in(@slot_of(oldest)) == oldest
+  claim @layout.is_head(oldest - unmerged, @merged_bees)
+  claim every rank in 0..@bees {
+    if @layout.is_head(rank, @bees) { @slot_of(rank) >= @slot_of(oldest) }
+  } by {
+    if rank > oldest {
+      @layout.same_bucket(rank, @bees - 1, @bees)
+    } else {
+      @layout.in_order(rank - unmerged, oldest - unmerged, @merged_bees)
+    }
+  }
+
+  @layout.head_of_bucket(@bees - 1, @bees)
+  @head_has_slot(told, oldest)
+}
+
+// No stamp from `start` on is old enough to have wrapped, so they're in order of age.
+proof fn Histogram.ages_are_exact(self, told: History) {
+  spec now = u64.wrap(told.now)
+
+  require @is_valid(told), told.is_possible(), @lasts_until(told, told.now)
+
+  claim every slot in @start..@end {
+    0 <= @rank_in(slot) < @bees
+      and @stamps.shown_age(slot, now) == told.now - told.time_of(@rank_in(slot))
+  } by {
+    @age_is_exact(told, slot)
+  }
+
+  claim every older in @start..@end, newer in older..@end {
+    @stamps.shown_age(older, now) >= @stamps.shown_age(newer, now)
+  } by {
+    @age_is_exact(told, older)
+    @age_is_exact(told, newer)
+    @ranks_are_in_order(older, newer)
+  }
+}
+
+proof fn Histogram.age_is_exact(self, told: History, slot: Int) {
+  spec time = told.time_of(@rank_in(slot))
+
+  require @is_valid(told), told.is_possible(), @lasts_until(told, told.now), @start <= slot < @end
+
+  claim 0 <= @rank_in(slot) < @bees
+    and @stamps.shown_age(slot, u64.wrap(told.now)) == told.now - time
+
+  @ranks_are_in_order(@start, slot)
+  prove 0 <= @rank_in(slot) < @bees and @oldest_time(told) <= time <= told.now
+  @stamps.age_is_exact(slot, time, told.now)
+}
+
+// If the slots before `first` are out of a span, then so is each head that's older than its bee.
+proof fn Histogram.heads_before(self, told: History, first: Int, span: Int) {
+  require @is_valid(told), @start <= first <= @end
+  require every slot in @start..first { told.time_of(@rank_in(slot)) <= told.now - span }
+
+  claim @rank_in(first) >= -1 and (first < @end or @rank_in(first) == -1)
+  claim every rank in max(@rank_in(first) + 1, 0)..@bees {
+    if @layout.is_head(rank, @bees) { told.time_of(rank) <= told.now - span }
+  } by {
+    @head_has_slot(told, rank)
+    if @slot_of(rank) >= first { @ranks_are_in_order(first, @slot_of(rank)) }
+  }
+}
+
+proof fn adding_keeps_buckets(was: Histogram, now: Histogram, told: History, ticks: u64) {
+  spec count = ticks.count_ones()
+  spec next = told.with_bees(ticks)
+  spec plan = was.layout
+  spec oldest = if was.bees > 0 { was.oldest_time(told) } else { next.time_of(count - 1) }
+
+  require was.is_valid(told), told.is_possible(), next.is_possible(), count > 0
+  require oldest > told.now - plan.window
+  require now.layout == plan, now.merged_bees == was.merged_bees, now.start == was.start
+  require now.bees == was.bees + count, now.end == was.end + count
+  require now.end - plan.slots <= inbox_size(plan)
+  require now.stamps.size() == was.stamps.size(), now.stamps.period() == was.stamps.period()
+  require every slot in 0..was.end { now.stamps.value(slot) == was.stamps.value(slot) }
+  require every slot in was.end..now.end {
+    now.stamps.has(slot, times_in(ticks, u64.wrap(told.now))[now.end - 1 - slot])
+  }
+
+  claim now.is_valid(next) and now.oldest_time(next) == oldest
+
+  // The oldest bucket's head is still in the window, which has no more bees than ticks.
+  prove now.rank_in(now.start) == was.rank_in(was.start) + count
+  prove was.rank_in(was.start) >= -1
+  if was.bees > 0 {
+    was.oldest_is_stored(told)
+    plan.head_of_bucket(was.bees - 1, was.bees)
+    plan.bucket_fits(was.bees - 1, was.bees)
+  }
+
+  prove now.oldest_time(next) == oldest
+  prove now.rank_in(now.start) < plan.window
+  prove now.bees <= plan.most_bees()
+
+  history.times_move_with_now(ticks, told.now, u64.wrap(told.now))
+  prove every slot in 0..now.end {
+    now.rank_in(slot) >= now.bees or now.stamps.has(slot, next.time_of(now.rank_in(slot)))
+  } by {
+    if slot < was.end {
+      prove 0 <= was.rank_in(slot) == now.rank_in(slot) - count
+      prove next.time_of(now.rank_in(slot)) == told.time_of(was.rank_in(slot))
+    } else {
+      prove now.rank_in(slot) == now.end - 1 - slot
+      now.stamps.has_wrapped(slot, told.now, told.now - next.time_of(now.rank_in(slot)))
+    }
+  }
+
+  prove every rank in 0..now.bees {
+    if plan.is_head(rank, now.bees) { now.slot_of(rank) >= now.start }
+  } by {
+    plan.heads_were_heads(rank, now.bees, count, was.bees)
+    prove now.slot_of(rank) == was.slot_of(rank - count)
+  }
+}
