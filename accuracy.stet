@@ -1,6 +1,12 @@
 // The guess at the edge of a span, and the proof that the layout keeps enough buckets for it.
 
-import ./layout { Level, OneIn, buckets_kept }
+import ./buckets
+import ./layout { Layout, Level, OneIn, buckets_kept }
+
+// Whether an estimate is off by at most one bee in `one_in`, and is zero only if that's right.
+pub spec fn is_close(estimate: Int, exact: Int, one_in: Int) -> Bool {
+  (estimate - exact).abs() * one_in <= exact and (estimate == 0) == (exact == 0)
+}
 
 // Takes the total of the buckets whose newest bees are in a span. Only the oldest of those can also
 // have bees from before the span, so this guesses that half of that bucket does.
@@ -31,4 +37,52 @@ pub spec fn bees_kept_below(level: Level, one_in: OneIn) -> Int {
 
   if level == 0 { return 0 }
   bees_kept_below(level - 1, one_in) + buckets_kept(level - 1, one_in) * (1 << (level - 1))
+}
+
+// The layout does give each smaller size the buckets that it keeps.
+pub proof fn levels_below_are_kept(plan: Layout, rank: Int, bees: Int) {
+  spec level = plan.level(rank, bees)
+
+  require 0 <= rank < bees <= Int.max_value()
+
+  claim level <= 62 and plan.head(rank, bees) >= bees_kept_below(level, plan.one_in)
+
+  buckets.bucket_has_room(plan.kept, rank + plan.shortfall, bees + plan.shortfall)
+  buckets.head_follows_kept(plan.kept, rank + plan.shortfall, bees + plan.shortfall)
+  prove level <= 62
+  kept_bees_double(plan, level)
+}
+
+proof fn kept_bees_double(plan: Layout, level: Level) {
+  decreases level
+
+  claim level == 0 or bees_kept_below(level, plan.one_in) == (plan.kept << level) - plan.shortfall
+
+  if level > 0 { kept_bees_double(plan, level - 1) }
+}
+
+// The guess for one bee of a bucket is right for any count that ends in that bucket.
+pub proof fn guess_covers_bucket(plan: Layout, found: Int, exact: Int, bees: Int) {
+  spec head = plan.head(found - 1, bees)
+  spec size = 1 << plan.level(found - 1, bees)
+
+  require 0 <= found <= bees <= Int.max_value(), plan.is_in_one_bucket(found, exact, bees)
+
+  claim if found <= plan.one_in { found == exact }
+  claim if found > 0 { is_close(head + size - size / 2, exact, plan.one_in) }
+
+  prove plan.is_head(0, bees) and (found == 0) == (exact == 0)
+  if found > 0 {
+    plan.head_of_bucket(found - 1, bees)
+    plan.head_of_bucket(exact - 1, bees)
+    if found <= exact {
+      plan.same_bucket(found - 1, exact - 1, bees)
+    } else {
+      plan.same_bucket(exact - 1, found - 1, bees)
+    }
+
+    buckets.bucket_has_room(plan.kept, found - 1 + plan.shortfall, bees + plan.shortfall)
+    levels_below_are_kept(plan, found - 1, bees)
+    guess_is_close(plan.one_in, plan.level(found - 1, bees), head, exact - head)
+  }
 }

@@ -1,6 +1,9 @@
 // Collects ticks in a word, and gives them to the histogram a batch at a time. A tick is then a
 // shift and an add, with no branch on whether a bee passed.
 
+part proofs/batches
+
+import ./accuracy { is_close }
 import ./histogram { Histogram }
 import ./history { History }
 import ./layout { Layout }
@@ -38,24 +41,76 @@ pub type Past {
   told: ProofOnly<History>,
 }
 
+// Whether the fields and the batch are right for the ticks so far.
+pub spec fn Past.is_valid(self, batch: Batch) -> Bool {
+  @is_settled() and @has_batch(batch) and @histogram.is_complete_at(@told, @history(batch).now)
+}
+
+spec fn Past.is_settled(self) -> Bool {
+  @told.is_possible()
+    and @told.ends_with(@last_ticks)
+    and @time == u64.wrap(@told.now)
+    and 0 <= @safe_ticks <= @histogram.layout.window
+    and @histogram.is_valid(@told)
+    and @histogram.lasts_until(@told, @told.now + @safe_ticks)
+}
+
+spec fn Past.has_batch(self, batch: Batch) -> Bool {
+  batch.leading_zeros() <= @batch_size <= @safe_ticks
+    and batch >> @ticks_of(batch) == no_batch >> @batch_size
+}
+
+spec fn Past.ticks_of(self, batch: Batch) -> Int { max(@batch_size - batch.leading_zeros(), 0) }
+
+// Every tick so far, including the batch's.
+pub spec fn Past.history(self, batch: Batch) -> History {
+  ticks = @ticks_of(batch)
+  @told.after_batch(batch & history.low_bits(ticks), ticks)
+}
+
 pub fn Past.new(plan: Layout, time: u64 = 0) -> Past {
+  claim result.histogram.layout == plan and result.is_valid(no_batch)
+  claim result.history(no_batch).times.size == 0
+
   Past { histogram: Histogram(plan), time, told: proof_only(History { now: time, times: [] }) }
 }
 
 // Returns the batch after one more tick.
 pub inline fn Past.tick(edit self, batch: Batch, bee: Bool) -> Batch {
-  if batch < no_batch { return batch * 2 + u64(bee) }
+  proved require @is_valid(batch)
+  claim @is_valid(result) and @histogram.layout == old @histogram.layout
+  claim @history(result) == (old self).history(batch).after_tick(bee)
 
-  @next_batch(batch) * 2 + u64(bee)
+  if batch < no_batch {
+    proof @tick_fits(batch, bee)
+    return batch * 2 + u64(bee)
+  }
+
+  empty = @next_batch(batch)
+  proof @tick_fits(empty, bee)
+  empty * 2 + u64(bee)
 }
 
 // Returns the batch after some silent ticks.
 pub inline fn Past.skip(edit self, batch: Batch, ticks: Int) -> Batch {
+  proved require @is_valid(batch), ticks >= 0
+  claim @is_valid(result) and @histogram.layout == old @histogram.layout
+  claim @history(result) == (old self).history(batch).after_silence(ticks)
+
+  proof if ticks <= batch.leading_zeros() { @silence_fits(batch, ticks) }
   if ticks <= batch.leading_zeros() { batch << ticks } else { @skip_batches(batch, ticks) }
 }
 
 // Estimates the bees in a span that's within the window.
 pub inline fn Past.estimate(self, batch: Batch, span: Int) -> Int {
+  spec exact = @history(batch).bees_in(span)
+
+  proved require @is_valid(batch), 0 <= span <= @histogram.layout.window
+  claim is_close(result, exact, @histogram.layout.one_in)
+  claim exact <= span and if exact <= @histogram.layout.one_in { result == exact }
+
+  proof @batch_is_recorded(batch)
+  proof @span_is_in_buckets(batch, span)
   waiting = batch.count_ones() - 1
   ticks = @ticks_in(batch)
   found = if span <= max_batch {
@@ -66,16 +121,26 @@ pub inline fn Past.estimate(self, batch: Batch, span: Int) -> Int {
     waiting + @histogram.bees_within(span - ticks, @time, @told)
   }
 
-  @histogram.guess(found, waiting)
+  proof if span > max_batch { @edge_is_found(batch, span, found) }
+  @histogram.guess(found, waiting, proof_only(exact))
 }
 
 simd fn Past.next_batch(edit self, full: Batch) -> Batch {
+  proved require @is_valid(full), full >= no_batch
+  claim @is_settled() and @has_batch(result) and result < no_batch
+  claim @histogram.is_complete_at(@told, @history(result).now + 1)
+  claim @history(result) == (old self).history(full) and @histogram.layout == old @histogram.layout
+
   @end_batch(full, @batch_size)
   if @safe_ticks == 0 { @safe_ticks = 1 + @histogram.sweep(@time, 1, @told) }
   @start_batch()
 }
 
 simd fn Past.skip_batches(edit self, batch: Batch, ticks: Int) -> Batch {
+  proved require @is_valid(batch), ticks >= 0
+  claim @is_valid(result) and @histogram.layout == old @histogram.layout
+  claim @history(result) == (old self).history(batch).after_silence(ticks)
+
   @end_batch(batch, @ticks_in(batch))
   @safe_ticks = if ticks <= @safe_ticks {
     @safe_ticks - ticks
@@ -83,20 +148,38 @@ simd fn Past.skip_batches(edit self, batch: Batch, ticks: Int) -> Batch {
     @histogram.sweep(@time, ticks, @told)
   }
 
+  proof @told.silence_is_recorded(@last_ticks, ticks)
+  proof @histogram.only_times_matter(@told, @told.after_silence(ticks))
+  @told = proof_only(@told.after_silence(ticks))
   @time = @time +% u64(ticks)
   @last_ticks = if ticks < 64 { @last_ticks <<% ticks } else { 0 }
   @start_batch()
 }
 
 inline fn Past.end_batch(edit self, batch: Batch, ticks: BatchSize) {
+  proved require @is_valid(batch), ticks == @ticks_of(batch)
+  claim @is_settled() and @histogram.is_complete_at(@told, @told.now)
+  claim @told == (old self).history(batch) and @histogram.layout == old @histogram.layout
+
+  proof @batch_is_ready(batch)
   bees = batch & low_bits(ticks)
   @time = @time +% u64(ticks)
   @last_ticks = (@last_ticks <<% ticks) | bees
   @safe_ticks -= ticks
-  if bees != 0 { @histogram.add_bees(bees, @time, @told) }
+  if bees != 0 {
+    @histogram.add_bees(bees, @time, proof_only(@told.after_silence(ticks)))
+  }
+
+  proof batch_is_added(old self, self, batch)
+  @told = proof_only(@told.after_batch(bees, ticks))
 }
 
 inline fn Past.start_batch(edit self) -> Batch {
+  proved require @safe_ticks >= 0
+  claim self == Past { ..old self, batch_size: @batch_size }
+  claim @has_batch(result) and @history(result) == @told and (@safe_ticks == 0 or result < no_batch)
+
+  proof empty_batch(min(@safe_ticks, max_batch))
   @batch_size = u8(min(@safe_ticks, max_batch))
   no_batch >> @batch_size
 }

@@ -8,6 +8,7 @@ pub module
 
 import ./batches { Batch, Past, no_batch }
 import ./histogram
+import ./history
 import ./layout { Layout, Window, one_in_for }
 
 pub type SetupError = bad_window(Int) | bad_error(F64) | too_precise
@@ -31,11 +32,36 @@ BadSpan is Shown {
   }
 }
 
+// Every tick that a counter has been given. It's only for claims, and is never stored.
+pub type History = history.History
+
 pub type Counter { batch: Batch, past: Past }
+  claim @past.is_valid(@batch)
+  claim every method {
+    @window() == (old self).window() and @one_in() == (old self).one_in()
+  }
+
+pub spec fn Counter.history(self) -> History { @past.history(@batch) }
+
+// An estimate may be off by one bee in this many.
+pub spec fn Counter.one_in(self) -> Int { @past.histogram.layout.one_in }
 
 // Makes a counter for spans of up to `window` ticks. The error is relative, so 0.05 means 5%. All
 // of the counter's memory is allocated here.
 pub fn Counter.new(window: Int, error: F64) -> Counter fails SetupError {
+  claim if succeeds {
+    result.window() == window and result.history().times.size == 0
+  }
+
+  // The counter is exact, or one_in * error is at least 1. `mul_add` gives the exact sign.
+  claim if succeeds {
+    result.one_in() == window or F64(result.one_in()).mul_add(error, -1.0) >= 0.0
+  }
+
+  claim if window >= 1 and 0.0 <= error < 1.0 and (window <= 4_000_000_000 or error >= 1e-9) {
+    succeeds
+  }
+
   Counter { batch: no_batch, past: Past(layout_for(window, error)) }
 }
 
@@ -58,6 +84,7 @@ pub fn Counter.window(self) -> Int { @past.histogram.layout.window }
 
 // Records one tick, and whether a bee passed in it.
 pub inline fn Counter.tick(edit self, bee: Bool) {
+  claim @history() == (old self).history().after_tick(bee)
   claim never allocates
   claim terminates
 
@@ -69,6 +96,7 @@ pub inline fn Counter.tick(edit self, bee: Bool) {
 pub fn Counter.skip(edit self, ticks: Int) {
   require ticks >= 0
 
+  claim @history() == (old self).history().after_silence(ticks)
   claim never allocates
   claim terminates
 
@@ -78,7 +106,12 @@ pub fn Counter.skip(edit self, ticks: Int) {
 // Estimates how many bees passed in the last `span` ticks, counting the latest one. The time before
 // the first tick had no bees.
 pub inline fn Counter.estimate(self, span: Int) -> Int fails BadSpan {
+  spec exact = @history().bees_in(span)
+
   claim fails == (span < 0 or span > @window())
+  claim if succeeds { (result - exact).abs() * @one_in() <= exact }
+  claim if succeeds { (result == 0) == (exact == 0) }
+  claim if succeeds and (exact <= @one_in() or @one_in() == @window()) { result == exact }
   claim never allocates
   claim terminates
 

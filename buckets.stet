@@ -182,6 +182,12 @@ pub proof fn bucket_has_room(kept: Kept, place: Int, total: Int) {
   claim if place < total { head + size <= total }
 }
 
+pub proof fn head_follows_kept(kept: Kept, place: Int, total: Int) {
+  spec level = level_of(kept, place, total)
+
+  claim level == 0 or head_of(kept, place, total) >= kept << level
+}
+
 pub proof fn no_level_above(kept: Kept, level: Level, place: Int, total: Int) {
   require place < total, total >> level <= 2 * kept + 1
 

@@ -9,11 +9,17 @@
 
 part proofs/histogram
 
-import ./accuracy { best_guess }
+import ./accuracy { best_guess, is_close }
 import ./history { History, times_in }
 import ./layout { Count, Layout }
 import ./merging { has_stamps, spare_slots }
 import ./stamps { Stamps, stamp_bytes }
+
+// An estimate adds the bees of a batch to these, and the sum has to fit in an Int.
+const max_bees = Int.max_value() - 63
+
+// It would take centuries of ticks to get here, at one for each nanosecond.
+pub fn too_many_bees() -> never { panic("a counter can't hold 2^63 bees") }
 
 pub type Histogram {
   pub readonly layout: Layout,
@@ -43,7 +49,7 @@ spec fn Histogram.has_buckets(self, told: History) -> Bool {
   @stamps.size() == slots_for(@layout)
     and @stamps.period() >= @layout.window
     and 0 <= unmerged <= inbox_size(@layout)
-    and @bees <= min(told.times.size, @layout.most_bees())
+    and @bees <= min(told.times.size, min(@layout.most_bees(), max_bees))
     and @bees - unmerged <= @merged_bees <= @layout.most_bees()
     and @layout.is_head(@bees - unmerged, @merged_bees)
     and has_stamps(@stamps, @layout, told, @merged_bees, unmerged, @bees)
@@ -107,6 +113,7 @@ pub inline fn Histogram.add_bees(edit self, ticks: u64, now: u64, told: ProofOnl
   claim @is_valid(next) and @oldest_time(next) >= oldest
 
   count = ticks.count_ones()
+  if @bees > max_bees - count { too_many_bees() }
   if @unmerged() + count > inbox_size(@layout) { @merge(told) }
   spec was = self
   @stamps.set_each(@end, ticks, now)
@@ -133,7 +140,15 @@ pub inline fn Histogram.bees_within(self, span: Int, now: u64, told: ProofOnly<H
 
 // Returns the estimate for a span whose oldest bee is in the same bucket as the `found`th newest.
 // The newest `waiting` bees haven't been added yet.
-pub inline fn Histogram.guess(self, found: Int, waiting: Int) -> Int {
+pub inline fn Histogram.guess(self, found: Int, waiting: Int, exact: ProofOnly<Int>) -> Int {
+  proved require waiting >= 0, @bees + waiting <= Int.max_value()
+  proved require @layout.is_in_one_bucket(found, exact, @bees + waiting)
+  claim is_close(result, exact, @layout.one_in)
+  claim if exact <= @layout.one_in { result == exact }
+
+  proof accuracy.guess_covers_bucket(@layout, found, exact, @bees + waiting)
+  proof accuracy.guess_covers_bucket(@layout, exact, found, @bees + waiting)
+
   // Level 0 keeps this many buckets, of one bee each.
   if found <= @layout.one_in { return found }
   oldest = @layout.bucket_of(found - 1, @bees + waiting)

@@ -17,6 +17,11 @@ pub spec fn History.with_bees(self, word: u64) -> History {
   History { now: @now, times: times_in(word, @now) + @times }
 }
 
+// Adds some ticks, with a bit of the word for each.
+pub spec fn History.after_batch(self, word: u64, ticks: Int) -> History {
+  @after_silence(ticks).with_bees(word)
+}
+
 // The true number of bees in the last `span` ticks.
 pub spec fn History.bees_in(self, span: Int) -> Int { @times.count(time => time > @now - span) }
 
@@ -29,6 +34,11 @@ pub spec fn History.is_possible(self) -> Bool {
     and every newer in 0..@times.size, older in newer..@times.size {
       @times[newer] - @times[older] >= older - newer
     }
+}
+
+// Whether a word has a bit for each of the latest ticks.
+pub spec fn History.ends_with(self, word: u64) -> Bool {
+  every span in 0..64 { (word & low_bits(span)).count_ones() == @bees_in(span) }
 }
 
 // The times of a word's bees, where bit n is for n ticks before `now`.
@@ -95,5 +105,99 @@ pub proof fn times_move_with_now(word: u64, now: Int, other: Int) {
     times_move_with_now(word >> 1, now - 1, other - 1)
     unfold times_in(word, now)
     unfold times_in(word, other)
+  }
+}
+
+// The bees in a span are the newest ones.
+pub proof fn History.span_has_newest(self, span: Int) {
+  require @is_possible()
+  decreases @times.size
+
+  claim 0 <= @bees_in(span) <= @times.size and @bees_in(span) <= max(span, 0)
+  claim every rank in 0..@times.size { (rank < @bees_in(span)) == (@times[rank] > @now - span) }
+
+  if @times.size > 0 {
+    newer = History { now: @now, times: @times[..@times.size - 1] }
+    newer.span_has_newest(span)
+    prove @bees_in(span) == newer.bees_in(span) + Int(@times[@times.size - 1] > @now - span)
+  }
+}
+
+pub proof fn History.batch_is_ticks(self, word: u64, ticks: Int) {
+  claim @after_batch(word, ticks) == @after_batch(word >> 1, ticks - 1).after_tick(word & 1 == 1)
+
+  unfold times_in(word, @now + ticks)
+}
+
+pub proof fn History.batch_takes_silence(self, word: u64, ticks: Int, silence: Int) {
+  require 0 <= ticks, 0 <= silence, ticks + silence < 64, word >> ticks == 0
+  decreases silence
+
+  claim @after_batch(word <<% silence, ticks + silence)
+    == @after_batch(word, ticks).after_silence(silence)
+
+  if silence > 0 {
+    prove (word <<% silence) >> 1 == word <<% (silence - 1) and (word <<% silence) & 1 == 0 by bits
+    @batch_is_ticks(word <<% silence, ticks + silence)
+    @batch_takes_silence(word, ticks, silence - 1)
+  }
+}
+
+proof fn History.tick_is_recorded(self, last: u64, bee: Bool) {
+  spec next = @after_tick(bee)
+  spec word = (last <<% 1) | u64(bee)
+
+  require @is_possible(), @ends_with(last)
+
+  claim next.is_possible()
+  claim every span in 0..64 { (word & low_bits(span)).count_ones() == next.bees_in(span) } by {
+    if span == 0 {
+      next.span_has_newest(0)
+    } else {
+      ones_by_halving(word & low_bits(span))
+      prove (word & low_bits(span)) >> 1 == last & low_bits(span - 1) by bits
+      prove (word & low_bits(span)) & 1 == u64(bee) by bits
+      prove next.bees_in(span) == Int(bee) + @bees_in(span - 1)
+    }
+  }
+
+  prove next.is_possible()
+}
+
+pub proof fn History.batch_is_recorded(self, last: u64, word: u64, ticks: Int) {
+  spec next = @after_batch(word, ticks)
+
+  require @is_possible(), @ends_with(last), 0 <= ticks < 64, word >> ticks == 0
+  decreases ticks
+
+  claim next.is_possible() and next.ends_with((last <<% ticks) | word)
+  claim word.count_ones() <= ticks
+    and every rank in 0..word.count_ones() { next.times[rank] > @now }
+
+  if ticks == 0 {
+    prove next == self
+  } else {
+    prove (word >> 1) >> (ticks - 1) == 0 by bits
+    @batch_is_recorded(last, word >> 1, ticks - 1)
+    @batch_is_ticks(word, ticks)
+    ones_by_halving(word)
+    earlier = (last <<% (ticks - 1)) | (word >> 1)
+    @after_batch(word >> 1, ticks - 1).tick_is_recorded(earlier, word & 1 == 1)
+    prove (earlier <<% 1) | u64(word & 1 == 1) == (last <<% ticks) | word by bits
+  }
+}
+
+pub proof fn History.silence_is_recorded(self, last: u64, ticks: Int) {
+  spec next = @after_silence(ticks)
+
+  require @is_possible(), @ends_with(last), ticks >= 0
+
+  claim next.is_possible() and next.ends_with(if ticks < 64 { last <<% ticks } else { 0 })
+
+  if ticks < 64 {
+    @batch_is_recorded(last, 0, ticks)
+    prove @after_batch(0, ticks) == next
+  } else {
+    prove every span in 0..64 { next.bees_in(span) == 0 } by { next.span_has_newest(span) }
   }
 }

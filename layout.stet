@@ -87,6 +87,13 @@ pub spec fn Layout.rank_in(self, slot: Int, merged: Int, unmerged: Int) -> Int {
 
 pub spec fn Layout.is_head(self, rank: Int, bees: Int) -> Bool { @head(rank, bees) == rank }
 
+// Whether two counts of the newest bees end in the same bucket, or are both zero.
+pub spec fn Layout.is_in_one_bucket(self, count: Int, other: Int, bees: Int) -> Bool {
+  0 <= min(count, other)
+    and max(count, other) <= bees
+    and every rank in min(count, other)..max(count, other) { not @is_head(rank, bees) }
+}
+
 type Kept = u32 where 1 <= it < 1 << 31
 type KeptBits = u8 where 1 <= it <= 31
 type Bit = u8 where it <= 1

@@ -127,7 +127,7 @@ proof fn adding_keeps_buckets(was: Histogram, now: Histogram, told: History, tic
   require was.is_valid(told), told.is_possible(), next.is_possible(), count > 0
   require oldest > told.now - plan.window
   require now.layout == plan, now.merged_bees == was.merged_bees, now.start == was.start
-  require now.bees == was.bees + count, now.end == was.end + count
+  require now.bees == was.bees + count <= max_bees, now.end == was.end + count
   require now.end - plan.slots <= inbox_size(plan)
   require now.stamps.size() == was.stamps.size(), now.stamps.period() == was.stamps.period()
   require every slot in 0..was.end { now.stamps.value(slot) == was.stamps.value(slot) }
@@ -169,4 +169,10 @@ proof fn adding_keeps_buckets(was: Histogram, now: Histogram, told: History, tic
     plan.heads_were_heads(rank, now.bees, count, was.bees)
     prove now.slot_of(rank) == was.slot_of(rank - count)
   }
+}
+
+pub proof fn Histogram.only_times_matter(self, told: History, later: History) {
+  require @is_valid(told), later.times == told.times
+
+  claim @is_valid(later)
 }

@@ -1,0 +1,200 @@
+// The lemmas behind batches.stet's claims.
+
+part of batches
+
+proof fn empty_batch(size: Int) {
+  spec batch = no_batch >> size
+
+  require 0 <= size <= max_batch
+
+  claim batch.leading_zeros() == size and (size == 0 or batch < no_batch) by bits
+}
+
+// A batch is its marker, and below that a bit for each of its ticks.
+proof fn parts_of_batch(batch: Batch, size: Int, ticks: Int) {
+  spec bees = batch & history.low_bits(ticks)
+
+  require 0 <= ticks <= size <= max_batch, batch >> ticks == no_batch >> size
+
+  claim bees >> ticks == 0 by bits
+  claim batch.count_ones() == bees.count_ones() + 1 by {
+    history.ones_split(batch, ticks)
+    prove (no_batch >> size).count_ones() == 1 by { cases size }
+  }
+}
+
+proof fn marker_is_first(batch: Batch, size: Int, ticks: Int) {
+  require 0 <= ticks <= size <= max_batch, batch >> ticks == no_batch >> size
+
+  claim batch.leading_zeros() == size - ticks
+
+  prove batch >> (63 - (size - ticks)) == 1 by bits
+}
+
+proof fn shifting_batch(batch: Batch, size: Int, ticks: Int, more: Int, bee: Bool) {
+  spec next = (batch <<% more) | u64(bee)
+
+  require 0 <= ticks,
+    0 <= more,
+    ticks + more <= size <= max_batch,
+    batch >> ticks == no_batch >> size
+  require more > 0 or not bee
+
+  claim next >> (ticks + more) == no_batch >> size by bits
+  claim next.leading_zeros() == size - ticks - more by {
+    prove next >> (ticks + more) == no_batch >> size by bits
+    marker_is_first(next, size, ticks + more)
+  }
+
+  claim next & history.low_bits(ticks + more)
+    == ((batch & history.low_bits(ticks)) <<% more) | u64(bee) by bits
+  claim (batch <<% more) == batch << more
+}
+
+proof fn Past.batch_is_recorded(self, batch: Batch) {
+  spec ticks = @ticks_of(batch)
+  spec bees = batch & history.low_bits(ticks)
+  spec whole = @history(batch)
+
+  require @is_valid(batch)
+
+  claim whole.is_possible() and whole.ends_with((@last_ticks <<% ticks) | bees)
+  claim batch.count_ones() - 1 == bees.count_ones() <= ticks
+  claim every rank in 0..bees.count_ones() { whole.time_of(rank) > @told.now }
+
+  parts_of_batch(batch, @batch_size, ticks)
+  @told.batch_is_recorded(@last_ticks, bees, ticks)
+}
+
+// No bee leaves the window during a batch, whether it's in the histogram or in the batch.
+proof fn Past.batch_is_ready(self, batch: Batch) {
+  spec ticks = @ticks_of(batch)
+  spec bees = batch & history.low_bits(ticks)
+  spec moved = @told.after_silence(ticks)
+  spec whole = moved.with_bees(bees)
+  spec limit = @told.now + @safe_ticks - @histogram.layout.window
+
+  require @is_valid(batch)
+
+  claim @histogram.is_valid(moved) and moved.is_possible() and whole.is_possible()
+  claim @time +% u64(ticks) == u64.wrap(moved.now)
+  claim @histogram.bees == 0 or @histogram.oldest_time(moved) > limit
+  claim bees == 0 or whole.time_of(bees.count_ones() - 1) > limit
+
+  @batch_is_recorded(batch)
+  @histogram.only_times_matter(@told, moved)
+  @told.silence_is_recorded(@last_ticks, ticks)
+  prove bees == 0 or bees.count_ones() > 0
+}
+
+proof fn batch_is_added(past: Past, after: Past, batch: Batch) {
+  spec ticks = past.ticks_of(batch)
+  spec bees = batch & history.low_bits(ticks)
+  spec whole = past.history(batch)
+  spec added = after.histogram
+  spec limit = past.told.now + past.safe_ticks - past.histogram.layout.window
+
+  require past.is_valid(batch), added.layout == past.histogram.layout
+  require if bees == 0 {
+    added == past.histogram
+  } else {
+    added.bees == past.histogram.bees + bees.count_ones()
+      and added.is_valid(whole)
+      and added.oldest_time(whole) > limit
+  }
+
+  claim whole.is_possible() and whole.ends_with((past.last_ticks <<% ticks) | bees)
+  claim added.is_valid(whole) and added.is_complete_at(whole, whole.now)
+  claim added.lasts_until(whole, past.told.now + past.safe_ticks)
+
+  past.batch_is_recorded(batch)
+  if bees == 0 {
+    prove whole.times == past.told.times
+    past.histogram.only_times_matter(past.told, whole)
+  } else {
+    prove whole.times.size == past.told.times.size + bees.count_ones()
+    prove whole.time_of(added.bees) == past.told.time_of(past.histogram.bees)
+  }
+}
+
+proof fn Past.tick_fits(self, batch: Batch, bee: Bool) {
+  spec next = u64(batch * 2 + u64(bee))
+
+  require @has_batch(batch), batch < no_batch
+
+  claim @has_batch(next) and @history(next) == @history(batch).after_tick(bee)
+
+  ticks = @ticks_of(batch)
+  bees = batch & history.low_bits(ticks)
+  prove batch.leading_zeros() >= 1 and next == (batch <<% 1) | u64(bee) by bits
+  shifting_batch(batch, @batch_size, ticks, 1, bee)
+  word = (bees <<% 1) | u64(bee)
+  prove word >> 1 == bees and (word & 1 == 1) == bee by bits
+  @told.batch_is_ticks(word, ticks + 1)
+}
+
+proof fn Past.silence_fits(self, batch: Batch, silence: Int) {
+  spec next = batch <<% silence
+
+  require @has_batch(batch), 0 <= silence <= batch.leading_zeros()
+
+  claim next == batch << silence
+  claim @has_batch(next) and @history(next) == @history(batch).after_silence(silence)
+
+  ticks = @ticks_of(batch)
+  parts_of_batch(batch, @batch_size, ticks)
+  shifting_batch(batch, @batch_size, ticks, silence, false)
+  @told.batch_takes_silence(batch & history.low_bits(ticks), ticks, silence)
+}
+
+// No bee that's in a span has been dropped.
+proof fn Past.span_is_in_buckets(self, batch: Batch, span: Int) {
+  require @is_valid(batch), 0 <= span <= @histogram.layout.window
+
+  claim @history(batch).bees_in(span) <= span
+  claim 0 <= @history(batch).bees_in(span) <= @histogram.bees + batch.count_ones() - 1
+
+  @batch_is_recorded(batch)
+  @history(batch).span_has_newest(span)
+  if @histogram.bees < @told.times.size {
+    prove @history(batch).times[@histogram.bees + batch.count_ones() - 1]
+      == @told.time_of(@histogram.bees)
+  }
+}
+
+// The count that an estimate finds ends in the same bucket as the true count does.
+proof fn Past.edge_is_found(self, batch: Batch, span: Int, found: Int) {
+  spec plan = @histogram.layout
+  spec whole = @history(batch)
+  spec waiting = batch.count_ones() - 1
+  spec stored = found - waiting
+
+  require @is_valid(batch), max_batch < span <= plan.window, 0 <= stored <= @histogram.bees
+  require if span == plan.window {
+    stored == @histogram.bees
+  } else {
+    stored == 0 or @told.time_of(stored - 1) > whole.now - span
+  }
+
+  require every rank in stored..@histogram.bees {
+    if plan.is_head(rank, @histogram.bees) { @told.time_of(rank) <= whole.now - span }
+  }
+
+  claim plan.is_in_one_bucket(found, whole.bees_in(span), @histogram.bees + waiting)
+
+  exact = whole.bees_in(span)
+  bees = @histogram.bees + waiting
+  @batch_is_recorded(batch)
+  @span_is_in_buckets(batch, span)
+  whole.span_has_newest(span)
+  prove waiting <= exact by {
+    if waiting > 0 { prove whole.times[waiting - 1] > @told.now }
+  }
+
+  if span < plan.window and stored > 0 { prove whole.times[found - 1] == @told.time_of(stored - 1) }
+  prove every rank in min(found, exact)..max(found, exact) { not plan.is_head(rank, bees) } by {
+    plan.heads_were_heads(rank, bees, waiting, @histogram.bees)
+    @histogram.head_is_stored(@told, rank - waiting)
+    prove whole.times[rank] == @told.time_of(rank - waiting)
+  }
+}
