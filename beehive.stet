@@ -6,6 +6,8 @@
 
 pub module
 
+must only panic explicitly
+
 import ./batches { Batch, Past, no_batch }
 import ./histogram
 import ./history
@@ -85,6 +87,7 @@ pub fn Counter.window(self) -> Int { @past.histogram.layout.window }
 // Records one tick, and whether a bee passed in it.
 pub inline fn Counter.tick(edit self, bee: Bool) {
   claim @history() == (old self).history().after_tick(bee)
+  claim never panics except [histogram.too_many_bees]
   claim never allocates
   claim terminates
 
@@ -97,6 +100,7 @@ pub fn Counter.skip(edit self, ticks: Int) {
   require ticks >= 0
 
   claim @history() == (old self).history().after_silence(ticks)
+  claim never panics except [histogram.too_many_bees]
   claim never allocates
   claim terminates
 
@@ -112,6 +116,7 @@ pub inline fn Counter.estimate(self, span: Int) -> Int fails BadSpan {
   claim if succeeds { (result - exact).abs() * @one_in() <= exact }
   claim if succeeds { (result == 0) == (exact == 0) }
   claim if succeeds and (exact <= @one_in() or @one_in() == @window()) { result == exact }
+  claim never panics
   claim never allocates
   claim terminates
 

@@ -161,16 +161,18 @@ pub inline fn Layout.first_depth(self, level: Level) -> Size {
 
 // The last level is cut short, to the buckets that can be in the window at once.
 pub inline fn Layout.capacity(self, level: Level) -> Size {
+  proved require level < @levels
   claim if level == 0 { result == min(@one_in + 1, @slots) }
 
+  proof @level_has_slots(level)
   min(buckets_kept(level, @one_in) + 1, @slots - @first_depth(level))
 }
 
 // Returns the bucket that holds the bee of this rank, when there are `bees` in all.
 pub inline fn Layout.bucket_of(self, rank: Count, bees: Count) -> Bucket {
+  proved require rank < bees
   claim result.newer == @head(rank, bees) and result.size == 1 << @level(rank, bees)
-  claim result.newer <= rank < result.newer + result.size
-  claim if rank < bees { result.newer + result.size <= bees }
+  claim result.newer <= rank < result.newer + result.size <= bees
 
   proof buckets.bucket_has_room(@kept, rank + @shortfall, bees + @shortfall)
   if rank < @one_in { return Bucket { newer: rank, size: 1 } }
@@ -185,6 +187,7 @@ pub inline fn Layout.bucket_of(self, rank: Count, bees: Count) -> Bucket {
 // Returns the depth of the bucket that holds the bee of this rank. A negative rank is its own
 // depth.
 pub inline fn Layout.depth_of(self, rank: Int, bees: Count) -> Int {
+  proved require rank < bees
   claim result == @depth(rank, bees)
 
   if rank < @one_in { return rank }
@@ -196,10 +199,12 @@ pub inline fn Layout.depth_of(self, rank: Int, bees: Count) -> Int {
 // Returns the rank of the newest bee in the bucket at this depth. If a level has no extra bucket,
 // its last slot stands for the first bucket of the next level. A negative depth is its own rank.
 pub inline fn Layout.rank_at(self, depth: Int, bees: Count) -> Int {
+  proved require -(1 << 56) <= depth < @slots and @head_at(depth, bees) < bees
   claim result == @head_at(depth, bees)
 
   place = depth + @shortfall
   proof division_is_exact(self, max(place - @kept, 0))
+  prove max(place - @kept, 0) / (@kept + 1) < @levels
   level: Level = Int(u64(max(place - @kept, 0)).mul_high(@reciprocal) >> (@kept_bits - 1))
   steps = place - level * (@kept + 1)
   proof buckets.slot_in_level(@kept, level, steps, bees + @shortfall)
@@ -227,7 +232,7 @@ pub inline fn Layout.extra_bees_below(self, level: Level, bees: Count) -> Int {
 inline fn Layout.level_of(self, rank: Count, bees: Count) -> Level {
   spec step = buckets.step_of(result, rank + @shortfall, bees + @shortfall)
 
-  proved require rank >= @one_in
+  proved require @one_in <= rank < bees
   claim result == @level(rank, bees)
   claim @head(rank, bees) + @shortfall == buckets.place_of(result, step, bees + @shortfall)
   claim @depth(rank, bees) + @shortfall == result * (@kept + 1) + step

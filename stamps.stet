@@ -85,6 +85,7 @@ pub fn Stamps.new(slots: Size, window: Int) -> Stamps {
 pub inline fn Stamps.set_each(edit self, slot: Size, ticks: u64, now: u64) {
   spec end = slot + ticks.count_ones()
 
+  proved require end + row_size <= @size()
   claim @size() == (old self).size() and @period() == (old self).period()
   claim every at in slot..end { @has(at, times_in(ticks, now)[end - 1 - at]) }
   claim every at in 0..slot { @value(at) == (old self).value(at) }
@@ -98,6 +99,7 @@ pub inline fn Stamps.set_each(edit self, slot: Size, ticks: u64, now: u64) {
 
 // Returns how many ticks ago a slot's time was.
 pub inline fn Stamps.age(self, slot: Size, now: u64) -> Int {
+  proved require slot < @size() and @shown_age(slot, now) <= Int.max_value()
   claim result == @shown_age(slot, now)
 
   match self {
@@ -110,16 +112,15 @@ pub inline fn Stamps.age(self, slot: Size, now: u64) -> Int {
 // Returns the first slot from `start` up to `end` whose age is at most `age`. Those slots have to
 // be in order, with the oldest first.
 pub inline fn Stamps.first_within(self, start: Size, end: Size, now: u64, age: u64) -> Size? {
-  spec is_sorted = every older in start..end, newer in older..end {
+  spec first = result else end
+
+  proved require max(end, search_block) <= @size() and age < @period()
+  proved require every older in start..end, newer in older..end {
     @shown_age(older, now) >= @shown_age(newer, now)
   }
 
-  spec first = result else end
-
-  claim if is_sorted and end <= @size() and age < @period() {
-    (result is none or start <= first < end and @shown_age(first, now) <= age)
-      and every slot in start..first { @shown_age(slot, now) > age }
-  }
+  claim result is none or start <= first < end and @shown_age(first, now) <= age
+  claim every slot in start..first { @shown_age(slot, now) > age }
 
   match self {
     :narrow(stamps) => search(stamps, start, end, now, age)
@@ -155,16 +156,15 @@ u64 is Stamp {
 // The first test goes the same way all night. No later branch depends on a stamp, since the
 // processor couldn't predict it.
 inline fn search<S: Stamp>(stamps: [S], start: Size, end: Size, now: u64, age: u64) -> Size? {
-  spec is_sorted = end <= stamps.size and every older in start..end, newer in older..end {
+  spec found = result else end
+
+  proved require max(end, search_block) <= stamps.size
+  proved require every older in start..end, newer in older..end {
     stamps[older].age(now) >= stamps[newer].age(now)
   }
 
-  spec found = result else end
-
-  claim if is_sorted {
-    (result is none or start <= found < end and stamps[found].age(now) <= S.low_bits(age))
-      and every slot in start..found { stamps[slot].age(now) > S.low_bits(age) }
-  }
+  claim result is none or start <= found < end and stamps[found].age(now) <= S.low_bits(age)
+  claim every slot in start..found { stamps[slot].age(now) > S.low_bits(age) }
 
   limit = S.low_bits(age)
   if start >= end or stamps[end - 1].age(now) > limit { return none }
@@ -174,8 +174,8 @@ inline fn search<S: Stamp>(stamps: [S], start: Size, end: Size, now: u64, age: u
   var low = start, size: Size = end - start
   while size > search_block {
     invariant start <= low < low + size <= end
-    invariant if is_sorted { low == start or stamps[low].age(now) > limit }
-    invariant if is_sorted { stamps[min(low + size, end - 1)].age(now) <= limit }
+    invariant low == start or stamps[low].age(now) > limit
+    invariant stamps[min(low + size, end - 1)].age(now) <= limit
 
     quarter = size / 4
     (first, second, third) = (low + quarter, low + 2 * quarter, low + 3 * quarter)
@@ -214,6 +214,7 @@ inline fn spread<S: Stamp>(edit stamps: [S], slot: Size, ticks: u64, now: u64) {
   spec end = slot + ticks.count_ones()
   spec bees = times_in(ticks, now)
 
+  proved require end + row_size <= stamps.size
   claim every i in slot..end { has_stamp(stamps, i, bees[end - 1 - i]) }
   claim every i in 0..min(slot, stamps.size) { stamps[i] == (old stamps)[i] }
 

@@ -69,6 +69,16 @@ proof fn head_by_masking(level: Level, place: Int, total: Int) {
   cases level
 }
 
+proof fn Layout.level_has_slots(self, level: Level) {
+  require level < @levels
+
+  claim level == 0 or level * (@kept + 1) + @kept < @slots + @shortfall
+
+  if level > 0 {
+    buckets.level_above(@levels - 2, 0, @window - 1 + @shortfall)
+  }
+}
+
 // Every bucket has a slot, however many bees there are in the window.
 pub proof fn Layout.bucket_fits(self, rank: Int, bees: Int) {
   require rank < bees <= @most_bees()
