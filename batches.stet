@@ -71,6 +71,7 @@ pub spec fn Past.history(self, batch: Batch) -> History {
 pub fn Past.new(plan: Layout, time: u64 = 0) -> Past {
   claim result.histogram.layout == plan and result.is_valid(no_batch)
   claim result.history(no_batch).times.size == 0
+  claim result.histogram.bytes() == histogram.bytes_for(plan)
 
   Past { histogram: Histogram(plan), time, told: proof_only(History { now: time, times: [] }) }
 }

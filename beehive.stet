@@ -48,12 +48,17 @@ pub spec fn Counter.history(self) -> History { @past.history(@batch) }
 // An estimate may be off by one bee in this many.
 pub spec fn Counter.one_in(self) -> Int { @past.histogram.layout.one_in }
 
+// The size of the one array that a counter allocates.
+pub spec fn Counter.bytes(self) -> Int { @past.histogram.bytes() }
+
 // Makes a counter for spans of up to `window` ticks. The error is relative, so 0.05 means 5%. All
 // of the counter's memory is allocated here.
 pub fn Counter.new(window: Int, error: F64) -> Counter fails SetupError {
   claim if succeeds {
     result.window() == window and result.history().times.size == 0
   }
+
+  claim if succeeds { result.bytes() == bytes_needed(window, error) }
 
   // The counter is exact, or one_in * error is at least 1. `mul_add` gives the exact sign.
   claim if succeeds {

@@ -19,7 +19,11 @@ import ./stamps { Stamps, stamp_bytes }
 const max_bees = Int.max_value() - 63
 
 // It would take centuries of ticks to get here, at one for each nanosecond.
-pub fn too_many_bees() -> never { panic("a counter can't hold 2^63 bees") }
+pub fn too_many_bees(told: ProofOnly<History>) -> never {
+  proved require told.times.size > (1 << 63) - 64
+
+  panic("a counter can't hold 2^63 bees")
+}
 
 pub type Histogram {
   pub readonly layout: Layout,
@@ -76,8 +80,11 @@ pub spec fn Histogram.is_complete_at(self, told: History, time: Int) -> Bool {
   @bees == told.times.size or told.time_of(@bees) <= time - @layout.window
 }
 
+pub spec fn Histogram.bytes(self) -> Int { @stamps.bytes() }
+
 pub fn Histogram.new(plan: Layout) -> Histogram {
   claim result.layout == plan and result.bees == 0
+  claim result.bytes() == bytes_for(plan)
   claim result.is_valid(History { now: 0, times: [] })
 
   Histogram {
@@ -113,7 +120,7 @@ pub inline fn Histogram.add_bees(edit self, ticks: u64, now: u64, told: ProofOnl
   claim @is_valid(next) and @oldest_time(next) >= oldest
 
   count = ticks.count_ones()
-  if @bees > max_bees - count { too_many_bees() }
+  if @bees > max_bees - count { too_many_bees(proof_only(next)) }
   if @unmerged() + count > inbox_size(@layout) { @merge(told) }
   spec was = self
   @stamps.set_each(@end, ticks, now)

@@ -22,6 +22,14 @@ pub spec fn Stamps.size(self) -> Int {
   }
 }
 
+pub spec fn Stamps.bytes(self) -> Int {
+  match self {
+    :narrow(stamps) => 2 * stamps.size
+    :medium(stamps) => 4 * stamps.size
+    :wide(stamps) => 8 * stamps.size
+  }
+}
+
 // How many ticks it takes for a stamp to wrap.
 pub spec fn Stamps.period(self) -> Int {
   match self {
@@ -72,6 +80,7 @@ pub fn Stamps.new(slots: Size, window: Int) -> Stamps {
   require slots >= search_block
 
   claim result.size() == slots and result.period() >= window
+  claim result.bytes() == slots * stamp_bytes(window)
 
   match stamp_bytes(window) {
     2 => :narrow(List.filled(slots, u16(0)))
