@@ -43,6 +43,7 @@ pub type Counter { batch: Batch, past: Past }
     @window() == (old self).window() and @one_in() == (old self).one_in()
   }
 
+// The claims of `new`, `tick` and `skip` say what this is, and `estimate` is judged against it.
 pub spec fn Counter.history(self) -> History { @past.history(@batch) }
 
 // An estimate may be off by one bee in this many.

@@ -25,6 +25,7 @@ pub fn too_many_bees(told: ProofOnly<History>) -> never {
   panic("a counter can't hold 2^63 bees")
 }
 
+// Its methods' `told` is the history of the bees that have been added, and is only for proofs.
 pub type Histogram {
   pub readonly layout: Layout,
   stamps: Stamps,

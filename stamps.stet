@@ -3,6 +3,8 @@
 //
 // A stamp's age is still exact, provided that it's read less than 2^width ticks after its time.
 
+part proofs/stamps
+
 import masks
 import ./history { times_in }
 
@@ -261,63 +263,4 @@ inline fn spread<S: Stamp>(edit stamps: [S], slot: Size, ticks: u64, now: u64) {
     for k in 0..8 { times[k] = times[k].minus(S.low_bits(u64.wrap(-8))) }
     at += byte.count_ones()
   }
-}
-
-// Cutting a time down to its low bits doesn't change its age, wherever the stamp or the clock
-// wraps.
-pub proof fn age_survives_wrapping(time: u64, age: u64) {
-  claim if age < 1 << 16 { u64(u16.wrap(time).age(time +% age)) == age } by bits
-  claim if age < 1 << 32 { u64(u32.wrap(time).age(time +% age)) == age } by bits
-  claim time.age(time +% age) == age by bits
-}
-
-pub proof fn Stamps.age_is_exact(self, slot: Int, time: Int, now: Int) {
-  require @has(slot, time), 0 <= now - time < @period()
-
-  claim @shown_age(slot, u64.wrap(now)) == now - time
-
-  prove u64.wrap(now) == u64.wrap(time) +% u64(now - time)
-
-  age_survives_wrapping(u64.wrap(time), u64(now - time))
-}
-
-proof fn table_is_right(byte: Int, k: Int) {
-  spec bit = set_bits[byte][k]
-
-  require 0 <= byte < 256, 0 <= k < byte.count_ones(), k < 8
-
-  claim bit < 8 and (byte >> bit) & 1 == 1 and (byte >> bit).count_ones() == k + 1
-
-  cases byte
-}
-
-proof fn counting_a_byte(word: u64, shift: Int, bit: Int) {
-  spec byte = Int((word >> shift) & 255)
-  spec above = if shift == 56 { 0 } else { (word >> (shift + 8)).count_ones() }
-
-  require 0 <= shift <= 56, 0 <= bit < 8
-
-  claim (word >> (shift + bit)).count_ones() == above + (byte >> bit).count_ones()
-  claim (word >> (shift + bit)) & 1 == (byte >> bit) & 1
-  claim (word >> shift).count_ones() <= word.count_ones() and byte.count_ones() <= 8
-
-  spec rest = word >> shift
-  prove word >> (shift + bit) == rest >> bit by bits
-  prove above == (rest >> 8).count_ones() by {
-    prove if shift < 56 { word >> (shift + 8) == rest >> 8 } by bits
-  }
-
-  history.ones_split(word, shift)
-  history.ones_split(rest >> bit, 8 - bit)
-  prove (rest >> bit) >> (8 - bit) == rest >> 8 by bits
-  prove Int((rest >> bit) & history.low_bits(8 - bit)) == byte >> bit by bits
-}
-
-// Times that are a whole turn of the clock apart have the same stamp.
-pub proof fn Stamps.has_wrapped(self, slot: Int, now: Int, age: Int) {
-  require @has(slot, u64.wrap(now) - age)
-
-  claim @has(slot, now - age)
-
-  prove u64.wrap(u64.wrap(now) - age) == u64.wrap(now - age)
 }

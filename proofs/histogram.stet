@@ -118,6 +118,7 @@ proof fn Histogram.heads_before(self, told: History, first: Int, span: Int) {
   }
 }
 
+// Putting some bees in the inbox turns `was` into `now`.
 proof fn adding_keeps_buckets(was: Histogram, now: Histogram, told: History, ticks: u64) {
   spec count = ticks.count_ones()
   spec next = told.with_bees(ticks)

@@ -79,6 +79,7 @@ proof fn Merge.levels_are_in_order(self, lower: Int, level: Int) {
   claim @first(lower) >= @end(level)
 }
 
+// One pass of the loop that goes up, which turns `was` into `slots`. The merge began with `start`.
 proof fn Merge.pairs_move_up<S: Stamp>(self, start: [S], was: [S], slots: [S], level: Level) {
   spec first = @first(level)
   spec arrivals = @arrivals(level)
@@ -181,6 +182,7 @@ proof fn Merge.top_is_reached<S: Stamp>(self, start: [S], slots: [S], level: Lev
   }
 }
 
+// One pass of the loop that goes down.
 proof fn Merge.level_slides<S: Stamp>(self, was: [S], slots: [S], level: Level) {
   spec first = @first(level)
   spec end = @end(level)
