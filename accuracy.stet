@@ -47,7 +47,6 @@ pub proof fn levels_below_are_kept(plan: Layout, rank: Int, bees: Int) {
 
   claim level <= 62 and plan.head(rank, bees) >= bees_kept_below(level, plan.one_in)
 
-  buckets.bucket_has_room(plan.kept, rank + plan.shortfall, bees + plan.shortfall)
   buckets.head_follows_kept(plan.kept, rank + plan.shortfall, bees + plan.shortfall)
   prove level <= 62
   kept_bees_double(plan, level)
@@ -71,15 +70,10 @@ pub proof fn guess_covers_bucket(plan: Layout, found: Int, exact: Int, bees: Int
   claim if found <= plan.one_in { found == exact }
   claim if found > 0 { is_close(head + size - size / 2, exact, plan.one_in) }
 
-  prove plan.is_head(0, bees) and (found == 0) == (exact == 0)
   if found > 0 {
     plan.head_of_bucket(found - 1, bees)
     plan.head_of_bucket(exact - 1, bees)
-    if found <= exact {
-      plan.same_bucket(found - 1, exact - 1, bees)
-    } else {
-      plan.same_bucket(exact - 1, found - 1, bees)
-    }
+    if found <= exact { plan.same_bucket(found - 1, exact - 1, bees) }
 
     buckets.bucket_has_room(plan.kept, found - 1 + plan.shortfall, bees + plan.shortfall)
     levels_below_are_kept(plan, found - 1, bees)

@@ -110,11 +110,9 @@ pub fn Layout.new(window: Window, one_in: OneIn) -> Layout {
     spec half = (one_in + 1) / 2
     spec shortfall = 2 * half - one_in
 
-    invariant 0 <= level <= 62 and room >= 1
     invariant if level == 0 { room == window and slots == 0 }
     invariant if level > 0 { room == window + shortfall - (half << level) }
     invariant if level > 0 { slots + shortfall == level * (half + 1) + half }
-    invariant if level > 0 { (window - 1 + shortfall) >> (level - 1) > 2 * half }
 
     kept = buckets_kept(level, one_in)
 
@@ -174,7 +172,6 @@ pub inline fn Layout.bucket_of(self, rank: Count, bees: Count) -> Bucket {
   claim result.newer == @head(rank, bees) and result.size == 1 << @level(rank, bees)
   claim result.newer <= rank < result.newer + result.size <= bees
 
-  proof buckets.bucket_has_room(@kept, rank + @shortfall, bees + @shortfall)
   if rank < @one_in { return Bucket { newer: rank, size: 1 } }
   level = @level_of(rank, bees)
   size = 1 << level

@@ -101,6 +101,8 @@ inline fn merge_levels<S: Stamp>(
   // Going down, each level slides along to take in its arrivals.
   while level > 0 {
     invariant job.is_at(level, first, if level > 0 { end } else { plan.slots }, arrivals)
+
+    // The levels above this one are finished.
     invariant every slot in 0..first { job.has(slots, slot, job.new_rank(slot)) }
     invariant every lower in 0..level + 1 {
       0 <= job.arrivals(lower) <= unmerged and job.is_waiting(slots, lower)

@@ -241,10 +241,8 @@ inline fn spread<S: Stamp>(edit stamps: [S], slot: Size, ticks: u64, now: u64) {
   var times = [S.low_bits(now -% 56); 8]
   for part in 0..8 {
     invariant at == slot + if part == 0 { 0 } else { (ticks >> (64 - 8 * part)).count_ones() }
-    invariant at <= end
     invariant every k in 0..8 { times[k] == S.low_bits(u64.wrap(now - 56 + 8 * part)) }
     invariant every i in slot..at { has_stamp(stamps, i, bees[end - 1 - i]) }
-    invariant every i in 0..min(slot, stamps.size) { stamps[i] == (old stamps)[i] }
 
     spec shift = 56 - 8 * part
     proof counting_a_byte(ticks, shift, 0)

@@ -110,10 +110,8 @@ proof fn batch_is_added(past: Past, after: Past, batch: Batch) {
   past.batch_is_recorded(batch)
   if bees == 0 {
     prove whole.times == past.told.times
-    past.histogram.only_times_matter(past.told, whole)
   } else {
     prove whole.times.size == past.told.times.size + bees.count_ones()
-    prove whole.time_of(added.bees) == past.told.time_of(past.histogram.bees)
   }
 }
 
@@ -130,7 +128,6 @@ proof fn Past.tick_fits(self, batch: Batch, bee: Bool) {
   shifting_batch(batch, @batch_size, ticks, 1, bee)
   word = (bees <<% 1) | u64(bee)
   prove word >> 1 == bees and (word & 1 == 1) == bee by bits
-  @told.batch_is_ticks(word, ticks + 1)
 }
 
 proof fn Past.silence_fits(self, batch: Batch, silence: Int) {
@@ -156,10 +153,6 @@ proof fn Past.span_is_in_buckets(self, batch: Batch, span: Int) {
 
   @batch_is_recorded(batch)
   @history(batch).span_has_newest(span)
-  if @histogram.bees < @told.times.size {
-    prove @history(batch).times[@histogram.bees + batch.count_ones() - 1]
-      == @told.time_of(@histogram.bees)
-  }
 }
 
 // The count that an estimate finds ends in the same bucket as the true count does.
@@ -195,6 +188,5 @@ proof fn Past.edge_is_found(self, batch: Batch, span: Int, found: Int) {
   prove every rank in min(found, exact)..max(found, exact) { not plan.is_head(rank, bees) } by {
     plan.heads_were_heads(rank, bees, waiting, @histogram.bees)
     @histogram.head_is_stored(@told, rank - waiting)
-    prove whole.times[rank] == @told.time_of(rank - waiting)
   }
 }

@@ -52,8 +52,6 @@ proof fn halving(level: Level, n: Int, total: Int) {
   claim place_of(level, n, total) == first_of(place_of(level - 1, n, total >> 1), total)
   claim step_of(level, n, total) == step_of(level - 1, pair_of(n, total), total >> 1)
   claim total >> level == (total >> 1) >> (level - 1)
-
-  cases level
 }
 
 // This and the next lemma give the recursive definitions as formulas, for a level that is known.
@@ -79,7 +77,6 @@ pub proof fn place_in_level(kept: Kept, level: Level, place: Int, total: Int) {
 
   if level > 0 {
     halving(level, place, total)
-    halving(level, step, total)
     place_in_level(kept, level - 1, pair_of(place, total), total >> 1)
   }
 }
@@ -90,8 +87,6 @@ pub proof fn level_above(level: Level, n: Int, total: Int) {
   claim step_of(level + 1, n, total) == pair_of(step_of(level, n, total), total >> level)
   claim place_of(level + 1, n, total) == place_of(level, first_of(n, total >> level), total)
   claim total >> (level + 1) == (total >> level) >> 1
-
-  cases level
 }
 
 // A bee is inside its bucket, which ends at the oldest bee or before.

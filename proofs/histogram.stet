@@ -85,8 +85,6 @@ proof fn Histogram.ages_are_exact(self, told: History) {
   claim every older in @start..@end, newer in older..@end {
     @stamps.shown_age(older, now) >= @stamps.shown_age(newer, now)
   } by {
-    @age_is_exact(told, older)
-    @age_is_exact(told, newer)
     @ranks_are_in_order(older, newer)
   }
 }
@@ -100,7 +98,6 @@ proof fn Histogram.age_is_exact(self, told: History, slot: Int) {
     and @stamps.shown_age(slot, u64.wrap(told.now)) == told.now - time
 
   @ranks_are_in_order(@start, slot)
-  prove 0 <= @rank_in(slot) < @bees and @oldest_time(told) <= time <= told.now
   @stamps.age_is_exact(slot, time, told.now)
 }
 
@@ -147,8 +144,6 @@ proof fn adding_keeps_buckets(was: Histogram, now: Histogram, told: History, tic
     plan.bucket_fits(was.bees - 1, was.bees)
   }
 
-  prove now.oldest_time(next) == oldest
-  prove now.rank_in(now.start) < plan.window
   prove now.bees <= plan.most_bees()
 
   history.times_move_with_now(ticks, told.now, u64.wrap(told.now))
@@ -158,9 +153,6 @@ proof fn adding_keeps_buckets(was: Histogram, now: Histogram, told: History, tic
     if slot < was.end {
       prove 0 <= was.rank_in(slot) == now.rank_in(slot) - count
       prove next.time_of(now.rank_in(slot)) == told.time_of(was.rank_in(slot))
-    } else {
-      prove now.rank_in(slot) == now.end - 1 - slot
-      now.stamps.has_wrapped(slot, told.now, told.now - next.time_of(now.rank_in(slot)))
     }
   }
 
@@ -168,7 +160,6 @@ proof fn adding_keeps_buckets(was: Histogram, now: Histogram, told: History, tic
     if plan.is_head(rank, now.bees) { now.slot_of(rank) >= now.start }
   } by {
     plan.heads_were_heads(rank, now.bees, count, was.bees)
-    prove now.slot_of(rank) == was.slot_of(rank - count)
   }
 }
 

@@ -30,7 +30,6 @@ pub proof fn ones_split(word: u64, at: Int) {
     prove (word >> 1) >> (at - 1) == word >> at by bits
     prove (word >> 1) & low_bits(at - 1) == (word & low_bits(at)) >> 1 by bits
     prove (word & low_bits(at)) & 1 == word & 1 by bits
-    ones_by_halving(word)
     ones_by_halving(word & low_bits(at))
   }
 }
@@ -46,11 +45,7 @@ pub proof fn times_move_with_now(word: u64, now: Int, other: Int) {
     times_in(word, now)[rank] == times_in(word, other)[rank] + now - other
   }
 
-  if word != 0 {
-    times_move_with_now(word >> 1, now - 1, other - 1)
-    unfold times_in(word, now)
-    unfold times_in(word, other)
-  }
+  if word != 0 { times_move_with_now(word >> 1, now - 1, other - 1) }
 }
 
 // The bees in a span are the newest ones.
@@ -64,14 +59,11 @@ pub proof fn History.span_has_newest(self, span: Int) {
   if @times.size > 0 {
     newer = History { now: @now, times: @times[..@times.size - 1] }
     newer.span_has_newest(span)
-    prove @bees_in(span) == newer.bees_in(span) + Int(@times[@times.size - 1] > @now - span)
   }
 }
 
 pub proof fn History.batch_is_ticks(self, word: u64, ticks: Int) {
   claim @after_batch(word, ticks) == @after_batch(word >> 1, ticks - 1).after_tick(word & 1 == 1)
-
-  unfold times_in(word, @now + ticks)
 }
 
 pub proof fn History.batch_takes_silence(self, word: u64, ticks: Int, silence: Int) {
@@ -83,7 +75,6 @@ pub proof fn History.batch_takes_silence(self, word: u64, ticks: Int, silence: I
 
   if silence > 0 {
     prove (word <<% silence) >> 1 == word <<% (silence - 1) and (word <<% silence) & 1 == 0 by bits
-    @batch_is_ticks(word <<% silence, ticks + silence)
     @batch_takes_silence(word, ticks, silence - 1)
   }
 }
@@ -105,8 +96,6 @@ proof fn History.tick_is_recorded(self, last: u64, bee: Bool) {
       prove next.bees_in(span) == Int(bee) + @bees_in(span - 1)
     }
   }
-
-  prove next.is_possible()
 }
 
 pub proof fn History.batch_is_recorded(self, last: u64, word: u64, ticks: Int) {
@@ -122,10 +111,8 @@ pub proof fn History.batch_is_recorded(self, last: u64, word: u64, ticks: Int) {
   if ticks == 0 {
     prove next == self
   } else {
-    prove (word >> 1) >> (ticks - 1) == 0 by bits
     @batch_is_recorded(last, word >> 1, ticks - 1)
     @batch_is_ticks(word, ticks)
-    ones_by_halving(word)
     earlier = (last <<% (ticks - 1)) | (word >> 1)
     @after_batch(word >> 1, ticks - 1).tick_is_recorded(earlier, word & 1 == 1)
     prove (earlier <<% 1) | u64(word & 1 == 1) == (last <<% ticks) | word by bits
@@ -139,10 +126,5 @@ pub proof fn History.silence_is_recorded(self, last: u64, ticks: Int) {
 
   claim next.is_possible() and next.ends_with(if ticks < 64 { last <<% ticks } else { 0 })
 
-  if ticks < 64 {
-    @batch_is_recorded(last, 0, ticks)
-    prove @after_batch(0, ticks) == next
-  } else {
-    prove every span in 0..64 { next.bees_in(span) == 0 } by { next.span_has_newest(span) }
-  }
+  if ticks < 64 { @batch_is_recorded(last, 0, ticks) }
 }

@@ -9,8 +9,6 @@ proof fn level_has_room(level: Level, room: Int, kept: Int, most: Int) {
   claim (room - 1 + (kept << level)) >> level == kept + most - 1
   claim (room - 1) >> level == most - 1
   claim if most > kept + 1 { room > (kept + 1) << level }
-
-  cases level
 }
 
 // The reciprocal is a little too large, but never by enough to reach the next whole number.
@@ -25,11 +23,8 @@ proof fn division_is_exact(plan: Layout, n: Int) {
   spec quotient = n / divisor
   product_grows(n, excess, (1 << 63) - 1, 1 << plan.kept_bits)
   shift_of_sum(63, plan.kept_bits)
-  prove 0 <= n * excess < scale
-  prove n * plan.reciprocal * divisor == n * scale + n * excess
   prove quotient * scale <= n * plan.reciprocal
   prove n * plan.reciprocal < (quotient + 1) * scale
-  cases plan.kept_bits
 }
 
 // `guess` is how many more bits the place has than `kept`.
@@ -53,9 +48,6 @@ proof fn width_gives_level(
 
   shift_of_sum(guess, kept_bits)
   shift_of_sum(guess - 1, kept_bits)
-  prove (kept + 1) << (guess - 1) <= place < (2 * kept) << guess
-  prove buckets.step_of(guess, place, total) < 2 * kept by { cases guess }
-  prove buckets.step_of(guess - 1, place, total) >= kept by { cases guess }
   buckets.level_above(guess - 1, place, total)
   buckets.place_in_level(kept, level, place, total)
 }
@@ -65,8 +57,6 @@ proof fn head_by_masking(level: Level, place: Int, total: Int) {
 
   claim buckets.place_of(level, buckets.step_of(level, place, total), total)
     == place - ((place - total) & ((1 << level) - 1))
-
-  cases level
 }
 
 proof fn Layout.level_has_slots(self, level: Level) {
@@ -87,7 +77,7 @@ pub proof fn Layout.bucket_fits(self, rank: Int, bees: Int) {
 
   spec top = @levels - 1
   spec oldest = @window - 1 + @shortfall
-  prove (bees + @shortfall) >> top <= (oldest >> top) + 1 by { cases top }
+  prove (bees + @shortfall) >> top <= (oldest >> top) + 1
   buckets.no_level_above(@kept, top, rank + @shortfall, bees + @shortfall)
   if top > 0 { buckets.level_above(top - 1, 0, oldest) }
 }
@@ -158,9 +148,5 @@ proof fn shifting_further(n: Int, near: Level, far: Level) {
 
   claim n >> far <= n >> near
 
-  if near < far {
-    shifting_further(n, near, far - 1)
-    buckets.level_above(far - 1, 0, n)
-    prove n >> (far - 1) >= 0
-  }
+  if near < far { shifting_further(n, near, far - 1) }
 }

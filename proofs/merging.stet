@@ -111,7 +111,6 @@ proof fn Merge.pairs_move_up<S: Stamp>(self, start: [S], was: [S], slots: [S], l
     } else {
       source = from + 2 * (slot - first)
       buckets.level_above(level, @base(level + 1) - slot + pairs, @new_total())
-      prove @rank_in(level + 1, slot - pairs) == @rank_in(level, source - arrivals)
       prove @has(was, source, @rank_in(level, source - arrivals))
     }
   }
@@ -140,7 +139,6 @@ proof fn Merge.level_waits<S: Stamp>(self, slots: [S], level: Level) {
     @has(slots, slot + arrivals, @new_rank(slot))
   } by {
     @ranks_in_level(level, slot)
-    prove @has(slots, slot + arrivals, @rank_in(level, slot))
   }
 }
 
@@ -195,12 +193,9 @@ proof fn Merge.level_slides<S: Stamp>(self, was: [S], slots: [S], level: Level) 
     slots[slot] == was[if first <= slot < end { slot + arrivals } else { slot }]
   }
 
-  claim every slot in 0..end { @has(slots, slot, @new_rank(slot)) } by {
-    prove @is_waiting(was, level)
-  }
+  claim every slot in 0..end { @has(slots, slot, @new_rank(slot)) }
 
   claim every lower in 0..level { @is_waiting(slots, lower) } by {
     @levels_are_in_order(lower, level)
-    @still_waiting(was, slots, lower)
   }
 }

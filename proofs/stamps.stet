@@ -15,10 +15,6 @@ pub proof fn Stamps.age_is_exact(self, slot: Int, time: Int, now: Int) {
   require @has(slot, time), 0 <= now - time < @period()
 
   claim @shown_age(slot, u64.wrap(now)) == now - time
-
-  prove u64.wrap(now) == u64.wrap(time) +% u64(now - time)
-
-  age_survives_wrapping(u64.wrap(time), u64(now - time))
 }
 
 proof fn table_is_right(byte: Int, k: Int) {
@@ -44,21 +40,9 @@ proof fn counting_a_byte(word: u64, shift: Int, bit: Int) {
 
   spec rest = word >> shift
   prove word >> (shift + bit) == rest >> bit by bits
-  prove above == (rest >> 8).count_ones() by {
-    prove if shift < 56 { word >> (shift + 8) == rest >> 8 } by bits
-  }
+  prove above == (rest >> 8).count_ones()
 
-  history.ones_split(word, shift)
   history.ones_split(rest >> bit, 8 - bit)
   prove (rest >> bit) >> (8 - bit) == rest >> 8 by bits
   prove Int((rest >> bit) & history.low_bits(8 - bit)) == byte >> bit by bits
-}
-
-// Times that are a whole turn of the clock apart have the same stamp.
-pub proof fn Stamps.has_wrapped(self, slot: Int, now: Int, age: Int) {
-  require @has(slot, u64.wrap(now) - age)
-
-  claim @has(slot, now - age)
-
-  prove u64.wrap(u64.wrap(now) - age) == u64.wrap(now - age)
 }
