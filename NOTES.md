@@ -17,3 +17,4 @@
 - An error of 0 gives exact counts, but takes a slot for each tick, which is more than the bits themselves would.
 - An error that isn't 1 in a whole number is tightened to the next that is, so 3% is treated as 1 in 34.
 - A counter that would need 2^32 or more buckets of one size is refused as `too_precise`. Nothing else limits its memory, so call `bytes_needed` first if the settings come from outside.
+- A counter panics if its buckets would come within 63 of holding 2^63 bees, which takes centuries at a tick for each nanosecond.

@@ -55,15 +55,22 @@ bench/apiary.stet gives 24 hives a year of ticks each, and asks each for four es
 bench/main.stet measured under 1 ns for each tick of a silent night, and 1.5 to 4 ns in heavy traffic, with windows from a thousand ticks to ten million. An estimate of a random span took about 35 ns. A batch ends whenever a bucket could leave the window, so with an error of 0, or a window of a few ticks, a tick can take about 20 ns.
 
 ## What's proved
-- `tick`, `skip` and `estimate` never allocate, and never loop forever.
-- `estimate` refuses exactly the spans that are negative or longer than the window.
-- The guess for a span's oldest bucket is within 1 in k of the true count, provided that each smaller size has as many buckets as it's meant to keep. The guess is zero only if the buckets hold no bees.
-- A time's low 16, 32 or 64 bits give its exact age, however the stamp or the clock wraps, as long as that age fits in the stamp.
+These hold for every window and error, after any calls of `tick` and `skip`, and however often the stamps or the clock wrap. The claims are in beehive.stet. They compare the counter with a list of every bee's time (history.stet), which only proofs see. The lemmas are in proofs/.
+- Every estimate is within 1 in k of the true count, and a count of up to k is exact. So a bee that has left the window never comes back.
+- An estimate is zero exactly when its span has no bees.
+- k is strict enough: either k times the error is at least 1, or k is the whole window and every estimate is exact. The product is judged by the sign of a fused multiply-add, which is exact.
+- `estimate` refuses exactly the spans that are negative or longer than the window. `Counter` accepts any window of at least 1 with any error from 0 to below 1, provided that the window is at most 4 billion or the error is at least 1e-9.
+- `tick`, `skip` and `estimate` never allocate, and never loop forever. A swarm always fits in the array that the counter was made with, whose size is what `bytes_needed` says.
+- For the same k, doubling the window adds at most one size of bucket.
+- No index or sum can fail. Apart from `skip` of a negative number, there's one panic, for a counter that has been given nearly 2^63 bees. That's the one that `stet add` reports. Running out of memory in `Counter` isn't covered.
+- A merge never starts until there's a new bee for every 40 slots.
+
+The compiler can't use all of these proofs to remove its checks, so some still run, though they can't fail.
 
 ## What's only tested
-The proofs cover the arithmetic, and not the upkeep of the buckets. So the promise as a whole, that every estimate is within the error and that a span with no bees reads zero, is tested. So are turning the error into k, turning ticks into stamps, working out the buckets from the number of bees, merging them, finding those in a span, and dropping them before their stamps wrap.
-- Every span is compared with an exact count after every tick, for all histories of 11 ticks, for swarms and nights in windows of up to 40, and for generated traffic.
-- The counter is compared with a plain histogram that has whole timestamps, on generated windows of up to 2^63 - 1 ticks, after every tick of generated traffic, and through two days with a swarm. Their estimates have to be equal.
-- test/year.stet runs a year of days, nights, swarms and storms through seven counters, checks some 125,000 estimates from each, and limits the time that it takes.
+- **That a tick takes constant time on average.** The proofs say how seldom a merge comes, but don't count its work or any other. test/steady.stet times exact, fine and rough counters in light and heavy traffic, including buckets that leave at every tick. It fails if a window that's a thousand times as long makes a tick ten times as slow.
+- **Which estimate is given,** of those that are within the error. It has to equal that of a plain histogram with whole timestamps. They're compared on generated windows of up to 2^63 - 1 ticks, after every tick of generated traffic, through two days with a swarm, and for counters so fine that their inbox grows.
+- **That k is no stricter than it has to be, and that the memory is as small as the table says.**
+- **Which settings are refused,** and the messages.
 
-That a swarm always fits in the slots is tested, and checked at run time: a merge would panic if it left the oldest bucket without a slot. The constant average time of a tick is only measured.
+The error is tested as well as proved, against counts of the bits themselves. Every span is checked after every tick, for all histories of 11 ticks, for swarms and nights in windows of up to 40, and for generated traffic. test/year.stet runs a year of days, nights, swarms and storms through seven counters in an optimized build, and checks some 125,000 estimates from each.
