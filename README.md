@@ -27,7 +27,7 @@ fn main() {
 | `window()` | Returns the longest span. |
 | `bytes_needed(window, error)` | Says how much a counter would allocate, apart from the 152 bytes of the `Counter` itself. |
 
-Every span ends at the latest tick. You can subtract two estimates to get an earlier span, but the result has the error of both.
+Every span ends at the latest tick. You can subtract two estimates to get an earlier span, but the result has the error of both, which can be more than its whole count: at 5%, a busy hour 15 hours ago can read zero. For counts by the hour, save an estimate of the last hour as each one ends.
 
 demo/main.stet counts two days with a swarm, and prints the estimates beside the true counts. Build it with `stet build demo/main.stet -o tmp/demo`, and run `tmp/demo`.
 
@@ -55,22 +55,23 @@ bench/apiary.stet gives 24 hives a year of ticks each, and asks each for four es
 bench/main.stet measured under 1 ns for each tick of a silent night, and 1.5 to 4 ns in heavy traffic, with windows from a thousand ticks to ten million. An estimate of a random span took about 35 ns. A batch ends whenever a bucket could leave the window, so with an error of 0, or a window of a few ticks, a tick can take about 20 ns.
 
 ## What's proved
-These hold for every window and error, after any calls of `tick` and `skip`, and however often the stamps or the clock wrap. The claims are in beehive.stet. They compare the counter with a list of every bee's time (history.stet), which only proofs see. The lemmas are in proofs/.
-- Every estimate is within 1 in k of the true count, and a count of up to k is exact. So a bee that has left the window never comes back.
-- An estimate is zero exactly when its span has no bees.
-- k is strict enough: either k times the error is at least 1, or k is the whole window and every estimate is exact. The product is judged by the sign of a fused multiply-add, which is exact.
-- `estimate` refuses exactly the spans that are negative or longer than the window. `Counter` accepts any window of at least 1 with any error from 0 to below 1, provided that the window is at most 4 billion or the error is at least 1e-9.
-- `tick`, `skip` and `estimate` never allocate, and never loop forever. A swarm always fits in the array that the counter was made with, whose size is what `bytes_needed` says.
-- For the same k, doubling the window adds at most one size of bucket.
-- No index or sum can fail. Apart from `skip` of a negative number, there's one panic, for a counter that has been given nearly 2^63 bees. That's the one that `stet add` reports. Running out of memory in `Counter` isn't covered.
-- A merge never starts until there's a new bee for every 40 slots.
+These hold for every window and error, after any calls of `tick` and `skip`, and however often the stamps or the clock wrap.
+- Every estimate is within the error that you chose of the true count. Small counts are exact: up to 20 bees at 5%, up to 100 at 1%, and any number at an error of 0.
+- An estimate is zero exactly when its span has no bees, so old bees never show up in a silent night. In a span that has bees, earlier ones can add to the estimate, but only within the error.
+- `estimate` refuses exactly the spans that are negative or longer than the window.
+- `Counter` never refuses a window of at least 1 with an error from 0 to below 1, unless the window is over 4 billion and the error is also below 1e-9.
+- A counter's array is the size that `bytes_needed` says, and even a swarm fits in it. `tick`, `skip` and `estimate` never allocate (which isn't checked for JavaScript), and never loop forever.
+- At the same precision, doubling the window adds at most one size of bucket.
+- There are only two panics: `skip` of a negative number, and a counter that has been given nearly 2^63 bees. The second is the one that `stet add` reports.
 
-The compiler can't use all of these proofs to remove its checks, so some still run, though they can't fail.
+The proofs assume that there's enough memory. A tiny error in a long window can need many gigabytes, and if they aren't there, the program ends. `bytes_needed` tells you beforehand.
+
+The main claims are in beehive.stet, and the lemmas are in proofs/. They compare the counter with a list of every bee's time (history.stet), which only proofs see. The compiler can't use all of these proofs to remove its checks, so some still run, though they can't fail.
 
 ## What's only tested
-- **That a tick takes constant time on average.** The proofs say how seldom a merge comes, but don't count its work or any other. test/steady.stet times exact, fine and rough counters in light and heavy traffic, including buckets that leave at every tick. It fails if a window that's a thousand times as long makes a tick ten times as slow.
+- **That the memory is small.** No claim says that the bytes grow only logarithmically with the window, or that a counter is no more precise than you asked for. Tests check the sizes in the table above, and the precision for a list of errors.
+- **That a tick takes constant time on average.** It's proved that a merge waits for a new bee for every 40 slots, but no proof counts the work. test/steady.stet times exact, fine and rough counters in light and heavy traffic, including buckets that leave at every tick. It fails if a window that's a thousand times as long makes a tick ten times as slow.
 - **Which estimate is given,** of those that are within the error. It has to equal that of a plain histogram with whole timestamps. They're compared on generated windows of up to 2^63 - 1 ticks, after every tick of generated traffic, through two days with a swarm, and for counters so fine that their inbox grows.
-- **That k is no stricter than it has to be, and that the memory is as small as the table says.**
 - **Which settings are refused,** and the messages.
 
 The error is tested as well as proved, against counts of the bits themselves. Every span is checked after every tick, for all histories of 11 ticks, for swarms and nights in windows of up to 40, and for generated traffic. test/year.stet runs a year of days, nights, swarms and storms through seven counters in an optimized build, and checks some 125,000 estimates from each.
