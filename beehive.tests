@@ -44,8 +44,28 @@ test "estimates, worked by hand" {
   var counter = Counter(12, 0.5)
   for _ in 0..8 { counter.tick(true) }
 
-  // From the newest, the buckets have 1, 1, 2 and 4 bees.
-  expect every_estimate(counter) == [0, 1, 2, 3, 3, 6, 6, 6, 6, 6, 6, 6, 6]
+  // From the newest, the buckets have 1, 1, 2 and 4 bees. Half of the last makes 6, which is more
+  // than a span of 5 can hold.
+  expect every_estimate(counter) == [0, 1, 2, 3, 3, 5, 6, 6, 6, 6, 6, 6, 6]
+}
+
+fn after_swarm(window: Int, error: F64, bees: Int) -> Counter {
+  var counter = Counter(window, error)
+  for _ in 0..bees { counter.tick(true) }
+  counter
+}
+
+test "a day's swarm never reads more than one bee a tick" {
+  estimates = every_estimate(after_swarm(86_400, 0.05, bees: 86_400))
+  for span in [41, 900, 41_345] { expect estimates[span] == span }
+  for span, estimate in estimates { expect estimate <= span }
+}
+
+test "a day's swarm still reads low where the buckets do" {
+  counter = after_swarm(86_400, 0.05, bees: 86_400)
+  expect counter.estimate(60) == 58
+  expect counter.estimate(3600) == 3584
+  expect counter.estimate(86_400) == 84_352
 }
 
 test "a bee counts for exactly one window, and never again" {
