@@ -10,6 +10,7 @@
 3. A bee that has left the window never comes back, however long the night and however often the stored timestamps wrap.
 4. A counter never needs more memory than it got when it was made, even in a swarm, and doubling the window adds only one more size of bucket.
 5. A tick takes constant time on average, whatever the window.
+6. No estimate is more than its span's ticks.
 
 ## Other rules
 - The time before the first tick counts as silent, so a span may be longer than the counter has been running.

@@ -119,6 +119,7 @@ pub inline fn Counter.estimate(self, span: Int) -> Int fails BadSpan {
   spec exact = @history().bees_in(span)
 
   claim fails == (span < 0 or span > @window())
+  claim if succeeds { 0 <= result <= span }
   claim if succeeds { (result - exact).abs() * @one_in() <= exact }
   claim if succeeds { (result == 0) == (exact == 0) }
   claim if succeeds and (exact <= @one_in() or @one_in() == @window()) { result == exact }
