@@ -32,7 +32,7 @@ Every span ends at the latest tick. You can subtract two estimates to get an ear
 demo/main.stet counts two days with a swarm, and prints the estimates beside the true counts. Build it with `stet build demo/main.stet -o tmp/demo`, and run `tmp/demo`.
 
 ## How it works
-It's an exponential histogram. Each bee starts as a bucket of one, and when a size has too many buckets, its two oldest merge into one of twice the size. For an error of 1 in k, there are up to k + 1 buckets of one bee, and about k / 2 of each larger size. An estimate adds up the buckets in the span, but only half of the oldest, which may have begun before it. So counts of up to k are exact.
+It's an exponential histogram. Each bee starts as a bucket of one, and when a size has too many buckets, its two oldest merge into one of twice the size. For an error of 1 in k, there are up to k + 1 buckets of one bee, and about k / 2 of each larger size. An estimate adds up the buckets in the span, but only half of the oldest, which may have begun before it. So counts of up to k are exact. If the sum is more than the span's ticks, the estimate is the number of ticks.
 
 All that's stored of a bucket is the time of its newest bee, since the number of bees says what size each bucket is (layout.stet). Those stamps lie in one sorted array, in the narrowest of 16, 32 or 64 bits that can count through the window (stamps.stet). The work is done in bulk, in two stages, and neither changes an estimate:
 - Ticks are collected as bits in a word, and become stamps up to 63 at a time (batches.stet).
@@ -57,6 +57,7 @@ bench/main.stet measured under 1 ns for each tick of a silent night, and 1.5 to 
 ## What's proved
 These hold for every window and error, after any calls of `tick` and `skip`, and however often the stamps or the clock wrap.
 - Every estimate is within the error that you chose of the true count. Small counts are exact: up to 20 bees at 5%, up to 100 at 1%, and any number at an error of 0.
+- No estimate is more than its span's ticks.
 - An estimate is zero exactly when its span has no bees, so old bees never show up in a silent night. In a span that has bees, earlier ones can add to the estimate, but only within the error.
 - `estimate` refuses exactly the spans that are negative or longer than the window.
 - `Counter` never refuses a window of at least 1 with an error from 0 to below 1, unless the window is over 4 billion and the error is also below 1e-9.
@@ -71,7 +72,7 @@ The main claims are in beehive.stet, and the lemmas are in proofs/. They compare
 ## What's only tested
 - **That the memory is small.** No claim says that the bytes grow only logarithmically with the window, or that a counter is no more precise than you asked for. Tests check the sizes in the table above, and the precision for a list of errors.
 - **That a tick takes constant time on average.** It's proved that a merge waits for a new bee for every 40 slots, but no proof counts the work. test/steady.stet times exact, fine and rough counters in light and heavy traffic, including buckets that leave at every tick. It fails if a window that's a thousand times as long makes a tick ten times as slow.
-- **Which estimate is given,** of those that are within the error. It has to equal that of a plain histogram with whole timestamps. They're compared on generated windows of up to 2^63 - 1 ticks, after every tick of generated traffic, through two days with a swarm, and for counters so fine that their inbox grows.
+- **Which estimate is given,** of those that are within the error. It has to equal that of a plain histogram with whole timestamps, cut down to the span's ticks. They're compared on generated windows of up to 2^63 - 1 ticks, after every tick of generated traffic, through two days with a swarm, and for counters so fine that their inbox grows.
 - **Which settings are refused,** and the messages.
 
 The error is tested as well as proved, against counts of the bits themselves. Every span is checked after every tick, for all histories of 11 ticks, for swarms and nights in windows of up to 40, and for generated traffic. test/year.stet runs a year of days, nights, swarms and storms through seven counters in an optimized build, and checks some 125,000 estimates from each.

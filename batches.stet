@@ -108,6 +108,7 @@ pub inline fn Past.estimate(self, batch: Batch, span: Int) -> Int {
 
   proved require @is_valid(batch), 0 <= span <= @histogram.layout.window
   claim is_close(result, exact, @histogram.layout.one_in)
+  claim 0 <= result <= span
   claim exact <= span and if exact <= @histogram.layout.one_in { result == exact }
 
   proof @batch_is_recorded(batch)
@@ -123,7 +124,9 @@ pub inline fn Past.estimate(self, batch: Batch, span: Int) -> Int {
   }
 
   proof if span > max_batch { @edge_is_found(batch, span, found) }
-  @histogram.guess(found, waiting, proof_only(exact))
+
+  // A tick has one bee at most, so cutting a guess down to the span can only bring it closer.
+  min(@histogram.guess(found, waiting, proof_only(exact)), span)
 }
 
 simd fn Past.next_batch(edit self, full: Batch) -> Batch {

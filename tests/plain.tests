@@ -38,10 +38,11 @@ fn Plain.most_of(self, size: Int) -> Int {
 fn Plain.estimate(self, span: Int) -> Int {
   inside = @buckets.filter(bucket => bucket.newest > @now - span)
   oldest = inside.first() else return 0
-  inside.sum(bucket => bucket.bees) - oldest.bees / 2
+  guess = inside.sum(bucket => bucket.bees) - oldest.bees / 2
+  if guess > span { span } else { guess }
 }
 
-// An estimate only changes where a span takes in another bucket.
+// A guess only changes where a span takes in another bucket, so this tries both sides of each.
 fn expect_same(counter: Counter, plain: Plain) {
   expect counter.estimate(plain.window) == plain.estimate(plain.window)
   for bucket in plain.buckets {
