@@ -34,6 +34,12 @@ BadSpan is Shown {
   }
 }
 
+pub data BadSkip { ticks: Int }
+
+BadSkip is Shown {
+  fn text(self) -> Text { "a skip has to be at least 0 ticks, but it's {@ticks}" }
+}
+
 // Every tick that a counter has been given. It's only for claims, and is never stored.
 pub type History = history.History
 
@@ -102,7 +108,7 @@ pub inline fn Counter.tick(edit self, bee: Bool) {
 
 // Records a run of ticks with no bees, as after a sleep. The time that it takes depends on how many
 // buckets it drops, and not on how long the run is.
-pub fn Counter.skip(edit self, ticks: Int) {
+pub fn Counter.skip(edit self, ticks: Int) fails BadSkip {
   require ticks >= 0
 
   claim @history() == (old self).history().after_silence(ticks)

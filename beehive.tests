@@ -139,12 +139,24 @@ test "a span outside the window is refused" {
   expect Counter(60, 0.1).estimate(span) fails BadSpan { span, window: 60 }
 }
 
+test "a negative skip is refused, and the counter goes on" {
+  ticks = each(-1, Int.min_value())
+  var counter = after_swarm(60, 0.1, bees: 3)
+  expect counter.skip(ticks) fails BadSkip { ticks }
+  expect counter.estimate(1) == 1 and counter.estimate(60) == 3
+  expect counter.skip(0) succeeds
+  expect counter.estimate(1) == 1 and counter.estimate(60) == 3
+  counter.skip(58)
+  expect counter.estimate(60) == 2
+}
+
 test "a refusal says what's allowed" {
   expect "{SetupError.bad_window(0)}" == "the window has to be at least 1 tick, but it's 0"
   expect "{SetupError.bad_error(5.0)}"
     == "the error has to be at least 0 and below 1 (0.05 is 5%), but it's 5"
   expect "{SetupError.too_precise}" == "such a small error needs 2^32 or more buckets of one size"
   expect "{BadSpan { span: 61, window: 60 }}" == "a span has to be from 0 to 60 ticks, but it's 61"
+  expect "{BadSkip { ticks: -1 }}" == "a skip has to be at least 0 ticks, but it's -1"
 }
 
 test "skipping is the same as ticking with no bees" (
