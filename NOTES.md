@@ -11,6 +11,7 @@
 4. A counter never needs more memory than it got when it was made, even in a swarm, and doubling the window adds only one more size of bucket.
 5. A tick takes constant time on average, whatever the window.
 6. No estimate is more than its span's ticks.
+7. A refused skip changes nothing, and no number that I pass to a skip can end the program.
 
 ## Other rules
 - The time before the first tick counts as silent, so a span may be longer than the counter has been running.

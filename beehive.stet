@@ -111,7 +111,9 @@ pub inline fn Counter.tick(edit self, bee: Bool) {
 pub fn Counter.skip(edit self, ticks: Int) fails BadSkip {
   require ticks >= 0
 
-  claim @history() == (old self).history().after_silence(ticks)
+  claim fails == (ticks < 0)
+  claim if fails { identical(self, old self) }
+  claim if succeeds { @history() == (old self).history().after_silence(ticks) }
   claim never panics except [histogram.too_many_bees]
   claim never allocates
   claim terminates
