@@ -22,7 +22,7 @@ fn main() {
 |-|-|
 | `Counter(window, error)` | Makes a counter, and allocates all of its memory. It fails with a `SetupError` unless the window is at least 1 tick and the error is at least 0 and below 1. |
 | `tick(bee)` | Records one tick, and whether a bee passed in it. |
-| `skip(ticks)` | Records any number of silent ticks at once. A negative number panics. |
+| `skip(ticks)` | Records any number of silent ticks at once. It fails with `BadSkip` if the number is negative, as when a clock was set back, and the counter is left as it was. |
 | `estimate(span)` | Estimates the bees in the last `span` ticks. It fails with `BadSpan` unless the span is from 0 to the window. |
 | `window()` | Returns the longest span. |
 | `bytes_needed(window, error)` | Says how much a counter would allocate, apart from the 152 bytes of the `Counter` itself. |
@@ -60,19 +60,20 @@ These hold for every window and error, after any calls of `tick` and `skip`, and
 - No estimate is more than its span's ticks.
 - An estimate is zero exactly when its span has no bees, so old bees never show up in a silent night. In a span that has bees, earlier ones can add to the estimate, but only within the error.
 - `estimate` refuses exactly the spans that are negative or longer than the window.
+- `skip` refuses exactly the negative numbers, and a refused skip changes nothing.
 - `Counter` never refuses a window of at least 1 with an error from 0 to below 1, unless the window is over 4 billion and the error is also below 1e-9.
 - A counter's array is the size that `bytes_needed` says, and even a swarm fits in it. `tick`, `skip` and `estimate` never allocate (which isn't checked for JavaScript), and never loop forever.
 - At the same precision, doubling the window adds at most one size of bucket.
-- There are only two panics: `skip` of a negative number, and a counter that has been given nearly 2^63 bees. The second is the one that `stet add` reports.
+- No argument makes a call panic. The only panic is in a `tick` or `skip` on a counter that has been given nearly 2^63 bees, and it's the one that `stet add` reports.
 
 The proofs assume that there's enough memory. A tiny error in a long window can need many gigabytes, and if they aren't there, the program ends. `bytes_needed` tells you beforehand.
 
-The main claims are in beehive.stet, and the lemmas are in proofs/. They compare the counter with a list of every bee's time (history.stet), which only proofs see. The compiler can't use all of these proofs to remove its checks, so some still run, though they can't fail.
+The main claims are in beehive.stet and proved.stet, and the lemmas are in proofs/. They compare the counter with a list of every bee's time (history.stet), which only proofs see. The compiler can't use all of these proofs to remove its checks, so some still run, though they can't fail.
 
 ## What's only tested
 - **That the memory is small.** No claim says that the bytes grow only logarithmically with the window, or that a counter is no more precise than you asked for. Tests check the sizes in the table above, and the precision for a list of errors.
 - **That a tick takes constant time on average.** It's proved that a merge waits for a new bee for every 40 slots, but no proof counts the work. test/steady.stet times exact, fine and rough counters in light and heavy traffic, including buckets that leave at every tick. It fails if a window that's a thousand times as long makes a tick ten times as slow.
 - **Which estimate is given,** of those that are within the error. It has to equal that of a plain histogram with whole timestamps, cut down to the span's ticks. They're compared on generated windows of up to 2^63 - 1 ticks, after every tick of generated traffic, through two days with a swarm, and for counters so fine that their inbox grows.
-- **Which settings are refused,** and the messages.
+- **Which settings are refused,** the numbers that a failure carries, and the messages.
 
 The error is tested as well as proved, against counts of the bits themselves. Every span is checked after every tick, for all histories of 11 ticks, for swarms and nights in windows of up to 40, and for generated traffic. test/year.stet runs a year of days, nights, swarms and storms through seven counters in an optimized build, and checks some 125,000 estimates from each.

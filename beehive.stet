@@ -109,8 +109,6 @@ pub inline fn Counter.tick(edit self, bee: Bool) {
 // Records a run of ticks with no bees, as after a sleep. The time that it takes depends on how many
 // buckets it drops, and not on how long the run is.
 pub fn Counter.skip(edit self, ticks: Int) fails BadSkip {
-  require ticks >= 0
-
   claim fails == (ticks < 0)
   claim if fails { identical(self, old self) }
   claim if succeeds { @history() == (old self).history().after_silence(ticks) }
@@ -118,6 +116,7 @@ pub fn Counter.skip(edit self, ticks: Int) fails BadSkip {
   claim never allocates
   claim terminates
 
+  if ticks < 0 { fail BadSkip { ticks } }
   @batch = @past.skip(@batch, ticks)
 }
 
