@@ -1,4 +1,5 @@
 import random
+import sim
 
 // Each error is a power of two or a whole percentage, so the tests can check it in whole numbers.
 table Accuracy | error: F64 | per_thousand: Int {
@@ -206,6 +207,45 @@ test bytes_needed {
   86_400, 0.05        => 1128  // 154 stamps of 4 bytes
   86_400, 0.01        => 2892  // 595 stamps of 4 bytes
   1_000_000_000, 0.01 => 5648  // 1,284 stamps of 4 bytes
+}
+
+test "the longest windows take few bytes" {
+  expect bytes_needed(1 << 40, 0.05) == 4320
+  expect bytes_needed(1 << 47, 0.05) == 4936
+  expect bytes_needed(1 << 48, 0.05) == 5024
+  expect bytes_needed(Int.max_value(), 0.05) == 6344
+  expect bytes_needed(1 << 47, 0.001) == 166_296
+  expect bytes_needed(1 << 48, 0.001) == 170_560
+}
+
+fn stamps_needed(window: Int, error: F64) -> Int {
+  width = if window <= 1 << 16 { 2 } else if window <= 1 << 32 { 4 } else { 8 }
+  bytes_needed(window, error).ceil_div(width)
+}
+
+// This halves a window all the way down, so each run tries long ones and short ones.
+test "doubling the window adds about one size of bucket" (shorter: u32) {
+  one_in = each(2, 3, 20, 100, 1000, 65_537, 1_000_000, 4_000_000_000)
+  error = (1.0 + 1e-12) / F64(one_in)
+  var long = each(Int.max_value(), 3 << 61, 1 << 62) - shorter
+  while long > 1 {
+    short = long.ceil_div(2)
+
+    // The inbox grows by a sixteenth of what the buckets do.
+    buckets = min(one_in, long).ceil_div(2) + 1
+    added = stamps_needed(long, error) - stamps_needed(short, error)
+    expect 0 <= added <= buckets + buckets.ceil_div(16)
+    long = short
+  }
+}
+
+// The claims only know of one array, so this measures all that a counter asks the heap for.
+test "a counter allocates only what bytes_needed says" {
+  error = each(0.99, 0.05, 0.001, 0.00001)
+  for shift in 0..63 {
+    window = Int.max_value() >> shift
+    expect sim.bytes_allocated(() => { _ = Counter(window, error) }) == bytes_needed(window, error)
+  }
 }
 
 test "no bucket's slot is spare, since a swarm reaches the deepest" {
