@@ -8,7 +8,7 @@
 1. For every span up to the window, the estimate is within the error that I chose of the true count.
 2. A span with no bees reads zero, and a span with a bee never does.
 3. A bee that has left the window never comes back, however long the night and however often the stored timestamps wrap.
-4. A counter never needs more memory than it got when it was made, even in a swarm, and doubling the window adds only one more size of bucket.
+4. A counter never needs more memory than it got when it was made, even in a swarm. At any error above 0, doubling the window adds only about one size of bucket's worth of bytes, apart from the two places where the stamps widen.
 5. A tick takes constant time on average, whatever the window.
 6. No estimate is more than its span's ticks.
 7. A refused skip changes nothing, and no number that I pass to a skip can end the program.

@@ -84,6 +84,31 @@ pub fn bytes_needed(window: Int, error: F64) -> Size fails SetupError {
   histogram.bytes_for(layout_for(window, error))
 }
 
+// Memory grows with the logarithm of the window. At an error of 1 in `one_in`, or a rougher one, a
+// size of bucket has about `one_in / 2` stamps. Doubling the window adds at most that many, and a
+// sixteenth more for the inbox. The longer window also does for `one_in`, since that's exact.
+pub proof fn doubling_adds_one_size(short: Int, long: Int, error: F64, one_in: Int) {
+  spec buckets = one_in / 2 + 3
+
+  require 1 <= short <= long <= 2 * short
+  require one_in >= long or one_in >= 1 and F64(one_in).mul_add(error, -1.0) >= 0.0
+
+  claim if bytes_needed(short, error) returns before and bytes_needed(long, error) returns after {
+    after / stamp_width(long) - before / stamp_width(short) <= buckets + buckets / 16 + 1
+  }
+
+  if layout_for(short, error) returns small and layout_for(long, error) returns large {
+    layout.precision_is_shared(error, short, long)
+    layout.precision_is_enough(error, long, one_in)
+    layout.doubling_adds_few_slots(small, large)
+  }
+}
+
+// The bytes in a stamp. This is apart from `stamp_bytes`, so that the claim above judges that too.
+pub spec fn stamp_width(window: Int) -> Int {
+  if window <= 1 << 16 { 2 } else if window <= 1 << 32 { 4 } else { 8 }
+}
+
 fn layout_for(window: Int, error: F64) -> Layout fails SetupError {
   ticks = Window.of(window) else fail :bad_window(window)
 

@@ -250,6 +250,9 @@ pub fn one_in_for(error: F64, window: Window) -> OneIn? {
   claim if result is some(n) { n == window or F64(n).mul_add(error, -1.0) >= 0.0 }
   claim if window <= 4_000_000_000 or error >= 1e-9 { result is not none }
 
+  // It's hardly stricter than it has to be. The prover's worst case of rounding needs the slack.
+  claim if result is some(n) { F64(n - 2) * error < 1.0 }
+
   if error * F64(window) <= 1.0 { return OneIn.of(window) }
   prove if window <= 4_000_000_000 or error >= 1e-9 { error >= 2.4e-10 }
   nearest = try (1.0 / error).ceil().to_int(1, max_one_in)

@@ -150,3 +150,70 @@ proof fn shifting_further(n: Int, near: Level, far: Level) {
 
   if near < far { shifting_further(n, near, far - 1) }
 }
+
+// A level above the first has `kept + 1` slots, and doubling the window adds no more than that. The
+// shorter window may also be an exact one, which has a slot for each tick.
+pub proof fn doubling_adds_few_slots(short: Layout, long: Layout) {
+  require short.window <= long.window <= 2 * short.window
+  require short.one_in == long.one_in or short.one_in == short.window
+
+  claim long.slots <= short.slots + long.kept + 1
+
+  spec top = short.levels - 1
+  spec long_top = long.levels - 1
+  if short.one_in == long.one_in {
+    doubling_adds_one_level(short, long)
+    if long_top < top {
+      shifting_further(long.window - 1 + long.shortfall, long_top, top - 1)
+    }
+
+    prove long.kept == short.kept and long.shortfall == short.shortfall
+    prove if long_top == top { long.slots <= short.slots + long.kept + 1 } by { cases top }
+    prove if long_top == top + 1 { long.slots <= short.slots + long.kept + 1 } by { cases top }
+    prove long_top >= top by {
+      if long_top < top {
+        prove (short.window - 1 + short.shortfall) >> (top - 1)
+            <= (long.window - 1 + long.shortfall) >> (top - 1) by {
+          cases top
+        }
+      }
+    }
+  } else {
+    prove top == 0 by { cases top }
+    prove long.slots <= short.window + long.kept + 1 by { cases long_top }
+  }
+}
+
+// Two windows get the same precision from an error, unless the shorter is counted exactly.
+pub proof fn precision_is_shared(error: F64, short: Window, long: Window) {
+  require 0.0 <= error < 1.0, short <= long
+
+  claim if one_in_for(error, short) is some(a) and one_in_for(error, long) is some(b) {
+    a == b or a == short
+  }
+}
+
+// A counter is hardly more precise than any that would be within the error.
+pub proof fn precision_is_enough(error: F64, window: Window, enough: Int) {
+  require 0.0 <= error < 1.0
+  require enough >= window or enough >= 1 and F64(enough).mul_add(error, -1.0) >= 0.0
+
+  claim if one_in_for(error, window) is some(n) { n - 2 <= enough }
+
+  if one_in_for(error, window) is some(n) and n - 2 > enough {
+    larger_product(error, if enough >= window { window } else { enough }, n - 2)
+  }
+}
+
+proof fn larger_product(error: F64, small: OneIn, large: OneIn) {
+  require 0.0 <= error < 1.0, small < large
+
+  claim if error * F64(small) > 1.0 { F64(large) * error >= 1.0 }
+  claim if F64(small).mul_add(error, -1.0) >= 0.0 { F64(large) * error >= 1.0 }
+
+  prove F64(large) >= F64(small) + 1.0
+  prove if error < 1e-10 { F64(small) * error < 0.5 }
+  prove if error >= 1e-10 {
+    F64(large) * error >= F64(small) * error + 5e-11 or F64(large) * error >= 1.0
+  }
+}
