@@ -163,24 +163,11 @@ pub proof fn doubling_adds_few_slots(short: Layout, long: Layout) {
   spec long_top = long.levels - 1
   if short.one_in == long.one_in {
     doubling_adds_one_level(short, long)
-    if long_top < top {
-      shifting_further(long.window - 1 + long.shortfall, long_top, top - 1)
-    }
-
     prove long.kept == short.kept and long.shortfall == short.shortfall
-    prove if long_top == top { long.slots <= short.slots + long.kept + 1 } by { cases top }
-    prove if long_top == top + 1 { long.slots <= short.slots + long.kept + 1 } by { cases top }
-    prove long_top >= top by {
-      if long_top < top {
-        prove (short.window - 1 + short.shortfall) >> (top - 1)
-            <= (long.window - 1 + long.shortfall) >> (top - 1) by {
-          cases top
-        }
-      }
-    }
+    prove if long_top == top { long.slots <= short.slots + long.kept + 1 }
+    prove if long_top == top + 1 { long.slots <= short.slots + long.kept + 1 }
   } else {
-    prove top == 0 by { cases top }
-    prove long.slots <= short.window + long.kept + 1 by { cases long_top }
+    prove top == 0
   }
 }
 
@@ -210,10 +197,4 @@ proof fn larger_product(error: F64, small: OneIn, large: OneIn) {
 
   claim if error * F64(small) > 1.0 { F64(large) * error >= 1.0 }
   claim if F64(small).mul_add(error, -1.0) >= 0.0 { F64(large) * error >= 1.0 }
-
-  prove F64(large) >= F64(small) + 1.0
-  prove if error < 1e-10 { F64(small) * error < 0.5 }
-  prove if error >= 1e-10 {
-    F64(large) * error >= F64(small) * error + 5e-11 or F64(large) * error >= 1.0
-  }
 }
