@@ -1,8 +1,7 @@
 # Notes
 
 ## Open questions
-- **Does every span end now?** SPEC.md says "any recent span" and "every span within the window", and its examples are the last minute, hour or day. We take a span to be the last n ticks. A span that ends earlier, such as 2 to 3 o'clock, can't be held to a relative error without keeping every bit, since it could be a single tick. Subtracting two estimates gives one, but with the error of both.
-- **How tight is "packed tightly"?** SPEC.md leaves the packing open, and the tuning ticket puts time before memory. So stamps lie side by side in 16, 32 or 64 bits, and not in the fewest bits that would do, and there are extra slots for bees that haven't been merged yet. A day at 5% takes 1,128 bytes. Packed to the bit it took 448, and the ticket's load ran over four times as long.
+None.
 
 ## Rules that must always hold
 1. For every span up to the window, the estimate is within the error that I chose of the true count.

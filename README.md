@@ -45,7 +45,7 @@ All that's stored of a bucket is the time of its newest bee, since the number of
 | 86,400 | 1% | 595 | 2,892 |
 | 1,000,000,000 | 1% | 1,284 | 5,648 |
 
-All counters share one constant table of 2 KB.
+Counting the `Counter` itself, a counter is smaller than its window's bits from about 5,000 ticks at 5%, and from about 10,300 at 1%. In a shorter window, keeping the bits takes less. All counters share one constant table of 2 KB.
 
 ## Speed
 These are from one core of an x86-64 server with AVX2.
