@@ -63,7 +63,7 @@ These hold for every window and error, after any calls of `tick` and `skip`, and
 - `skip` refuses exactly the negative numbers, and a refused skip changes nothing.
 - `Counter` never refuses a window of at least 1 with an error from 0 to below 1, unless the window is over 4 billion and the error is also below 1e-9.
 - A counter's array is the size that `bytes_needed` says, and even a swarm fits in it. `tick`, `skip` and `estimate` never allocate (which isn't checked for JavaScript), and never loop forever.
-- At any error above 0, the array grows only logarithmically with the window. At an error of 1 in k, doubling the window adds at most one size of bucket, and at most 17/16 × (k / 2 + 3) + 1 stamps, which is 14 at 5%. A stamp takes 2 bytes in a window of up to 2^16 ticks, 4 up to 2^32, and 8 beyond that.
+- At any error above 0, the array grows only logarithmically with the window. At an error of 1 in k, doubling the window adds at most 17/16 × (k / 2 + 3) + 1 stamps, which is 14 at 5%, or about one size of bucket's worth. A stamp takes 2 bytes in a window of up to 2^16 ticks, 4 up to 2^32, and 8 beyond that.
 - No argument makes a call panic. The only panic is in a `tick` or `skip` on a counter that has been given nearly 2^63 bees, and it's the one that `stet add` reports.
 
 The proofs assume that there's enough memory. A tiny error in a long window can need many gigabytes, and if they aren't there, the program ends. `bytes_needed` tells you beforehand.
@@ -71,7 +71,7 @@ The proofs assume that there's enough memory. A tiny error in a long window can 
 The main claims are in beehive.stet and proved.stet, and the lemmas are in proofs/. They compare the counter with a list of every bee's time (history.stet), which only proofs see. The compiler can't use all of these proofs to remove its checks, so some still run, though they can't fail.
 
 ## What's only tested
-- **The sizes themselves, and that the array is all that a counter allocates.** The claims only limit how the array grows. Tests check the sizes in this file and those of the longest windows, and measure what `Counter` allocates for windows from 1 to 2^63 - 1.
+- **The sizes themselves, and that the array is all that a counter allocates.** The claims only limit how the array grows. Tests check the sizes in the table above and those of the longest windows, and measure what `Counter` allocates for windows from 1 to 2^63 - 1.
 - **That a tick takes constant time on average.** It's proved that a merge waits for a new bee for every 40 slots, but no proof counts the work. test/steady.stet times exact, fine and rough counters in light and heavy traffic, including buckets that leave at every tick. It fails if a window that's a thousand times as long makes a tick ten times as slow.
 - **Which estimate is given,** of those that are within the error. It has to equal that of a plain histogram with whole timestamps, cut down to the span's ticks. They're compared on generated windows of up to 2^63 - 1 ticks, after every tick of generated traffic, through two days with a swarm, and for counters so fine that their inbox grows.
 - **Which settings are refused,** the numbers that a failure carries, and the messages.
