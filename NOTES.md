@@ -11,6 +11,12 @@ None.
 5. A tick takes constant time on average, whatever the window.
 6. No estimate is more than its span's ticks.
 7. A refused skip changes nothing, and no number that I pass to a skip can end the program.
+8. A restored counter gives exactly the estimates of one that never lost power and skipped the downtime, for every span, at once and after any later ticks, skips, saves and restores.
+9. A refused save or restore changes nothing, in the counter or in the buffer. Saving never changes the counter, or the bytes after the save.
+10. No bytes and no readings can end the program, during a restore or in the ticks after it.
+11. A save with any one byte changed is refused, whatever follows it. Other accidental damage gets through about once in 2^32 times at most. Impossible contents are refused even if the check values are right.
+12. A save's size depends only on the window and the error. It's never more than the counter allocates, and at most 700 bytes for 86,400 ticks at 5%. Its bytes are the same on every machine.
+13. Saving, restoring and asking about a save allocate nothing, and take time in proportion to the save's size.
 
 ## Other rules
 - The time before the first tick counts as silent, so a span may be longer than the counter has been running.
@@ -19,3 +25,6 @@ None.
 - An error that isn't 1 in a whole number is tightened to the next that is, so 3% is treated as 1 in 34.
 - A counter that would need 2^32 or more buckets of one size is refused as `too_precise`. Nothing else limits its memory, so call `bytes_needed` first if the settings come from outside.
 - A counter panics if its buckets would come within 63 of holding 2^63 bees, which takes centuries at a tick for each nanosecond.
+- A restore gives the first refusal that applies: unsound bytes, then another window or error, then a clock that's earlier than the save's.
+- An error finer than 1 in the window is 1 in the window, which is already exact. So a counter with window 60 and error 0 accepts a save with window 60 and error 0.001, which says that it's 1 in 60.
+- A counter that holds 2^62 bees or more can be saved, but that save is refused as unsound. It takes over a century at a tick for each nanosecond, or a forged save that's just under the limit.
