@@ -6,7 +6,8 @@ part proofs/batches
 import ./accuracy { is_close }
 import ./histogram { Histogram }
 import ./history { History }
-import ./layout { Layout }
+import ./layout { Count, Layout }
+import ./saves { Header }
 
 const max_batch = 63
 
@@ -127,6 +128,33 @@ pub inline fn Past.estimate(self, batch: Batch, span: Int) -> Int {
 
   // A tick has one bee at most, so cutting a guess down to the span can only bring it closer.
   min(@histogram.guess(found, waiting, proof_only(exact)), span)
+}
+
+// Writes the buckets that there would be if the batch ended now.
+pub fn Past.save(self, batch: Batch, edit bytes: [u8], reading: Int) {
+  plan = @histogram.layout
+  ticks = @ticks_in(batch)
+  bees = @histogram.bees + (batch.count_ones() - 1)
+  recent = ((@last_ticks <<% ticks) | (batch & low_bits(ticks))) & low_bits(max_batch)
+  in_use = plan.slots_in_use(bees)
+  for depth in 0..plan.slots {
+    age = if depth < in_use { @age_of(batch, plan.rank_at(depth, bees)) } else { 0 }
+    saves.write_age(edit bytes, plan, depth, age)
+  }
+
+  saves.write_header(edit bytes, Header { plan, reading, bees, recent })
+}
+
+// Returns how many ticks ago a bucket's head passed, which may have been in the batch.
+fn Past.age_of(self, batch: Batch, rank: Count) -> Int {
+  waiting = batch.count_ones() - 1
+  if rank >= waiting {
+    return @histogram.age_of(rank - waiting, @time) + @ticks_in(batch)
+  }
+
+  var age = 0
+  while (batch & low_bits(age + 1)).count_ones() <= rank { age += 1 }
+  age
 }
 
 simd fn Past.next_batch(edit self, full: Batch) -> Batch {

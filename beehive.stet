@@ -12,6 +12,7 @@ import ./batches { Batch, Past, no_batch }
 import ./histogram
 import ./history
 import ./layout { Layout, Window, one_in_for }
+import ./saves
 
 pub type SetupError = bad_window(Int) | bad_error(F64) | too_precise
 
@@ -38,6 +39,12 @@ pub data BadSkip { ticks: Int }
 
 BadSkip is Shown {
   fn text(self) -> Text { "a skip has to be at least 0 ticks, but it's {@ticks}" }
+}
+
+pub data ShortBuffer { size: Int, needed: Int }
+
+ShortBuffer is Shown {
+  fn text(self) -> Text { "a save needs {@needed} bytes, but the buffer has {@size}" }
 }
 
 // Every tick that a counter has been given. It's only for claims, and is never stored.
@@ -82,6 +89,11 @@ pub fn Counter.new(window: Int, error: F64) -> Counter fails SetupError {
 // Returns how many bytes `Counter.new` would allocate, without allocating them.
 pub fn bytes_needed(window: Int, error: F64) -> Size fails SetupError {
   histogram.bytes_for(layout_for(window, error))
+}
+
+// Returns how many bytes a save takes, which is less than the counter allocates.
+pub fn save_size(window: Int, error: F64) -> Size fails SetupError {
+  saves.size_for(layout_for(window, error))
 }
 
 // Memory grows with the logarithm of the window. At an error of 1 in `one_in`, or a rougher one, a
@@ -161,4 +173,12 @@ pub inline fn Counter.estimate(self, span: Int) -> Int fails BadSpan {
 
   if span < 0 or span > @window() { fail BadSpan { span, window: @window() } }
   @past.estimate(@batch, span)
+}
+
+// Writes a save at the start of the buffer, and leaves the rest alone. `reading` is what your clock
+// read at the latest tick, in ticks.
+pub fn Counter.save(self, edit buffer: [u8], reading: Int) fails ShortBuffer {
+  needed = saves.size_for(@past.histogram.layout)
+  if buffer.size < needed { fail ShortBuffer { size: buffer.size, needed } }
+  @past.save(@batch, edit buffer, reading)
 }

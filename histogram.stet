@@ -146,6 +146,11 @@ pub inline fn Histogram.bees_within(self, span: Int, now: u64, told: ProofOnly<H
   @layout.rank_at(@layout.slots - 1 - slot, @merged_bees) + (@unmerged() + 1)
 }
 
+// Returns how many ticks ago a bucket's head passed.
+pub fn Histogram.age_of(self, rank: Count, now: u64) -> Int {
+  @stamps.age(@layout.slots - 1 - @layout.depth_of(rank - @unmerged(), @merged_bees), now)
+}
+
 // Returns the estimate for a span whose oldest bee is in the same bucket as the `found`th newest.
 // The newest `waiting` bees haven't been added yet.
 pub inline fn Histogram.guess(self, found: Int, waiting: Int, exact: ProofOnly<Int>) -> Int {

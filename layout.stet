@@ -208,6 +208,11 @@ pub inline fn Layout.rank_at(self, depth: Int, bees: Count) -> Int {
   (steps << level) + @extra_bees_below(level, bees) - @shortfall
 }
 
+// Returns how many slots there are down to the oldest bucket's. The deeper ones stand for no bee.
+pub fn Layout.slots_in_use(self, bees: Count) -> Int {
+  if bees == 0 { 0 } else { @depth_of(bees - 1, bees) + 1 }
+}
+
 // Returns 1 if a level has one more bucket than it keeps, and otherwise 0.
 pub inline fn Layout.extra_buckets(self, level: Level, bees: Count) -> Int {
   claim result == ((bees + @shortfall) >> level) & 1

@@ -1,8 +1,10 @@
 // Compares the counter with a plain exponential histogram, written from the spec's words. That has
 // one list of buckets and whole timestamps, so nothing in it is packed, cached or wrapped.
 import beehive { Counter }
+import crc
 import random
 import ../demo/traffic { day, hour, minute }
+import ./helpers { save_of }
 
 data Bucket { bees: Int, newest: i128 }
 
@@ -183,5 +185,58 @@ test "it agrees with a plain histogram when it's so fine that its inbox grows" {
     expect_same(counter, plain)
     counter.skip(window / 3)
     plain.skip(window / 3)
+  }
+}
+
+// Writes a save as README.md describes it. `recent` is the latest 63 ticks.
+fn Plain.save(self, size: Size, reading: Int, recent: u64) -> List<u8> {
+  var ages = List<u8>()
+  width = if @window <= 1 << 16 { 2 } else if @window <= 1 << 32 { 4 } else { 8 }
+  var places_left = @most_of(1), bees = 1
+  for bucket in reverse @buckets {
+    age = u64(@now - bucket.newest).le_bytes()
+    if bucket.bees > bees {
+      if places_left == 1 { ages.extend(age[..width]) }
+      (places_left, bees) = (@most_of(bucket.bees), bucket.bees)
+    }
+
+    ages.extend(age[..width])
+    places_left -= 1
+  }
+
+  ages.grow_to(size - 48, 0)
+  var header = concat(["BEE", [1]])
+  header.put_le32(u32(@one_in))
+  for n in [@window, reading, @buckets.sum(bucket => bucket.bees)] { header.put_le_i64(n) }
+  header.put_le64(recent)
+  header.put_le32(crc.crc32(0, ages))
+  header.put_le32(crc.crc32(0, header))
+  header + ages
+}
+
+test "a save has the buckets of a plain histogram" (
+  short: ShortWindow,
+  one_in: OneIn,
+  spells: Spells,
+  reading: Int,
+) {
+  window = short + each(0, 65_000, 1 << 16, 1 << 32)
+  var counter = Counter(window, 1.001 / F64(one_in))
+  var plain = Plain { window, one_in: min(one_in, window) }
+  var rng = random.new(reading), recent = u64(0)
+  for spell in spells {
+    for _ in 0..spell.ticks {
+      bee = rng.below(8) < spell.eighths
+      counter.tick(bee)
+      plain.tick(bee)
+      recent = (recent * 2 + u64(bee)) & u64(Int.max_value())
+    }
+
+    saved = save_of(counter, reading)
+    expect saved == plain.save(saved.size, reading, recent)
+    silence = spell.skipped * (1 + window / 600)
+    counter.skip(silence)
+    plain.skip(silence)
+    recent = (recent <<% min(silence, 63)) & u64(Int.max_value())
   }
 }
