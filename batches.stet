@@ -135,7 +135,7 @@ pub fn Past.save(self, batch: Batch, edit bytes: [u8], reading: Int) {
   plan = @histogram.layout
   ticks = @ticks_in(batch)
   bees = @histogram.bees + (batch.count_ones() - 1)
-  recent = ((@last_ticks <<% ticks) | (batch & low_bits(ticks))) & low_bits(max_batch)
+  recent = ((@last_ticks <<% ticks) | (batch & low_bits(ticks))) & low_bits(saves.recent_ticks)
   in_use = plan.slots_in_use(bees)
   for depth in 0..plan.slots {
     age = if depth < in_use { @age_of(batch, plan.rank_at(depth, bees)) } else { 0 }

@@ -47,6 +47,12 @@ ShortBuffer is Shown {
   fn text(self) -> Text { "a save needs {@needed} bytes, but the buffer has {@size}" }
 }
 
+// Why some bytes aren't a sound save: blank, cut_short, damaged, unknown_version or impossible.
+pub type BadSave = saves.BadSave
+
+// A save is of a counter with this window and an error of 1 in `one_in`, at this reading.
+pub data SaveInfo { window: Int, one_in: Int, reading: Int }
+
 // Every tick that a counter has been given. It's only for claims, and is never stored.
 pub type History = history.History
 
@@ -181,4 +187,10 @@ pub fn Counter.save(self, edit buffer: [u8], reading: Int) fails ShortBuffer {
   needed = saves.size_for(@past.histogram.layout)
   if buffer.size < needed { fail ShortBuffer { size: buffer.size, needed } }
   @past.save(@batch, edit buffer, reading)
+}
+
+// Says what save the bytes begin with, after checking all of it.
+pub fn describe_save(bytes: [u8]) -> SaveInfo fails BadSave {
+  header = saves.read(bytes)
+  SaveInfo { window: header.plan.window, one_in: header.plan.one_in, reading: header.reading }
 }

@@ -5,7 +5,7 @@
 // given the same ticks write the same bytes.
 
 import crc
-import ./layout { Count, Layout }
+import ./layout { Count, Layout, OneIn, Window }
 import ./stamps { stamp_bytes }
 
 const magic: [u8; 3] = ['B', 'E', 'E']
@@ -27,7 +27,26 @@ const header_check_at = 44
 
 pub const header_size = 48
 
-// `recent` has a bit for each of the latest 63 ticks, with the latest lowest.
+// A restored counter has to have room for centuries more bees.
+const too_many_bees = 1 << 62
+
+pub type BadSave = blank | cut_short | damaged | unknown_version(Int) | impossible
+
+BadSave is Shown {
+  fn text(self) -> Text {
+    match self {
+      :blank => "there's no save, since the bytes are blank"
+      :cut_short => "the save is cut short"
+      :damaged => "the bytes are damaged, or aren't a save"
+      :unknown_version(found) => "the save has version {found}, but only version {version} is known"
+      :impossible => "the save has the right check values, but no counter could have written it"
+    }
+  }
+}
+
+pub const recent_ticks = 63
+
+// `recent` has a bit for each of the latest `recent_ticks`, with the latest lowest.
 pub data Header { plan: Layout, reading: Int, bees: Count, recent: u64 }
 
 pub fn size_for(plan: Layout) -> Size { header_size + plan.slots * stamp_bytes(plan.window) }
@@ -52,3 +71,88 @@ pub fn write_header(edit bytes: [u8], header: Header) {
   bytes.store_le32(ages_check_at, crc.crc32(0, bytes[header_size..size_for(header.plan)]))
   bytes.store_le32(header_check_at, crc.crc32(0, bytes[..header_check_at]))
 }
+
+// Returns the header of the save that the bytes begin with, if all of that save is sound.
+pub fn read(bytes: [u8]) -> Header fails BadSave {
+  header = read_header(bytes)
+  if bytes.size < size_for(header.plan) { fail :cut_short }
+  if bytes.load_le32(ages_check_at) != crc.crc32(0, bytes[header_size..size_for(header.plan)]) {
+    fail :damaged
+  }
+
+  if not (header.has_possible_bees() and header.has_possible_ages(bytes)) { fail :impossible }
+  header
+}
+
+fn read_header(bytes: [u8]) -> Header fails BadSave {
+  start = bytes.first_items(header_size)
+  if start.all(byte => byte == 0) or start.all(byte => byte == 255) { fail :blank }
+  if bytes.size <= version_at { fail :cut_short }
+  if not bytes.starts_with(magic) { fail :damaged }
+
+  // Another version may have another header, so this comes before the header's check.
+  if bytes[version_at] != version { fail :unknown_version(bytes[version_at]) }
+  if bytes.size < header_size { fail :cut_short }
+  if bytes.load_le32(header_check_at) != crc.crc32(0, bytes[..header_check_at]) { fail :damaged }
+
+  window = Window.of(Int.wrap(bytes.load_le64(window_at))) else fail :impossible
+  one_in = OneIn.of(bytes.load_le32(one_in_at)) else fail :impossible
+
+  // No error is as rough as 1 in 1, or is tightened further than 1 in the window.
+  if not (min(2, window) <= one_in <= window) { fail :impossible }
+  Header {
+    plan: Layout(window, one_in),
+    reading: Int.wrap(bytes.load_le64(reading_at)),
+    bees: Count.of(Int.wrap(bytes.load_le64(bees_at))) else fail :impossible,
+    recent: bytes.load_le64(recent_at),
+  }
+}
+
+pub fn read_age(bytes: [u8], plan: Layout, depth: Size) -> u64 {
+  match stamp_bytes(plan.window) {
+    2 => bytes.load_le16(header_size + 2 * depth)
+    4 => bytes.load_le32(header_size + 4 * depth)
+    else => bytes.load_le64(header_size + 8 * depth)
+  }
+}
+
+// Whether the buckets can hold the bees, and include each recent one that's still in the window.
+fn Header.has_possible_bees(self) -> Bool {
+  @recent >> recent_ticks == 0
+    and @recent_bees(min(@plan.window, recent_ticks)) <= @bees
+    and @bees < too_many_bees
+    and @bees - (1 << (@plan.levels - 1)) < @plan.window
+}
+
+// Whether the bees could have passed one to a tick, with each bucket's head at its age.
+fn Header.has_possible_ages(self, bytes: [u8]) -> Bool {
+  in_use = @plan.slots_in_use(@bees)
+  var newer_rank = -1, newer_age = -1
+  for depth in 0..in_use {
+    stored = read_age(bytes, @plan, depth)
+    if stored >= @plan.window { return false }
+    (rank, age) = (@plan.rank_at(depth, @bees), Int(stored))
+
+    // Two slots can stand for the same bucket. Otherwise the newer one's bees need a tick each.
+    if rank == newer_rank and age != newer_age { return false }
+    if age - rank < newer_age - newer_rank or not @agrees_with_recent(rank, age) { return false }
+    (newer_rank, newer_age) = (rank, age)
+  }
+
+  for depth in in_use..@plan.slots {
+    if read_age(bytes, @plan, depth) != 0 { return false }
+  }
+
+  true
+}
+
+// Whether the latest ticks allow the bee of this rank to have this age.
+fn Header.agrees_with_recent(self, rank: Count, age: Count) -> Bool {
+  if age < recent_ticks {
+    return @recent_bees(age) == rank and @recent_bees(age + 1) > rank
+  }
+
+  0 <= rank - @recent_bees(recent_ticks) <= age - recent_ticks
+}
+
+fn Header.recent_bees(self, span: Int) -> Int { (@recent & ((u64(1) << span) - 1)).count_ones() }

@@ -1,6 +1,6 @@
 // Compares the counter with a plain exponential histogram, written from the spec's words. That has
 // one list of buckets and whole timestamps, so nothing in it is packed, cached or wrapped.
-import beehive { Counter }
+import beehive { Counter, SaveInfo, describe_save }
 import crc
 import random
 import ../demo/traffic { day, hour, minute }
@@ -234,6 +234,7 @@ test "a save has the buckets of a plain histogram" (
 
     saved = save_of(counter, reading)
     expect saved == plain.save(saved.size, reading, recent)
+    expect describe_save(saved) == SaveInfo { window, one_in: plain.one_in, reading }
     silence = spell.skipped * (1 + window / 600)
     counter.skip(silence)
     plain.skip(silence)
