@@ -145,6 +145,24 @@ pub fn Past.save(self, batch: Batch, edit bytes: [u8], reading: Int) {
   saves.write_header(edit bytes, Header { plan, reading, bees, recent })
 }
 
+// Replaces everything with a sound save and the silence since then, and returns the next batch.
+pub fn Past.restore(edit self, header: Header, bytes: [u8], reading: Int) -> Batch {
+  @time = u64.wrap(header.reading)
+  @last_ticks = header.recent
+  @safe_ticks = 0
+  @histogram.restore(header, bytes, @time, @told)
+
+  // Two readings can be further apart than an Int holds, and then this takes two or three passes.
+  var reached = header.reading
+  while reached < reading {
+    ticks = reading.checked_sub(reached) else Int.max_value()
+    @pass_silence(ticks)
+    reached += ticks
+  }
+
+  @start_batch()
+}
+
 // Returns how many ticks ago a bucket's head passed, which may have been in the batch.
 fn Past.age_of(self, batch: Batch, rank: Count) -> Int {
   waiting = batch.count_ones() - 1
@@ -174,6 +192,12 @@ simd fn Past.skip_batches(edit self, batch: Batch, ticks: Int) -> Batch {
   claim @history(result) == (old self).history(batch).after_silence(ticks)
 
   @end_batch(batch, @ticks_in(batch))
+  @pass_silence(ticks)
+  @start_batch()
+}
+
+// Moves the clock on, between one batch and the next.
+inline fn Past.pass_silence(edit self, ticks: Int) {
   @safe_ticks = if ticks <= @safe_ticks {
     @safe_ticks - ticks
   } else {
@@ -185,7 +209,6 @@ simd fn Past.skip_batches(edit self, batch: Batch, ticks: Int) -> Batch {
   @told = proof_only(@told.after_silence(ticks))
   @time = @time +% u64(ticks)
   @last_ticks = if ticks < 64 { @last_ticks <<% ticks } else { 0 }
-  @start_batch()
 }
 
 inline fn Past.end_batch(edit self, batch: Batch, ticks: BatchSize) {

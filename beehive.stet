@@ -50,6 +50,23 @@ ShortBuffer is Shown {
 // Why some bytes aren't a sound save: blank, cut_short, damaged, unknown_version or impossible.
 pub type BadSave = saves.BadSave
 
+// These are the save's settings, and not the counter's.
+pub data OtherSettings { window: Int, one_in: Int }
+
+OtherSettings is Shown {
+  fn text(self) -> Text {
+    "the save is for other settings: a window of {@window} ticks, and an error of 1 in {@one_in}"
+  }
+}
+
+pub data EarlierClock { saved: Int, present: Int }
+
+EarlierClock is Shown {
+  fn text(self) -> Text {
+    "the clock reads {@present}, which is before the save's reading of {@saved}"
+  }
+}
+
 // A save is of a counter with this window and an error of 1 in `one_in`, at this reading.
 pub data SaveInfo { window: Int, one_in: Int, reading: Int }
 
@@ -187,6 +204,23 @@ pub fn Counter.save(self, edit buffer: [u8], reading: Int) fails ShortBuffer {
   needed = saves.size_for(@past.histogram.layout)
   if buffer.size < needed { fail ShortBuffer { size: buffer.size, needed } }
   @past.save(@batch, edit buffer, reading)
+}
+
+// Replaces all that the counter holds with the save that the bytes begin with. The ticks from the
+// save's reading up to this one count as silent. If it's refused, the counter is left as it was.
+pub fn Counter.restore(edit self, bytes: [u8], reading: Int)
+    fails BadSave | OtherSettings | EarlierClock {
+  header = saves.read(bytes)
+  (window, one_in) = (header.plan.window, header.plan.one_in)
+  if window != @window() or one_in != @past.histogram.layout.one_in {
+    fail OtherSettings { window, one_in }
+  }
+
+  if reading < header.reading {
+    fail EarlierClock { saved: header.reading, present: reading }
+  }
+
+  @batch = @past.restore(header, bytes, reading)
 }
 
 // Says what save the bytes begin with, after checking all of it.

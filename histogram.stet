@@ -13,6 +13,7 @@ import ./accuracy { best_guess, is_close }
 import ./history { History, times_in }
 import ./layout { Count, Layout }
 import ./merging { has_stamps, spare_slots }
+import ./saves { Header }
 import ./stamps { Stamps, stamp_bytes }
 
 // An estimate adds the bees of a batch to these, and the sum has to fit in an Int.
@@ -105,6 +106,24 @@ fn slots_for(plan: Layout) -> Size { plan.slots + inbox_size(plan) + spare_slots
 // It has to hold a word of bees, and more than 112 was hardly faster. A merge may move every stamp,
 // so the inbox grows with them, to keep each bee's share of that work constant.
 inline fn inbox_size(plan: Layout) -> Size { max(112, plan.slots / 16) }
+
+// Replaces the buckets with those of a sound save, whose latest tick was at `now`.
+pub fn Histogram.restore(
+  edit self,
+  header: Header,
+  bytes: [u8],
+  now: u64,
+  told: ProofOnly<History>,
+) {
+  for depth in 0..@layout.slots {
+    @stamps.set(@layout.slots - 1 - depth, now -% saves.read_age(bytes, @layout, depth))
+  }
+
+  @end = @layout.slots
+  @bees = header.bees
+  @merged_bees = @bees
+  if @bees == 0 { @start = @end } else { _ = @find_oldest(told) }
+}
 
 // Adds a bee for each set bit. Bit 0 is for `now`, bit 1 for the tick before, and so on.
 pub inline fn Histogram.add_bees(edit self, ticks: u64, now: u64, told: ProofOnly<History>) {

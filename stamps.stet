@@ -91,6 +91,14 @@ pub fn Stamps.new(slots: Size, window: Int) -> Stamps {
   }
 }
 
+pub fn Stamps.set(edit self, slot: Size, time: u64) {
+  match edit self {
+    :narrow(stamps) => stamps[slot] = u16.wrap(time)
+    :medium(stamps) => stamps[slot] = u32.wrap(time)
+    :wide(stamps) => stamps[slot] = time
+  }
+}
+
 // Stores a time for each set bit, with the oldest in `slot`. Bit n is for n ticks before `now`. It
 // may also overwrite the `row_size` slots after those.
 pub inline fn Stamps.set_each(edit self, slot: Size, ticks: u64, now: u64) {

@@ -1,14 +1,6 @@
 // The longest window that each width of stamp is used for.
 const longest_windows = [1 << 16, 1 << 32, Int.max_value()]
 
-fn Stamps.set(edit self, slot: Size, time: u64) {
-  match edit self {
-    :narrow(stamps) => stamps[slot] = u16.wrap(time)
-    :medium(stamps) => stamps[slot] = u32.wrap(time)
-    :wide(stamps) => stamps[slot] = time
-  }
-}
-
 // Returns stamps whose ages at time 0 are their slots' numbers.
 fn numbered(slots: Size, window: Int) -> Stamps {
   var stamps = Stamps(slots, window)

@@ -2,12 +2,14 @@ import beehive { BadSave, SaveInfo, describe_save }
 import ./helpers { after_swarm, forge, forge_swarm, save_a, save_of, with_checks }
 
 fn expect_refused(bytes: [u8], reason: BadSave) {
-  _ = describe_save(bytes) catch e {
-    expect e == reason
-    return
-  }
+  var reasons = List<BadSave>(), counter = after_swarm(60, 0.1, bees: 10)
+  before = save_of(counter, 0)
+  _ = describe_save(bytes) catch e { reasons.push(e) }
 
-  panic("it was accepted")
+  // The clock is earlier too, and some of these have other settings, but neither is the reason.
+  counter.restore(bytes, -1) catch BadSave(e) { reasons.push(e) }
+  expect reasons == [reason, reason]
+  expect save_of(counter, 0) == before
 }
 
 test "a save says what it is, whatever follows it" {

@@ -1,0 +1,98 @@
+import beehive { Counter, EarlierClock, OtherSettings, describe_save }
+import sim
+import ./helpers { after_swarm, forge_swarm, save_a, save_of, three_bees }
+
+fn restored(window: Int, error: F64, bytes: [u8], reading: Int) -> Counter {
+  var counter = Counter(window, error)
+  counter.restore(bytes, reading)
+  counter
+}
+
+fn estimates(counter: Counter, spans: [Int]) -> List<Int> {
+  spans.map(span => counter.estimate(span))
+}
+
+fn is_silent(counter: Counter) -> Bool {
+  List.filled_by(counter.window() + 1, span => counter.estimate(span)).all(bees => bees == 0)
+}
+
+test "the ticks between the two readings are silent" {
+  bytes = save_a() + List.filled(each(0, 100), u8(255))
+  expect estimates(restored(60, 0.1, bytes, 1000), [1, 60]) == [1, 3]
+  expect estimates(restored(60, 0.1, bytes, 1058), [58, 60]) == [0, 2]
+  expect is_silent(restored(60, 0.1, bytes, each(1060, 66_536)))
+}
+
+test "a day's swarm comes back, and the counter goes on" {
+  var page = List.filled(700, u8(255))
+  after_swarm(86_400, 0.05, bees: 86_400).save(edit page, 86_400)
+  at_once = restored(86_400, 0.05, page, 86_400)
+  expect estimates(at_once, [60, 900, 3600, 86_400]) == [58, 900, 3584, 84_352]
+
+  var later = restored(86_400, 0.05, page, 87_000)
+  expect estimates(later, [600, 601, 3600, 86_400]) == [0, 1, 3072, 84_352]
+  for _ in 0..1000 { later.tick(true) }
+  expect estimates(later, [60, 3600, 86_400]) == [58, 3048, 85_352]
+}
+
+test "an earlier clock is refused, and a restore then replaces what the counter held" {
+  var counter = after_swarm(60, 0.1, bees: 10)
+  expect counter.restore(save_a(), 999) fails EarlierClock { saved: 1000, present: 999 }
+  expect counter.estimate(60) == 10
+  counter.restore(save_a(), 1000)
+  expect counter.estimate(60) == 3
+}
+
+test "the readings can be as far apart as any two Ints" {
+  (first, last) = (Int.min_value(), Int.max_value())
+  expect is_silent(restored(60, 0.1, save_of(three_bees(), first), last))
+  expect restored(60, 0.1, save_of(three_bees(), last), first) fails EarlierClock {
+    saved: last,
+    present: first,
+  }
+}
+
+test "the longest window keeps a bee through a downtime that's one tick shorter" {
+  window = Int.max_value()
+  bytes = save_of(after_swarm(window, 0.1, bees: 1), Int.min_value())
+  expect restored(window, 0.1, bytes, -2).estimate(window) == 1
+  expect restored(window, 0.1, bytes, each(-1, 0, Int.max_value())).estimate(window) == 0
+}
+
+test "another window or error is refused, before the clock is looked at" {
+  (window, error) = each((61, 0.1), (60, 0.05))
+  var counter = after_swarm(window, error, bees: 10)
+  expect counter.restore(save_a(), each(1000, 999)) fails OtherSettings { window: 60, one_in: 10 }
+  expect counter.estimate(60) == 10
+}
+
+test "errors that are tightened to the same 1 in k are the same" {
+  (window, saved, error) = each((86_400, 0.03, 0.0295), (60, 0.001, 0.0), (1, 0.5, 0.0))
+  bytes = save_of(after_swarm(window, saved, bees: 1), 0)
+  expect restored(window, error, bytes, 0).estimate(window) == 1
+}
+
+test "a refusal names the save's settings, or both readings" {
+  expect "{OtherSettings { window: 60, one_in: 10 }}"
+    == "the save is for other settings: a window of 60 ticks, and an error of 1 in 10"
+  expect "{EarlierClock { saved: 1000, present: 999 }}"
+    == "the clock reads 999, which is before the save's reading of 1000"
+}
+
+test "a counter goes on from the most bees that a save can have" {
+  (window, bees) = (Int.max_value(), (1 << 62) - 1)
+  var counter = restored(window, 0.5, forge_swarm(bees), 0)
+  for _ in 0..1000 { counter.tick(true) }
+  expect bees / 2 <= counter.estimate(window) <= bees + 1000
+  counter.skip(window)
+  expect counter.estimate(window) == 0
+}
+
+test "saving, restoring and describing allocate nothing" {
+  var counter = after_swarm(86_400, 0.05, bees: 5000), page = List.filled(700, u8(0))
+  expect sim.bytes_allocated(() => {
+    counter.save(edit page, 0)
+    _ = describe_save(page)
+    counter.restore(page, 85_000)
+  }) == 0
+}
