@@ -26,10 +26,120 @@ fn main() {
 | `estimate(span)` | Estimates the bees in the last `span` ticks. It fails with `BadSpan` unless the span is from 0 to the window. |
 | `window()` | Returns the longest span. |
 | `bytes_needed(window, error)` | Says how much a counter would allocate, apart from the 152 bytes of the `Counter` itself. |
+| `save(edit buffer, reading)` | Writes a save at the buffer's start. If there's no room, it fails with `ShortBuffer`, which says how many bytes it needs, and writes nothing. |
+| `restore(bytes, reading)` | Replaces all that the counter holds with a save, and counts the ticks since then as silent. If it's refused, the counter is left as it was. |
+| `describe_save(bytes)` | Returns a save's `window`, `one_in` and `reading`, without a counter. It fails with `BadSave` if the bytes are unsound. |
+| `save_size(window, error)` | Says how many bytes a save takes: 664 for a day at 5%, and always less than `bytes_needed`. |
 
 Every span ends at the latest tick. You can subtract two estimates to get an earlier span, but the result has the error of both, which can be more than its whole count: at 5%, a busy hour 15 hours ago can read zero. For counts by the hour, save an estimate of the last hour as each one ends.
 
 demo/main.stet counts two days with a swarm, and prints the estimates beside the true counts. Build it with `stet build demo/main.stet -o tmp/demo`, and run `tmp/demo`.
+
+## Keeping the counts through a power cut
+Give `save` your clock's reading at the counter's latest tick, and give `restore` its present reading. A reading is any whole number of ticks, from a clock that keeps going while the power is off. **Bees that pass between the save and the restore aren't counted.** The restored counter gives exactly the estimates of one that had skipped those ticks.
+
+The power can fail during a write, so save to two pages in turn. This is demo/power_cut.stet, which `stet run demo/power_cut.stet` runs.
+
+```stet
+import apiary/beehive { Counter, describe_save, save_size }
+
+// These pages stand in for a device's flash memory. `next` is the one that the next save goes to.
+data Flash { pages: [List<u8>; 2], next: Size = 0 }
+
+// The other page keeps the save before this one, in case the power fails during the write.
+fn Flash.save(edit self, counter: Counter, reading: Int) {
+  counter.save(edit @pages[@next], reading)
+  @next = 1 - @next
+}
+
+// Restores the newer sound save into a new counter. If both pages are refused, it stays empty.
+fn Flash.start_up(edit self, edit counter: Counter, reading: Int) {
+  newer = if reading_of(@pages[1]) > reading_of(@pages[0]) { 1 } else { 0 }
+  for page in [newer, 1 - newer] {
+    counter.restore(@pages[page], reading) catch e {
+      Log.line("page {page} wasn't restored: {e}")
+      continue
+    }
+
+    @next = 1 - page  // The next save mustn't go over the one that's known to be good.
+    return
+  }
+}
+
+fn reading_of(page: [u8]) -> Int {
+  describe_save(page).reading catch _ { Int.min_value() }
+}
+
+fn main() {
+  blank = List.filled(save_size(86_400, 0.05), u8(255))
+  var flash = Flash { pages: [blank, blank] }, counter = Counter(86_400, 0.05)
+  for second in 1..=3600 {
+    counter.tick(second % 3 == 0)  // An hour, with 1,200 bees.
+    if second % 60 == 0 { flash.save(counter, second) }
+  }
+
+  // The power fails during the last write, and comes back ten minutes later.
+  flash.pages[1][100..].fill(255)
+  counter = Counter(86_400, 0.05)
+  flash.start_up(edit counter, 4200)
+  Console.print("last day: {counter.estimate(86_400)}")  // Within 59 of 1,180.
+}
+```
+
+`restore` ignores any bytes after the save's end, and fails with the first of these that applies. To tell them apart, write `catch beehive.EarlierClock(e) { … }`, or match on the failure.
+
+| Failure | Why |
+|-|-|
+| `BadSave` | The bytes aren't a sound save. They're `:blank`, `:cut_short`, `:damaged`, of an `:unknown_version(n)`, or `:impossible` though their check values are right. |
+| `OtherSettings { window, one_in }` | The save has this window and an error of 1 in `one_in`, and the counter doesn't. Errors that are tightened to the same 1 in k are the same. |
+| `EarlierClock { saved, present }` | The present reading is before the saved one. |
+
+Any one changed byte is caught, and other accidental damage gets through about once in 2^32 times. Saving, restoring and describing allocate nothing, and take time in proportion to the save's size.
+
+### The bytes of a save
+Every number is little-endian, on every machine. Only the reading is signed, in two's complement. A tick's *age* is how many ticks came after it, so the latest has age 0.
+
+| Offset | Bytes | What |
+|-:|-:|-|
+| 0 | 3 | `BEE` in ASCII |
+| 3 | 1 | The version, which is 1 |
+| 4 | 4 | k, for an error of 1 in k |
+| 8 | 8 | The window |
+| 16 | 8 | The reading |
+| 24 | 8 | The number of bees in all the buckets |
+| 32 | 8 | The latest 63 ticks: bit n is set if the tick of age n had a bee, even outside the window. Bit 63 is 0. |
+| 40 | 4 | The CRC-32 of the slots, which are all the bytes from 48 to the save's end |
+| 44 | 4 | The CRC-32 of bytes 0 to 43 |
+| 48 | slots × width | The slots, each with the age of a bucket's newest bee |
+
+The CRC-32 is that of zlib and PNG: the polynomial is 0xedb88320 with the low bit first, and it starts and ends with an xor by 0xffffffff. It gives 0xcbf43926 for `123456789`. A slot's width is 2 bytes in a window of up to 2^16 ticks, 4 up to 2^32, and 8 beyond that.
+
+The slots are for buckets of 1 bee, then 2, then 4 and so on, with the newest first. This Python works out how many slots there are, and the size of the bucket in each:
+
+```python
+def slot_count(window, k):
+    slots, room, size, keep = 0, window, 1, k
+    while room > (keep + 1) * size:
+        slots, room = slots + keep + 1, room - keep * size
+        size, keep = size * 2, (k + 1) // 2
+    return slots + (room + size - 1) // size
+
+def bucket_sizes(bees, k):
+    sizes, left, size, keep = [], bees, 1, k
+    while left > keep + 1:
+        extra = (left - keep) % 2
+        sizes += [size] * keep + [size * extra]
+        left, size, keep = (left - keep) // 2, size * 2, (k + 1) // 2
+    return sizes + [size] * left
+```
+
+Where a size is 0, the slot has no bucket of its own, and repeats the age in the next one. The slots after the last size hold 0. To estimate a span, add up the buckets whose ages are less than the span, take off half of the oldest of those (rounded down), and cut that down to the span.
+
+A save is impossible unless all of these hold:
+- The window is from 1 to 2^63 - 1. k is from 2 to the window (or both are 1), and at most 2^32 - 2.
+- There are fewer than 2^62 bees, and fewer than the window plus the size of bucket that the last slot is for. The slots that have no bucket are as above, and so is bit 63.
+- Each bucket's age is less than the window, and exceeds that of the bucket before it by at least that one's size.
+- The latest ticks agree with the buckets. Those that are in the window have no more bees than the buckets do. If a bucket's age is under 63, that bit is set, and the set bits below it are as many as the bees in newer buckets. For any other bucket, the bees in newer ones are at least as many as the set bits, and at most `age - 63` more.
 
 ## How it works
 It's an exponential histogram. Each bee starts as a bucket of one, and when a size has too many buckets, its two oldest merge into one of twice the size. For an error of 1 in k, there are up to k + 1 buckets of one bee, and about k / 2 of each larger size. An estimate adds up the buckets in the span, but only half of the oldest, which may have begun before it. So counts of up to k are exact. If the sum is more than the span's ticks, the estimate is the number of ticks.
