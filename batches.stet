@@ -132,17 +132,42 @@ pub inline fn Past.estimate(self, batch: Batch, span: Int) -> Int {
 
 // Writes the buckets that there would be if the batch ended now.
 pub fn Past.save(self, batch: Batch, edit bytes: [u8], reading: Int) {
-  plan = @histogram.layout
-  ticks = @ticks_in(batch)
-  bees = @histogram.bees + (batch.count_ones() - 1)
-  recent = ((@last_ticks <<% ticks) | (batch & low_bits(ticks))) & low_bits(saves.recent_ticks)
+  spec whole = @history(batch)
+  spec size = saves.size_for(@histogram.layout)
+
+  proved require @is_valid(batch), bytes.size >= size
+  claim @header(batch, reading).is_written_in(bytes)
+  claim @header(batch, reading).records(bytes, whole)
+  claim every at in size..bytes.size { bytes[at] == (old bytes)[at] }
+
+  proof @header_is_true(batch)
+  header = @header(batch, reading)
+  (plan, bees) = (header.plan, header.bees)
   in_use = plan.slots_in_use(bees)
   for depth in 0..plan.slots {
+    invariant every newer in 0..depth { header.records_slot(bytes, newer, whole) }
+    invariant every at in size..bytes.size { bytes[at] == (old bytes)[at] }
+
+    proof plan.slot_has_head(depth, bees)
     age = if depth < in_use { @age_of(batch, plan.rank_at(depth, bees)) } else { 0 }
     saves.write_age(edit bytes, plan, depth, age)
   }
 
-  saves.write_header(edit bytes, Header { plan, reading, bees, recent })
+  saves.write_header(edit bytes, header)
+}
+
+pub fn Past.header(self, batch: Batch, reading: Int) -> Header {
+  proved require @is_valid(batch)
+
+  proof @batch_is_recorded(batch)
+  ticks = @ticks_in(batch)
+  latest = (@last_ticks <<% ticks) | (batch & low_bits(ticks))
+  Header {
+    plan: @histogram.layout,
+    reading,
+    bees: @histogram.bees + (batch.count_ones() - 1),
+    recent: latest & low_bits(saves.recent_ticks),
+  }
 }
 
 // Replaces everything with a sound save and the silence since then, and returns the next batch.
@@ -165,14 +190,28 @@ pub fn Past.restore(edit self, header: Header, bytes: [u8], reading: Int) -> Bat
 
 // Returns how many ticks ago a bucket's head passed, which may have been in the batch.
 fn Past.age_of(self, batch: Batch, rank: Count) -> Int {
+  spec whole = @history(batch)
+  spec bees = @histogram.bees + batch.count_ones() - 1
+
+  proved require @is_valid(batch), rank < bees, @histogram.layout.is_head(rank, bees)
+  claim result == whole.now - whole.time_of(rank) and 0 <= result < @histogram.layout.window
+
+  proof @batch_is_recorded(batch)
+  proof @head_is_in_window(batch, rank)
   waiting = batch.count_ones() - 1
   if rank >= waiting {
-    return @histogram.age_of(rank - waiting, @time) + @ticks_in(batch)
+    return @histogram.age_of(rank - waiting, @time, @told) + @ticks_in(batch)
   }
 
   var age = 0
-  while (batch & low_bits(age + 1)).count_ones() <= rank { age += 1 }
-  age
+  loop {
+    decreases max_batch - age
+    invariant 0 <= age <= whole.now - whole.time_of(rank)
+
+    proof @batch_reaches(batch, rank, age + 1)
+    if (batch & low_bits(age + 1)).count_ones() > rank { return age }
+    age += 1
+  }
 }
 
 simd fn Past.next_batch(edit self, full: Batch) -> Batch {
@@ -198,6 +237,10 @@ simd fn Past.skip_batches(edit self, batch: Batch, ticks: Int) -> Batch {
 
 // Moves the clock on, between one batch and the next.
 inline fn Past.pass_silence(edit self, ticks: Int) {
+  proved require @is_settled(), @histogram.is_complete_at(@told, @told.now), ticks >= 0
+  claim @is_settled() and @histogram.is_complete_at(@told, @told.now)
+  claim @told == (old @told).after_silence(ticks) and @histogram.layout == old @histogram.layout
+
   @safe_ticks = if ticks <= @safe_ticks {
     @safe_ticks - ticks
   } else {

@@ -88,6 +88,14 @@ pub spec fn Counter.one_in(self) -> Int { @past.histogram.layout.one_in }
 // The size of the one array that a counter allocates.
 pub spec fn Counter.bytes(self) -> Int { @past.histogram.bytes() }
 
+pub spec fn Counter.save_size(self) -> Int { saves.size_for(@past.histogram.layout) }
+
+// Whether the bytes begin with a save of this counter, which is right for its history.
+pub spec fn Counter.is_saved_in(self, bytes: [u8], reading: Int) -> Bool {
+  header = @past.header(@batch, reading)
+  header.is_written_in(bytes) and header.records(bytes, @history())
+}
+
 // Makes a counter for spans of up to `window` ticks. The error is relative, so 0.05 means 5%. All
 // of the counter's memory is allocated here.
 pub fn Counter.new(window: Int, error: F64) -> Counter fails SetupError {
@@ -96,6 +104,7 @@ pub fn Counter.new(window: Int, error: F64) -> Counter fails SetupError {
   }
 
   claim if succeeds { result.bytes() == bytes_needed(window, error) }
+  claim if succeeds { result.save_size() == save_size(window, error) }
 
   // The counter is exact, or one_in * error is at least 1. `mul_add` gives the exact sign.
   claim if succeeds {
@@ -116,6 +125,8 @@ pub fn bytes_needed(window: Int, error: F64) -> Size fails SetupError {
 
 // Returns how many bytes a save takes, which is less than the counter allocates.
 pub fn save_size(window: Int, error: F64) -> Size fails SetupError {
+  claim if succeeds { result < bytes_needed(window, error) }
+
   saves.size_for(layout_for(window, error))
 }
 
@@ -201,6 +212,14 @@ pub inline fn Counter.estimate(self, span: Int) -> Int fails BadSpan {
 // Writes a save at the start of the buffer, and leaves the rest alone. `reading` is what your clock
 // read at the latest tick, in ticks.
 pub fn Counter.save(self, edit buffer: [u8], reading: Int) fails ShortBuffer {
+  claim fails == (buffer.size < @save_size())
+  claim if fails { buffer == old buffer }
+  claim every at in @save_size()..buffer.size { buffer[at] == (old buffer)[at] }
+  claim if succeeds { @is_saved_in(buffer, reading) }
+  claim never panics
+  claim never allocates
+  claim terminates
+
   needed = saves.size_for(@past.histogram.layout)
   if buffer.size < needed { fail ShortBuffer { size: buffer.size, needed } }
   @past.save(@batch, edit buffer, reading)

@@ -166,7 +166,14 @@ pub inline fn Histogram.bees_within(self, span: Int, now: u64, told: ProofOnly<H
 }
 
 // Returns how many ticks ago a bucket's head passed.
-pub fn Histogram.age_of(self, rank: Count, now: u64) -> Int {
+pub fn Histogram.age_of(self, rank: Count, now: u64, told: ProofOnly<History>) -> Int {
+  proved require @is_valid(told), told.is_possible(), @lasts_until(told, told.now)
+  proved require now == u64.wrap(told.now), rank < @bees, @layout.is_head(rank, @bees)
+  claim result == told.now - told.time_of(rank)
+
+  proof @head_has_slot(told, rank)
+  proof @head_is_stored(told, rank)
+  proof @age_is_exact(told, @slot_of(rank))
   @stamps.age(@layout.slots - 1 - @layout.depth_of(rank - @unmerged(), @merged_bees), now)
 }
 

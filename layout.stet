@@ -210,6 +210,13 @@ pub inline fn Layout.rank_at(self, depth: Int, bees: Count) -> Int {
 
 // Returns how many slots there are down to the oldest bucket's. The deeper ones stand for no bee.
 pub fn Layout.slots_in_use(self, bees: Count) -> Int {
+  proved require bees <= @most_bees()
+  claim 0 <= result <= @slots
+  claim every depth in 0..@slots { (depth < result) == (@head_at(depth, bees) < bees) } by {
+    @slot_is_in_use(depth, bees)
+  }
+
+  proof @bucket_fits(bees - 1, bees)
   if bees == 0 { 0 } else { @depth_of(bees - 1, bees) + 1 }
 }
 

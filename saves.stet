@@ -5,6 +5,7 @@
 // given the same ticks write the same bytes.
 
 import crc
+import ./history { History }
 import ./layout { Count, Layout, OneIn, Window }
 import ./stamps { stamp_bytes }
 
@@ -49,9 +50,63 @@ pub const recent_ticks = 63
 // `recent` has a bit for each of the latest `recent_ticks`, with the latest lowest.
 pub data Header { plan: Layout, reading: Int, bees: Count, recent: u64 }
 
+// Whether the bytes begin with this header and its ages, and both checks are right.
+pub spec fn Header.is_written_in(self, bytes: [u8]) -> Bool {
+  bytes.size >= size_for(@plan)
+    and @has_fields_in(bytes)
+    and bytes.load_le32(ages_check_at) == crc.crc32_of(0, bytes[header_size..size_for(@plan)])
+}
+
+spec fn Header.has_fields_in(self, bytes: [u8]) -> Bool {
+  bytes.size >= header_size
+    and bytes[0] == 'B'
+    and bytes[1] == 'E'
+    and bytes[2] == 'E'
+    and bytes[version_at] == version
+    and bytes.load_le32(one_in_at) == @plan.one_in
+    and bytes.load_le64(window_at) == @plan.window
+    and bytes.load_le64(reading_at) == u64.wrap(@reading)
+    and bytes.load_le64(bees_at) == @bees
+    and bytes.load_le64(recent_at) == @recent
+    and bytes.load_le32(header_check_at) == crc.crc32_of(0, bytes[..header_check_at])
+}
+
+// Whether the header and the ages are right for a counter that has been given these ticks.
+pub spec fn Header.records(self, bytes: [u8], told: History) -> Bool {
+  told.is_possible()
+    and told.ends_with(@recent)
+    and @recent >> recent_ticks == 0
+    and @bees <= min(told.times.size, @plan.most_bees())
+    and (@bees == told.times.size or told.time_of(@bees) <= told.now - @plan.window)
+    and every depth in 0..@plan.slots { @records_slot(bytes, depth, told) }
+}
+
+pub spec fn Header.records_slot(self, bytes: [u8], depth: Int, told: History) -> Bool {
+  rank = @plan.head_at(depth, @bees)
+  age = age_in(bytes, @plan, depth)
+  age < @plan.window and age == if rank < @bees { told.now - told.time_of(rank) } else { 0 }
+}
+
+// The age in a slot. It means nothing if there's no such slot.
+pub spec fn age_in(bytes: [u8], plan: Layout, depth: Int) -> Int {
+  claim result >= 0
+
+  if not (0 <= depth < plan.slots and size_for(plan) <= bytes.size) { return 0 }
+  match stamp_bytes(plan.window) {
+    2 => Int(bytes.load_le16(header_size + 2 * depth))
+    4 => Int(bytes.load_le32(header_size + 4 * depth))
+    else => Int(bytes.load_le64(header_size + 8 * depth))
+  }
+}
+
 pub fn size_for(plan: Layout) -> Size { header_size + plan.slots * stamp_bytes(plan.window) }
 
 pub fn write_age(edit bytes: [u8], plan: Layout, depth: Size, age: Int) {
+  proved require bytes.size >= size_for(plan), depth < plan.slots, 0 <= age < plan.window
+  claim age_in(bytes, plan, depth) == age
+  claim every newer in 0..depth { age_in(bytes, plan, newer) == age_in(old bytes, plan, newer) }
+  claim every at in size_for(plan)..bytes.size { bytes[at] == (old bytes)[at] }
+
   match stamp_bytes(plan.window) {
     2 => bytes.store_le16(header_size + 2 * depth, u16(age))
     4 => bytes.store_le32(header_size + 4 * depth, u32(age))
@@ -61,6 +116,16 @@ pub fn write_age(edit bytes: [u8], plan: Layout, depth: Size, age: Int) {
 
 // This has to come after the ages, since it includes their check.
 pub fn write_header(edit bytes: [u8], header: Header) {
+  spec plan = header.plan
+
+  proved require bytes.size >= size_for(plan)
+  claim header.is_written_in(bytes)
+  claim every depth in 0..plan.slots {
+    age_in(bytes, plan, depth) == age_in(old bytes, plan, depth)
+  }
+
+  claim every at in header_size..bytes.size { bytes[at] == (old bytes)[at] }
+
   for at, letter in magic { bytes[at] = letter }
   bytes[version_at] = version
   bytes.store_le32(one_in_at, u32(header.plan.one_in))

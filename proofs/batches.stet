@@ -190,3 +190,73 @@ proof fn Past.edge_is_found(self, batch: Batch, span: Int, found: Int) {
     @histogram.head_is_stored(@told, rank - waiting)
   }
 }
+
+proof fn latest_ends_with_batch(last: u64, batch: Batch, ticks: Int, span: Int) {
+  spec latest = (last <<% ticks) | (batch & history.low_bits(ticks))
+
+  require 0 <= span <= ticks < 64
+
+  claim latest & history.low_bits(span) == batch & history.low_bits(span) by bits
+}
+
+// The batch's bits say which spans reach back to one of its bees.
+proof fn Past.batch_reaches(self, batch: Batch, rank: Int, span: Int) {
+  spec ticks = @ticks_of(batch)
+  spec whole = @history(batch)
+  spec age = whole.now - whole.time_of(rank)
+
+  require @is_valid(batch), 0 <= rank < batch.count_ones() - 1, 0 <= span <= ticks
+
+  claim ((batch & history.low_bits(span)).count_ones() > rank) == (span > age)
+
+  @batch_is_recorded(batch)
+  latest_ends_with_batch(@last_ticks, batch, ticks, span)
+  whole.span_has_newest(span)
+}
+
+// A head is in the window, and is either in the batch or one of the histogram's heads.
+proof fn Past.head_is_in_window(self, batch: Batch, rank: Int) {
+  spec plan = @histogram.layout
+  spec whole = @history(batch)
+  spec waiting = batch.count_ones() - 1
+
+  require @is_valid(batch), 0 <= rank < @histogram.bees + waiting
+  require plan.is_head(rank, @histogram.bees + waiting)
+
+  claim rank <= whole.now - whole.time_of(rank) < plan.window
+  claim rank < waiting or plan.is_head(rank - waiting, @histogram.bees)
+  claim rank < waiting or whole.time_of(rank) == @told.time_of(rank - waiting)
+
+  @batch_is_recorded(batch)
+  if rank >= waiting {
+    plan.heads_were_heads(rank, @histogram.bees + waiting, waiting, @histogram.bees)
+    @histogram.head_is_stored(@told, rank - waiting)
+  }
+}
+
+proof fn Past.header_is_true(self, batch: Batch) {
+  spec plan = @histogram.layout
+  spec whole = @history(batch)
+  spec bees = @histogram.bees + batch.count_ones() - 1
+  spec ticks = @ticks_of(batch)
+  spec latest = (@last_ticks <<% ticks) | (batch & history.low_bits(ticks))
+  spec recent = latest & history.low_bits(saves.recent_ticks)
+
+  require @is_valid(batch)
+
+  claim whole.is_possible() and bees <= min(whole.times.size, plan.most_bees())
+  claim bees == whole.times.size or whole.time_of(bees) <= whole.now - plan.window
+  claim recent >> saves.recent_ticks == 0 by bits
+  claim every span in 0..64 {
+    (recent & history.low_bits(span)).count_ones() == whole.bees_in(span)
+  } by {
+    prove recent & history.low_bits(span) == latest & history.low_bits(span) by bits
+  }
+
+  @batch_is_recorded(batch)
+  if @histogram.bees > 0 {
+    plan.head_of_bucket(@histogram.bees - 1, @histogram.bees)
+    plan.bucket_fits(@histogram.bees - 1, @histogram.bees)
+    @histogram.head_is_stored(@told, plan.head(@histogram.bees - 1, @histogram.bees))
+  }
+}

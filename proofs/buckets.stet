@@ -183,3 +183,14 @@ pub proof fn old_buckets_stay(
     old_buckets_stay(kept, max(level - 1, 0), slot - (kept + 1), pairs, before >> 1, total >> 1)
   }
 }
+
+// Each slot stands for a bucket's head. Of two slots for one bucket, `slot_of` gives the deeper.
+pub proof fn slot_has_head(kept: Kept, slot: Int, total: Int) {
+  spec head = head_at(kept, slot, total)
+
+  decreases max(slot, 0)
+
+  claim is_head(kept, head, total) and slot <= slot_of(kept, head, total)
+
+  if slot > 2 * kept { slot_has_head(kept, slot - (kept + 1), total >> 1) }
+}

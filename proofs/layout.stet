@@ -198,3 +198,21 @@ proof fn larger_product(error: F64, small: OneIn, large: OneIn) {
   claim if error * F64(small) > 1.0 { F64(large) * error >= 1.0 }
   claim if F64(small).mul_add(error, -1.0) >= 0.0 { F64(large) * error >= 1.0 }
 }
+
+pub proof fn Layout.slot_has_head(self, depth: Int, bees: Int) {
+  spec rank = @head_at(depth, bees)
+
+  claim @is_head(rank, bees) and depth <= @depth(rank, bees) and rank >= min(depth, 0)
+
+  buckets.slot_has_head(@kept, depth + @shortfall, bees + @shortfall)
+}
+
+// A slot stands for one of the bees exactly if it's no deeper than the oldest bee's.
+proof fn Layout.slot_is_in_use(self, depth: Int, bees: Int) {
+  claim (@head_at(depth, bees) < bees) == (depth <= @depth(bees - 1, bees))
+
+  @slot_has_head(depth, bees)
+  @head_of_bucket(bees - 1, bees)
+  if @head_at(depth, bees) < bees { @in_order(@head_at(depth, bees), bees - 1, bees) }
+  if depth <= @depth(bees - 1, bees) { @in_order(depth, @depth(bees - 1, bees), bees) }
+}
