@@ -59,6 +59,9 @@ pub spec fn is_sized(window: Window, one_in: OneIn, levels: Int, slots: Int) -> 
     and slots - 1 + shortfall == top * (kept + 1) + (oldest >> top)
 }
 
+// Whether its precision is one that `one_in_for` can give.
+pub spec fn Layout.is_for_an_error(self) -> Bool { min(2, @window) <= @one_in <= @window }
+
 // The oldest bucket's head is in the window, though its other bees may not be.
 pub spec fn Layout.most_bees(self) -> Int { @window - 1 + (1 << (@levels - 1)) }
 
@@ -261,6 +264,9 @@ pub fn one_in_for(error: F64, window: Window) -> OneIn? {
   // n * error is at least 1. A fused multiply-add rounds only once, so its sign is exact.
   claim if result is some(n) { n == window or F64(n).mul_add(error, -1.0) >= 0.0 }
   claim if window <= 4_000_000_000 or error >= 1e-9 { result is not none }
+
+  // A save of any other is refused. This needs `ceil` to be exact, which the prover doesn't know.
+  tested claim if result is some(n) { min(2, window) <= n <= window }
 
   // It's hardly stricter than it has to be. The prover's worst case of rounding needs the slack.
   claim if result is some(n) { F64(n - 2) * error < 1.0 }

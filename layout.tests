@@ -94,3 +94,12 @@ test one_in_for {
   0.0, 1 << 32    => none
   1e-10, 1 << 40  => none
 }
+
+test "an error that's very near 1 in the window is never tightened past that" (long: u32) {
+  for window in [Int(long) + 2, Int(long) % 1000 + 2, 1 << (1 + long % 31)] {
+    for nudge in 0..9 {
+      error = F64.from_bits((1.0 / F64(window)).bits() + u64(nudge) - 4)
+      if one_in_for(error, window) is some(n) { expect 2 <= n <= window }
+    }
+  }
+}

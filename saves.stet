@@ -4,6 +4,8 @@
 // They say what the buckets are once every waiting bee is merged, so two counters that have been
 // given the same ticks write the same bytes.
 
+part proofs/saves
+
 import crc
 import ./history { History }
 import ./layout { Count, Layout, OneIn, Window }
@@ -87,6 +89,47 @@ pub spec fn Header.records_slot(self, bytes: [u8], depth: Int, told: History) ->
   age < @plan.window and age == if rank < @bees { told.now - told.time_of(rank) } else { 0 }
 }
 
+// Whether the bytes begin with a sound save that has this header.
+pub spec fn Header.is_sound_in(self, bytes: [u8]) -> Bool {
+  @is_written_in(bytes)
+    and @plan.is_for_an_error()
+    and @bees < too_many_bees
+    and @is_possible_in(bytes)
+}
+
+// The rules that README.md lists. proofs/saves.stet shows that they hold exactly if the save
+// records some history.
+pub spec fn Header.is_possible_in(self, bytes: [u8]) -> Bool {
+  @bees_are_possible() and every depth in 0..@plan.slots { @slot_is_possible(bytes, depth) }
+}
+
+spec fn Header.bees_are_possible(self) -> Bool {
+  @recent >> recent_ticks == 0
+    and @recent_in(min(@plan.window, recent_ticks)) <= @bees <= @plan.most_bees()
+}
+
+spec fn Header.slot_is_possible(self, bytes: [u8], depth: Int) -> Bool {
+  (rank, age) = (@plan.head_at(depth, @bees), age_in(bytes, @plan, depth))
+  if rank >= @bees { return age == 0 }
+  bees_between = rank - @plan.head_at(depth - 1, @bees)
+  ticks_between = age - age_in(bytes, @plan, depth - 1)
+  age < @plan.window
+    and @recent_allows(rank, age)
+    and (depth == 0 or bees_between <= ticks_between and (bees_between != 0 or ticks_between == 0))
+}
+
+spec fn Header.recent_allows(self, rank: Int, age: Int) -> Bool {
+  if age < recent_ticks {
+    return @recent_in(age) == rank and rank < @recent_in(age + 1)
+  }
+
+  0 <= rank - @recent_in(recent_ticks) <= age - recent_ticks
+}
+
+spec fn Header.recent_in(self, span: Int) -> Int {
+  if 0 <= span <= recent_ticks { (@recent & history.low_bits(span)).count_ones() } else { 0 }
+}
+
 // The age in a slot. It means nothing if there's no such slot.
 pub spec fn age_in(bytes: [u8], plan: Layout, depth: Int) -> Int {
   claim result >= 0
@@ -139,6 +182,11 @@ pub fn write_header(edit bytes: [u8], header: Header) {
 
 // Returns the header of the save that the bytes begin with, if all of that save is sound.
 pub fn read(bytes: [u8]) -> Header fails BadSave {
+  claim if succeeds { result.is_sound_in(bytes) }
+  claim every sound: Header {
+    if sound.is_sound_in(bytes) { succeeds and result == sound }
+  }
+
   header = read_header(bytes)
   if bytes.size < size_for(header.plan) { fail :cut_short }
   if bytes.load_le32(ages_check_at) != crc.crc32(0, bytes[header_size..size_for(header.plan)]) {
@@ -150,6 +198,18 @@ pub fn read(bytes: [u8]) -> Header fails BadSave {
 }
 
 fn read_header(bytes: [u8]) -> Header fails BadSave {
+  claim if succeeds {
+    result.has_fields_in(bytes) and result.plan.is_for_an_error()
+  }
+
+  claim every written: Header {
+    if written.has_fields_in(bytes) and written.plan.is_for_an_error() {
+      succeeds and result == written
+    }
+  } by {
+    if succeeds { layout.settings_fix_layout(result.plan, written.plan) }
+  }
+
   start = bytes.first_items(header_size)
   if start.all(byte => byte == 0) or start.all(byte => byte == 255) { fail :blank }
   if bytes.size <= version_at { fail :cut_short }
@@ -174,6 +234,9 @@ fn read_header(bytes: [u8]) -> Header fails BadSave {
 }
 
 pub fn read_age(bytes: [u8], plan: Layout, depth: Size) -> u64 {
+  proved require bytes.size >= size_for(plan), depth < plan.slots
+  claim result == age_in(bytes, plan, depth)
+
   match stamp_bytes(plan.window) {
     2 => bytes.load_le16(header_size + 2 * depth)
     4 => bytes.load_le32(header_size + 4 * depth)
@@ -183,6 +246,8 @@ pub fn read_age(bytes: [u8], plan: Layout, depth: Size) -> u64 {
 
 // Whether the buckets can hold the bees, and include each recent one that's still in the window.
 fn Header.has_possible_bees(self) -> Bool {
+  claim result == (@bees_are_possible() and @bees < too_many_bees)
+
   @recent >> recent_ticks == 0
     and @recent_bees(min(@plan.window, recent_ticks)) <= @bees
     and @bees < too_many_bees
@@ -191,9 +256,18 @@ fn Header.has_possible_bees(self) -> Bool {
 
 // Whether the bees could have passed one to a tick, with each bucket's head at its age.
 fn Header.has_possible_ages(self, bytes: [u8]) -> Bool {
+  proved require bytes.size >= size_for(@plan), @bees <= @plan.most_bees()
+  claim result == every depth in 0..@plan.slots { @slot_is_possible(bytes, depth) }
+
   in_use = @plan.slots_in_use(@bees)
   var newer_rank = -1, newer_age = -1
   for depth in 0..in_use {
+    invariant every newer in 0..depth { @slot_is_possible(bytes, newer) }
+    invariant newer_rank == @plan.head_at(depth - 1, @bees) and newer_rank >= -1
+    invariant newer_age == if depth == 0 { -1 } else { age_in(bytes, @plan, depth - 1) }
+
+    spec is_possible = @slot_is_possible(bytes, depth)
+    proof @plan.slot_has_head(depth, @bees)
     stored = read_age(bytes, @plan, depth)
     if stored >= @plan.window { return false }
     (rank, age) = (@plan.rank_at(depth, @bees), Int(stored))
@@ -205,6 +279,8 @@ fn Header.has_possible_ages(self, bytes: [u8]) -> Bool {
   }
 
   for depth in in_use..@plan.slots {
+    invariant every newer in 0..depth { @slot_is_possible(bytes, newer) }
+
     if read_age(bytes, @plan, depth) != 0 { return false }
   }
 
@@ -213,6 +289,8 @@ fn Header.has_possible_ages(self, bytes: [u8]) -> Bool {
 
 // Whether the latest ticks allow the bee of this rank to have this age.
 fn Header.agrees_with_recent(self, rank: Count, age: Count) -> Bool {
+  claim result == @recent_allows(rank, age)
+
   if age < recent_ticks {
     return @recent_bees(age) == rank and @recent_bees(age + 1) > rank
   }
@@ -220,4 +298,9 @@ fn Header.agrees_with_recent(self, rank: Count, age: Count) -> Bool {
   0 <= rank - @recent_bees(recent_ticks) <= age - recent_ticks
 }
 
-fn Header.recent_bees(self, span: Int) -> Int { (@recent & ((u64(1) << span) - 1)).count_ones() }
+fn Header.recent_bees(self, span: Int) -> Int {
+  proved require 0 <= span <= recent_ticks
+  claim result == @recent_in(span)
+
+  (@recent & ((u64(1) << span) - 1)).count_ones()
+}

@@ -128,3 +128,26 @@ pub proof fn History.silence_is_recorded(self, last: u64, ticks: Int) {
 
   if ticks < 64 { @batch_is_recorded(last, 0, ticks) }
 }
+
+// A word of 63 ticks is all of the latest ones, whatever came before it.
+pub proof fn History.word_is_recorded(self, word: u64) {
+  spec next = @after_batch(word, 63)
+
+  require @is_possible(), word >> 63 == 0
+
+  claim next.is_possible() and next.ends_with(word)
+
+  empty = History { now: @now, times: [] }
+  empty.batch_is_recorded(0, word, 63)
+  alone = empty.after_batch(word, 63)
+  prove next.times == alone.times + @times
+  prove every span in 0..64 { next.bees_in(span) == alone.bees_in(span) } by {
+    @span_has_newest(span - 63)
+  }
+
+  prove every rank in 0..alone.times.size {
+    alone.times[rank] - @now >= alone.times.size - rank
+  } by {
+    prove alone.times[alone.times.size - 1] > @now
+  }
+}
