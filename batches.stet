@@ -171,7 +171,24 @@ pub fn Past.header(self, batch: Batch, reading: Int) -> Header {
 }
 
 // Replaces everything with a sound save and the silence since then, and returns the next batch.
-pub fn Past.restore(edit self, header: Header, bytes: [u8], reading: Int) -> Batch {
+pub fn Past.restore(
+  edit self,
+  header: Header,
+  bytes: [u8],
+  reading: Int,
+  saved: ProofOnly<History>,
+) -> Batch {
+  spec dated = saved.dated(header.reading)
+
+  proved require @histogram.stamps_fit(),
+    header.plan == @histogram.layout,
+    header.reading <= reading
+  proved require header.is_sound_in(bytes), header.records(bytes, saved)
+  claim @is_valid(result) and @histogram.layout == old @histogram.layout
+  claim @history(result) == dated.after_silence(reading - header.reading)
+
+  proof header.records_by_any_clock(bytes, saved)
+  @told = proof_only(dated)
   @time = u64.wrap(header.reading)
   @last_ticks = header.recent
   @safe_ticks = 0
@@ -180,6 +197,11 @@ pub fn Past.restore(edit self, header: Header, bytes: [u8], reading: Int) -> Bat
   // Two readings can be further apart than an Int holds, and then this takes two or three passes.
   var reached = header.reading
   while reached < reading {
+    decreases reading - reached
+    invariant reached <= reading and @told == dated.after_silence(reached - header.reading)
+    invariant @is_settled() and @histogram.is_complete_at(@told, @told.now)
+    invariant @histogram.layout == old @histogram.layout
+
     ticks = reading.checked_sub(reached) else Int.max_value()
     @pass_silence(ticks)
     reached += ticks

@@ -227,8 +227,42 @@ pub fn Counter.save(self, edit buffer: [u8], reading: Int) fails ShortBuffer {
 
 // Replaces all that the counter holds with the save that the bytes begin with. The ticks from the
 // save's reading up to this one count as silent. If it's refused, the counter is left as it was.
-pub fn Counter.restore(edit self, bytes: [u8], reading: Int)
-    fails BadSave | OtherSettings | EarlierClock {
+//
+// Leave out `saved`, which is only for proofs. It lets one say which history the save came from.
+pub fn Counter.restore(
+  edit self,
+  bytes: [u8],
+  reading: Int,
+  saved: ProofOnly<History> = no_history(),
+) fails BadSave | OtherSettings | EarlierClock {
+  claim if describe_save(bytes) returns info {
+    if info.window != @window() or info.one_in != @one_in() {
+      fails OtherSettings { window: info.window, one_in: info.one_in }
+    } else if reading < info.reading {
+      fails EarlierClock { saved: info.reading, present: reading }
+    } else {
+      succeeds
+    }
+  } else {
+    fails BadSave
+  }
+
+  claim if fails { identical(self, old self) }
+
+  // The counter goes on from the saved history, so all that's claimed of an estimate is about that.
+  claim if succeeds and saves.read(bytes) returns header and header.records(bytes, saved) {
+    @history() == saved.dated(header.reading).after_silence(reading - header.reading)
+  }
+
+  // No bytes bring it near the 2^63 bees at which a tick panics.
+  claim if succeeds {
+    @history().times.size <= max(saved.times.size, (1 << 62) - 1)
+  }
+
+  claim never panics
+  claim never allocates
+  claim terminates
+
   header = saves.read(bytes)
   (window, one_in) = (header.plan.window, header.plan.one_in)
   if window != @window() or one_in != @past.histogram.layout.one_in {
@@ -239,11 +273,20 @@ pub fn Counter.restore(edit self, bytes: [u8], reading: Int)
     fail EarlierClock { saved: header.reading, present: reading }
   }
 
-  @batch = @past.restore(header, bytes, reading)
+  proof layout.settings_fix_layout(header.plan, @past.histogram.layout)
+  proof header.possible_save_is_true(bytes)
+  spec told = if header.records(bytes, saved) { saved } else { header.some_history(bytes) }
+  @batch = @past.restore(header, bytes, reading, proof_only(told))
 }
+
+fn no_history() -> ProofOnly<History> { proof_only(History { now: 0, times: [] }) }
 
 // Says what save the bytes begin with, after checking all of it.
 pub fn describe_save(bytes: [u8]) -> SaveInfo fails BadSave {
+  claim never panics
+  claim never allocates
+  claim terminates
+
   header = saves.read(bytes)
   SaveInfo { window: header.plan.window, one_in: header.plan.one_in, reading: header.reading }
 }

@@ -52,13 +52,16 @@ pub spec fn Histogram.is_valid(self, told: History) -> Bool {
 // merge still end where one of its buckets did.
 spec fn Histogram.has_buckets(self, told: History) -> Bool {
   unmerged = @end - @layout.slots
-  @stamps.size() == slots_for(@layout)
-    and @stamps.period() >= @layout.window
+  @stamps_fit()
     and 0 <= unmerged <= inbox_size(@layout)
     and @bees <= min(told.times.size, min(@layout.most_bees(), max_bees))
     and @bees - unmerged <= @merged_bees <= @layout.most_bees()
     and @layout.is_head(@bees - unmerged, @merged_bees)
     and has_stamps(@stamps, @layout, told, @merged_bees, unmerged, @bees)
+}
+
+pub spec fn Histogram.stamps_fit(self) -> Bool {
+  @stamps.size() == slots_for(@layout) and @stamps.period() >= @layout.window
 }
 
 spec fn Histogram.rank_in(self, slot: Int) -> Int {
@@ -115,14 +118,28 @@ pub fn Histogram.restore(
   now: u64,
   told: ProofOnly<History>,
 ) {
+  proved require @stamps_fit(), header.plan == @layout, header.is_sound_in(bytes)
+  proved require header.records(bytes, told), now == u64.wrap(told.now)
+  claim @layout == old @layout and @bees == header.bees
+  claim @is_valid(told) and @lasts_until(told, told.now) and @is_complete_at(told, told.now)
+
   for depth in 0..@layout.slots {
+    invariant @stamps_fit() and @layout == old @layout
+    invariant every slot in @layout.slots - depth..@layout.slots {
+      rank = @layout.rank_in(slot, header.bees, 0)
+      rank >= header.bees or @stamps.has(slot, told.time_of(rank))
+    }
+
+    prove header.records_slot(bytes, depth, told)
     @stamps.set(@layout.slots - 1 - depth, now -% saves.read_age(bytes, @layout, depth))
   }
 
   @end = @layout.slots
   @bees = header.bees
   @merged_bees = @bees
+  proof @layout.count_is_head(@bees)
   if @bees == 0 { @start = @end } else { _ = @find_oldest(told) }
+  prove @bees == 0 or header.records_slot(bytes, @layout.slots - 1 - @start, told)
 }
 
 // Adds a bee for each set bit. Bit 0 is for `now`, bit 1 for the tick before, and so on.

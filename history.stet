@@ -15,6 +15,11 @@ pub spec fn History.after_silence(self, ticks: Int) -> History {
   History { now: @now + ticks, times: @times }
 }
 
+// The same ticks, by a clock that reads `now` at the latest.
+pub spec fn History.dated(self, now: Int) -> History {
+  History { now, times: @times.map(time => time - @now + now) }
+}
+
 // Adds bees to the latest ticks, where bit n is for n ticks before now.
 pub spec fn History.with_bees(self, word: u64) -> History {
   History { now: @now, times: times_in(word, @now) + @times }

@@ -92,6 +92,11 @@ pub fn Stamps.new(slots: Size, window: Int) -> Stamps {
 }
 
 pub fn Stamps.set(edit self, slot: Size, time: u64) {
+  proved require slot < @size()
+  claim @size() == (old self).size() and @period() == (old self).period()
+  claim @has(slot, time)
+  claim every at in slot + 1..@size() { @value(at) == (old self).value(at) }
+
   match edit self {
     :narrow(stamps) => stamps[slot] = u16.wrap(time)
     :medium(stamps) => stamps[slot] = u32.wrap(time)

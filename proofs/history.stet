@@ -148,6 +148,10 @@ pub proof fn History.word_is_recorded(self, word: u64) {
   prove every rank in 0..alone.times.size {
     alone.times[rank] - @now >= alone.times.size - rank
   } by {
-    prove alone.times[alone.times.size - 1] > @now
+    if word != 0 { prove alone.times[alone.times.size - 1] > @now }
   }
+}
+
+pub proof fn History.dating_keeps_counts(self, now: Int, span: Int) {
+  claim @dated(now).bees_in(span) == @bees_in(span)
 }

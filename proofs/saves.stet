@@ -163,3 +163,22 @@ pub proof fn Header.possible_save_is_true(self, bytes: [u8]) {
     @some_history_has_slot(bytes, depth)
   }
 }
+
+// A save has only ages, so it doesn't matter which clock its history is by.
+pub proof fn Header.records_by_any_clock(self, bytes: [u8], told: History) {
+  spec dated = told.dated(@reading)
+
+  require @records(bytes, told)
+
+  claim @records(bytes, dated)
+
+  prove dated.is_possible()
+  prove every span in 0..64 { dated.bees_in(span) == told.bees_in(span) } by {
+    told.dating_keeps_counts(@reading, span)
+  }
+
+  prove every depth in 0..@plan.slots { @records_slot(bytes, depth, dated) } by {
+    @plan.slot_has_head(depth, @bees)
+    prove @records_slot(bytes, depth, told)
+  }
+}
