@@ -96,6 +96,11 @@ pub spec fn Counter.is_saved_in(self, bytes: [u8], reading: Int) -> Bool {
   header.is_written_in(bytes) and header.records(bytes, @history())
 }
 
+// The first part holds of every counter, but that's only tested (see `one_in_for`).
+pub spec fn Counter.can_be_restored(self) -> Bool {
+  @past.histogram.layout.is_for_an_error() and @history().times.size < 1 << 62
+}
+
 // Makes a counter for spans of up to `window` ticks. The error is relative, so 0.05 means 5%. All
 // of the counter's memory is allocated here.
 pub fn Counter.new(window: Int, error: F64) -> Counter fails SetupError {
@@ -216,6 +221,10 @@ pub fn Counter.save(self, edit buffer: [u8], reading: Int) fails ShortBuffer {
   claim if fails { buffer == old buffer }
   claim every at in @save_size()..buffer.size { buffer[at] == (old buffer)[at] }
   claim if succeeds { @is_saved_in(buffer, reading) }
+  claim if succeeds and @can_be_restored() {
+    describe_save(buffer) == SaveInfo { window: @window(), one_in: @one_in(), reading }
+  }
+
   claim never panics
   claim never allocates
   claim terminates
@@ -223,6 +232,8 @@ pub fn Counter.save(self, edit buffer: [u8], reading: Int) fails ShortBuffer {
   needed = saves.size_for(@past.histogram.layout)
   if buffer.size < needed { fail ShortBuffer { size: buffer.size, needed } }
   @past.save(@batch, edit buffer, reading)
+  proof @past.header(@batch, reading).true_save_is_possible(buffer, @history())
+  prove if @can_be_restored() { @past.header(@batch, reading).is_sound_in(buffer) }
 }
 
 // Replaces all that the counter holds with the save that the bytes begin with. The ticks from the

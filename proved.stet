@@ -2,6 +2,7 @@
 
 import ./beehive { Counter, bytes_needed, describe_save, save_size }
 import ./histogram
+import ./saves
 
 // A function's own `claim never panics` leaves out the calls that break a `require`. These make
 // every public call with arguments that nothing has checked, so a bad one has to be a failure.
@@ -28,4 +29,33 @@ pub fn no_bytes_panic(edit counter: Counter, edit bytes: [u8], reading: Int) {
   _ = describe_save(bytes) catch _ {}
   counter.restore(bytes, reading) catch _ {}
   counter.save(edit bytes, reading) catch _ {}
+}
+
+// Any one changed byte of a save is caught, whatever comes after the save.
+pub proof fn a_changed_byte_is_caught(bytes: [u8], changed: [u8], at: Int) {
+  require bytes.size == changed.size, 0 <= at < bytes.size, changed[at] != bytes[at]
+
+  claim if saves.read(bytes) returns header
+      and at < saves.size_for(header.plan)
+      and (every i in 0..saves.size_for(header.plan) { i == at or changed[i] == bytes[i] }) {
+    describe_save(changed) fails
+  }
+
+  if saves.read(bytes) returns header
+      and saves.read(changed) returns other
+      and at < saves.size_for(header.plan)
+      and (every i in 0..saves.size_for(header.plan) { i == at or changed[i] == bytes[i] }) {
+    saves.one_change_is_caught(header, bytes, other, changed, at)
+  }
+}
+
+// A counter's save is accepted by any other with its settings, which goes on from the true history.
+pub fn a_save_comes_back(cut: Counter, edit next: Counter, edit page: [u8], saved: Int, now: Int) {
+  proved require next.window() == cut.window(), next.one_in() == cut.one_in()
+  proved require page.size >= cut.save_size(), saved <= now, cut.can_be_restored()
+  claim succeeds
+  claim next.history() == cut.history().dated(saved).after_silence(now - saved)
+
+  cut.save(edit page, saved)
+  next.restore(page, now, proof_only(cut.history()))
 }

@@ -182,3 +182,32 @@ pub proof fn Header.records_by_any_clock(self, bytes: [u8], told: History) {
     prove @records_slot(bytes, depth, told)
   }
 }
+
+// Two sound saves never differ in just one byte, even if it's one that gives their size.
+pub proof fn one_change_is_caught(
+  header: Header,
+  bytes: [u8],
+  other: Header,
+  changed: [u8],
+  at: Int,
+) {
+  spec size = size_for(header.plan)
+
+  require header.is_written_in(bytes), other.is_written_in(changed), 0 <= at < size <= changed.size
+  require every i in 0..size { i == at or changed[i] == bytes[i] }
+
+  claim changed[at] == bytes[at]
+
+  if at < header_check_at {
+    prove changed[..header_check_at] == bytes[..header_check_at].with_item_at(at, changed[at])
+    crc.crc32_shows_change(0, bytes[..header_check_at], at, changed[at])
+  } else {
+    prove changed[..header_check_at] == bytes[..header_check_at]
+    layout.settings_fix_layout(header.plan, other.plan)
+    if at >= header_size {
+      ages = bytes[header_size..size]
+      prove changed[header_size..size] == ages.with_item_at(at - header_size, changed[at])
+      crc.crc32_shows_change(0, ages, at - header_size, changed[at])
+    }
+  }
+}
