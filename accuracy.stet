@@ -19,6 +19,13 @@ pub fn best_guess(bees: Int, oldest_size: Int) -> Int {
   bees - oldest_size / 2
 }
 
+// The guess for a span that has `exact` of the `bees` in the buckets.
+pub spec fn guess_for(plan: Layout, exact: Int, bees: Int) -> Int {
+  if exact <= plan.one_in { return exact }
+  size = 1 << plan.level(exact - 1, bees)
+  plan.head(exact - 1, bees) + size - size / 2
+}
+
 // Say that a span has `inside` of the bees in a bucket at this level, and `newer` bees after that
 // bucket. If the levels below have the buckets that they keep, the guess is within the error.
 pub proof fn guess_is_close(one_in: OneIn, level: Level, newer: Int, inside: Int) {
@@ -78,5 +85,18 @@ pub proof fn guess_covers_bucket(plan: Layout, found: Int, exact: Int, bees: Int
     buckets.bucket_has_room(plan.kept, found - 1 + plan.shortfall, bees + plan.shortfall)
     levels_below_are_kept(plan, found - 1, bees)
     guess_is_close(plan.one_in, plan.level(found - 1, bees), head, exact - head)
+  }
+}
+
+pub proof fn one_guess_for_a_bucket(plan: Layout, found: Int, exact: Int, bees: Int) {
+  require bees <= Int.max_value(), plan.is_in_one_bucket(found, exact, bees)
+
+  claim guess_for(plan, found, bees) == guess_for(plan, exact, bees)
+
+  guess_covers_bucket(plan, found, exact, bees)
+  guess_covers_bucket(plan, exact, found, bees)
+  if found != exact {
+    plan.head_of_bucket(max(found, exact) - 1, bees)
+    plan.same_bucket(min(found, exact) - 1, max(found, exact) - 1, bees)
   }
 }

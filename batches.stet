@@ -4,7 +4,7 @@
 part proofs/batches
 
 import ./accuracy { is_close }
-import ./histogram { Histogram }
+import ./histogram { Histogram, bees_left }
 import ./history { History }
 import ./layout { Count, Layout }
 import ./saves { Header }
@@ -69,6 +69,14 @@ pub spec fn Past.history(self, batch: Batch) -> History {
   @told.after_batch(batch & history.low_bits(ticks), ticks)
 }
 
+// The bees in all the buckets, including the batch's.
+pub spec fn Past.bees(self, batch: Batch) -> Int { @histogram.bees + batch.count_ones() - 1 }
+
+// How many of those would be left after some silent ticks.
+pub spec fn Past.bees_after(self, batch: Batch, ticks: Int) -> Int {
+  bees_left(@histogram.layout, @history(batch).after_silence(ticks), @bees(batch))
+}
+
 pub fn Past.new(plan: Layout, time: u64 = 0) -> Past {
   claim result.histogram.layout == plan and result.is_valid(no_batch)
   claim result.history(no_batch).times.size == 0
@@ -82,9 +90,11 @@ pub inline fn Past.tick(edit self, batch: Batch, bee: Bool) -> Batch {
   proved require @is_valid(batch)
   claim @is_valid(result) and @histogram.layout == old @histogram.layout
   claim @history(result) == (old self).history(batch).after_tick(bee)
+  claim @bees(result) == (old self).bees_after(batch, 1) + Int(bee)
 
   if batch < no_batch {
     proof @tick_fits(batch, bee)
+    proof @none_leave(batch, 1)
     return batch * 2 + u64(bee)
   }
 
@@ -98,8 +108,10 @@ pub inline fn Past.skip(edit self, batch: Batch, ticks: Int) -> Batch {
   proved require @is_valid(batch), ticks >= 0
   claim @is_valid(result) and @histogram.layout == old @histogram.layout
   claim @history(result) == (old self).history(batch).after_silence(ticks)
+  claim @bees(result) == (old self).bees_after(batch, ticks)
 
   proof if ticks <= batch.leading_zeros() { @silence_fits(batch, ticks) }
+  proof if ticks <= batch.leading_zeros() { @none_leave(batch, ticks) }
   if ticks <= batch.leading_zeros() { batch << ticks } else { @skip_batches(batch, ticks) }
 }
 
@@ -110,6 +122,7 @@ pub inline fn Past.estimate(self, batch: Batch, span: Int) -> Int {
   proved require @is_valid(batch), 0 <= span <= @histogram.layout.window
   claim is_close(result, exact, @histogram.layout.one_in)
   claim 0 <= result <= span
+  claim result == min(accuracy.guess_for(@histogram.layout, exact, @bees(batch)), span)
   claim exact <= span and if exact <= @histogram.layout.one_in { result == exact }
 
   proof @batch_is_recorded(batch)
@@ -241,8 +254,10 @@ simd fn Past.next_batch(edit self, full: Batch) -> Batch {
   claim @is_settled() and @has_batch(result) and result < no_batch
   claim @histogram.is_complete_at(@told, @history(result).now + 1)
   claim @history(result) == (old self).history(full) and @histogram.layout == old @histogram.layout
+  claim @bees(result) == (old self).bees_after(full, 1)
 
   @end_batch(full, @batch_size)
+  proof if @safe_ticks > 0 { @histogram.none_leave(@told, 1) }
   if @safe_ticks == 0 { @safe_ticks = 1 + @histogram.sweep(@time, 1, @told) }
   @start_batch()
 }
@@ -251,6 +266,7 @@ simd fn Past.skip_batches(edit self, batch: Batch, ticks: Int) -> Batch {
   proved require @is_valid(batch), ticks >= 0
   claim @is_valid(result) and @histogram.layout == old @histogram.layout
   claim @history(result) == (old self).history(batch).after_silence(ticks)
+  claim @bees(result) == (old self).bees_after(batch, ticks)
 
   @end_batch(batch, @ticks_in(batch))
   @pass_silence(ticks)
@@ -262,7 +278,9 @@ inline fn Past.pass_silence(edit self, ticks: Int) {
   proved require @is_settled(), @histogram.is_complete_at(@told, @told.now), ticks >= 0
   claim @is_settled() and @histogram.is_complete_at(@told, @told.now)
   claim @told == (old @told).after_silence(ticks) and @histogram.layout == old @histogram.layout
+  claim @histogram.bees == bees_left(@histogram.layout, @told, old @histogram.bees)
 
+  proof if ticks <= @safe_ticks { @histogram.none_leave(@told, ticks) }
   @safe_ticks = if ticks <= @safe_ticks {
     @safe_ticks - ticks
   } else {
@@ -280,7 +298,9 @@ inline fn Past.end_batch(edit self, batch: Batch, ticks: BatchSize) {
   proved require @is_valid(batch), ticks == @ticks_of(batch)
   claim @is_settled() and @histogram.is_complete_at(@told, @told.now)
   claim @told == (old self).history(batch) and @histogram.layout == old @histogram.layout
+  claim @histogram.bees == (old self).bees(batch)
 
+  proof @batch_is_recorded(batch)
   proof @batch_is_ready(batch)
   bees = batch & low_bits(ticks)
   @time = @time +% u64(ticks)
@@ -298,6 +318,7 @@ inline fn Past.start_batch(edit self) -> Batch {
   proved require @safe_ticks >= 0
   claim self == Past { ..old self, batch_size: @batch_size }
   claim @has_batch(result) and @history(result) == @told and (@safe_ticks == 0 or result < no_batch)
+  claim result.count_ones() == 1
 
   proof empty_batch(min(@safe_ticks, max_batch))
   @batch_size = u8(min(@safe_ticks, max_batch))

@@ -82,6 +82,12 @@ pub type Counter { batch: Batch, past: Past }
 // The claims of `new`, `tick` and `skip` say what this is, and `estimate` is judged against it.
 pub spec fn Counter.history(self) -> History { @past.history(@batch) }
 
+// The bees in all of its buckets. This and its history decide every estimate.
+pub spec fn Counter.bees(self) -> Int { @past.bees(@batch) }
+
+// How many of those would be left after some silent ticks.
+pub spec fn Counter.bees_after(self, ticks: Int) -> Int { @past.bees_after(@batch, ticks) }
+
 // An estimate may be off by one bee in this many.
 pub spec fn Counter.one_in(self) -> Int { @past.histogram.layout.one_in }
 
@@ -175,6 +181,7 @@ pub fn Counter.window(self) -> Int { @past.histogram.layout.window }
 // Records one tick, and whether a bee passed in it.
 pub inline fn Counter.tick(edit self, bee: Bool) {
   claim @history() == (old self).history().after_tick(bee)
+  claim @bees() == (old self).bees_after(1) + Int(bee)
   claim never panics except [histogram.too_many_bees]
   claim never allocates
   claim terminates
@@ -188,6 +195,7 @@ pub fn Counter.skip(edit self, ticks: Int) fails BadSkip {
   claim fails == (ticks < 0)
   claim if fails { identical(self, old self) }
   claim if succeeds { @history() == (old self).history().after_silence(ticks) }
+  claim if succeeds { @bees() == (old self).bees_after(ticks) }
   claim never panics except [histogram.too_many_bees]
   claim never allocates
   claim terminates

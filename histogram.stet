@@ -85,6 +85,16 @@ pub spec fn Histogram.is_complete_at(self, told: History, time: Int) -> Bool {
   @bees == told.times.size or told.time_of(@bees) <= time - @layout.window
 }
 
+// How many of `bees` are left, once each bucket whose head is out of the window has been dropped.
+pub spec fn bees_left(plan: Layout, told: History, bees: Int) -> Int {
+  decreases max(bees, 0)
+  claim result <= bees
+
+  if bees <= 0 { return bees }
+  head = plan.head(bees - 1, bees)
+  if told.time_of(head) > told.now - plan.window { bees } else { bees_left(plan, told, head) }
+}
+
 pub spec fn Histogram.bytes(self) -> Int { @stamps.bytes() }
 
 pub fn Histogram.new(plan: Layout) -> Histogram {
@@ -201,9 +211,11 @@ pub inline fn Histogram.guess(self, found: Int, waiting: Int, exact: ProofOnly<I
   proved require @layout.is_in_one_bucket(found, exact, @bees + waiting)
   claim is_close(result, exact, @layout.one_in)
   claim if exact <= @layout.one_in { result == exact }
+  claim result == accuracy.guess_for(@layout, exact, @bees + waiting)
 
   proof accuracy.guess_covers_bucket(@layout, found, exact, @bees + waiting)
   proof accuracy.guess_covers_bucket(@layout, exact, found, @bees + waiting)
+  proof accuracy.one_guess_for_a_bucket(@layout, found, exact, @bees + waiting)
 
   // Level 0 keeps this many buckets, of one bee each.
   if found <= @layout.one_in { return found }
@@ -221,12 +233,15 @@ pub inline fn Histogram.sweep(edit self, now: u64, ticks: Int, told: ProofOnly<H
   proved require @lasts_until(told, told.now), @is_complete_at(told, later)
   claim @layout == old @layout and @bees <= old @bees and 0 <= result < @layout.window
   claim @is_valid(told) and @is_complete_at(told, later) and @lasts_until(told, later + result)
+  claim @bees == bees_left(@layout, told.after_silence(ticks), old @bees)
 
   proof if @bees > 0 { @oldest_is_stored(told) }
   while @bees > 0 {
     decreases @bees
     invariant @layout == old @layout and @bees <= old @bees
     invariant @has_buckets(told) and @is_complete_at(told, later)
+    invariant bees_left(@layout, told.after_silence(ticks), @bees)
+      == bees_left(@layout, told.after_silence(ticks), old @bees)
     invariant @bees == 0 or told.time_of(@layout.head(@bees - 1, @bees)) > told.now - @layout.window
 
     newer = @find_oldest(told)

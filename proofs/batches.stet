@@ -8,6 +8,7 @@ proof fn empty_batch(size: Int) {
   require 0 <= size <= max_batch
 
   claim batch.leading_zeros() == size and (size == 0 or batch < no_batch) by bits
+  claim batch.count_ones() == 1 by { cases size }
 }
 
 // A batch is its marker, and below that a bit for each of its ticks.
@@ -121,6 +122,7 @@ proof fn Past.tick_fits(self, batch: Batch, bee: Bool) {
   require @has_batch(batch), batch < no_batch
 
   claim @has_batch(next) and @history(next) == @history(batch).after_tick(bee)
+  claim next.count_ones() == batch.count_ones() + Int(bee) by { history.ones_split(next, 1) }
 
   ticks = @ticks_of(batch)
   bees = batch & history.low_bits(ticks)
@@ -137,6 +139,10 @@ proof fn Past.silence_fits(self, batch: Batch, silence: Int) {
 
   claim next == batch << silence
   claim @has_batch(next) and @history(next) == @history(batch).after_silence(silence)
+  claim next.count_ones() == batch.count_ones() by {
+    history.ones_split(next, silence)
+    prove next >> silence == batch and next & history.low_bits(silence) == 0
+  }
 
   ticks = @ticks_of(batch)
   parts_of_batch(batch, @batch_size, ticks)
@@ -258,5 +264,24 @@ proof fn Past.header_is_true(self, batch: Batch) {
     plan.head_of_bucket(@histogram.bees - 1, @histogram.bees)
     plan.bucket_fits(@histogram.bees - 1, @histogram.bees)
     @histogram.head_is_stored(@told, plan.head(@histogram.bees - 1, @histogram.bees))
+  }
+}
+
+// No bucket leaves in the ticks that the batch has room for.
+proof fn Past.none_leave(self, batch: Batch, ticks: Int) {
+  spec plan = @histogram.layout
+  spec bees = @bees(batch)
+  spec waiting = batch.count_ones() - 1
+
+  require @is_valid(batch), 0 <= ticks <= batch.leading_zeros()
+
+  claim @bees_after(batch, ticks) == bees
+
+  @batch_is_recorded(batch)
+  if bees > 0 {
+    head = plan.head(bees - 1, bees)
+    plan.head_of_bucket(bees - 1, bees)
+    @head_is_in_window(batch, head)
+    if head >= waiting { @histogram.head_is_stored(@told, head - waiting) }
   }
 }

@@ -168,3 +168,11 @@ pub proof fn Histogram.only_times_matter(self, told: History, later: History) {
 
   claim @is_valid(later)
 }
+
+pub proof fn Histogram.none_leave(self, told: History, ticks: Int) {
+  require @is_valid(told), told.is_possible(), @lasts_until(told, told.now + ticks)
+
+  claim bees_left(@layout, told.after_silence(ticks), @bees) == @bees
+
+  if @bees > 0 { @oldest_is_stored(told) }
+}
