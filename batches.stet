@@ -199,6 +199,7 @@ pub fn Past.restore(
   proved require header.is_sound_in(bytes), header.records(bytes, saved)
   claim @is_valid(result) and @histogram.layout == old @histogram.layout
   claim @history(result) == dated.after_silence(reading - header.reading)
+  claim @bees(result) == bees_left(header.plan, @history(result), header.bees)
 
   proof header.records_by_any_clock(bytes, saved)
   @told = proof_only(dated)
@@ -206,6 +207,7 @@ pub fn Past.restore(
   @last_ticks = header.recent
   @safe_ticks = 0
   @histogram.restore(header, bytes, @time, @told)
+  proof @histogram.none_leave(@told, 0)
 
   // Two readings can be further apart than an Int holds, and then this takes two or three passes.
   var reached = header.reading
@@ -214,8 +216,10 @@ pub fn Past.restore(
     invariant reached <= reading and @told == dated.after_silence(reached - header.reading)
     invariant @is_settled() and @histogram.is_complete_at(@told, @told.now)
     invariant @histogram.layout == old @histogram.layout
+    invariant @histogram.bees == bees_left(header.plan, @told, header.bees)
 
     ticks = reading.checked_sub(reached) else Int.max_value()
+    proof histogram.bees_left_in_two_steps(header.plan, @told, ticks, header.bees)
     @pass_silence(ticks)
     reached += ticks
   }

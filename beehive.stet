@@ -8,6 +8,8 @@ pub module
 
 must only panic explicitly
 
+part proofs/beehive
+
 import ./batches { Batch, Past, no_batch }
 import ./histogram
 import ./history
@@ -87,6 +89,15 @@ pub spec fn Counter.bees(self) -> Int { @past.bees(@batch) }
 
 // How many of those would be left after some silent ticks.
 pub spec fn Counter.bees_after(self, ticks: Int) -> Int { @past.bees_after(@batch, ticks) }
+
+// Whether two counters have the same settings, the same bees at the same ages, and the same
+// buckets.
+pub spec fn Counter.is_like(self, other: Counter) -> Bool {
+  @window() == other.window()
+    and @one_in() == other.one_in()
+    and @bees() == other.bees()
+    and other.history() == @history().dated(other.history().now)
+}
 
 // An estimate may be off by one bee in this many.
 pub spec fn Counter.one_in(self) -> Int { @past.histogram.layout.one_in }
@@ -271,6 +282,7 @@ pub fn Counter.restore(
   // The counter goes on from the saved history, so all that's claimed of an estimate is about that.
   claim if succeeds and saves.read(bytes) returns header and header.records(bytes, saved) {
     @history() == saved.dated(header.reading).after_silence(reading - header.reading)
+      and @bees() == histogram.bees_left(header.plan, @history(), header.bees)
   }
 
   // No bytes bring it near the 2^63 bees at which a tick panics.

@@ -55,7 +55,58 @@ pub fn a_save_comes_back(cut: Counter, edit next: Counter, edit page: [u8], save
   proved require page.size >= cut.save_size(), saved <= now, cut.can_be_restored()
   claim succeeds
   claim next.history() == cut.history().dated(saved).after_silence(now - saved)
+  claim next.bees() == cut.bees_after(now - saved)
+  claim next.window() == cut.window() and next.one_in() == cut.one_in()
 
+  proof cut.loses_the_same_bees_by_any_clock(saved, now - saved)
   cut.save(edit page, saved)
   next.restore(page, now, proof_only(cut.history()))
+}
+
+// The last four laws show that power cuts change no estimate. After a cut, a counter is like one
+// that skipped the downtime. Two that are alike stay so, and give the same estimates.
+pub fn a_cut_is_like_a_skip(
+  edit steady: Counter,
+  cut: Counter,
+  edit next: Counter,
+  edit page: [u8],
+  saved: Int,
+  now: Int,
+) {
+  proved require steady.is_like(cut), next.window() == cut.window(), next.one_in() == cut.one_in()
+  proved require page.size >= cut.save_size(),
+    cut.can_be_restored(),
+    0 <= now - saved <= Int.max_value()
+  claim succeeds and steady.is_like(next)
+
+  proof steady.loses_the_same_bees(cut, now - saved)
+  proof steady.history().last_dating_decides(cut.history().now, saved, now - saved)
+  steady.skip(now - saved)
+  a_save_comes_back(cut, edit next, edit page, saved, now)
+}
+
+pub fn a_tick_keeps_them_alike(edit steady: Counter, edit cut: Counter, bee: Bool) {
+  proved require steady.is_like(cut)
+  claim steady.is_like(cut)
+
+  proof steady.loses_the_same_bees(cut, 1)
+  steady.tick(bee)
+  cut.tick(bee)
+}
+
+pub fn a_skip_keeps_them_alike(edit steady: Counter, edit cut: Counter, ticks: Int) {
+  proved require steady.is_like(cut), ticks >= 0
+  claim succeeds and steady.is_like(cut)
+
+  proof steady.loses_the_same_bees(cut, ticks)
+  steady.skip(ticks)
+  cut.skip(ticks)
+}
+
+pub proof fn alike_counters_agree(steady: Counter, cut: Counter, span: Int) {
+  require steady.is_like(cut), 0 <= span <= steady.window()
+
+  claim steady.estimate(span) == cut.estimate(span)
+
+  steady.has_the_same_counts(cut, span)
 }

@@ -240,7 +240,7 @@ proof fn Past.head_is_in_window(self, batch: Batch, rank: Int) {
   }
 }
 
-proof fn Past.header_is_true(self, batch: Batch) {
+pub proof fn Past.header_is_true(self, batch: Batch) {
   spec plan = @histogram.layout
   spec whole = @history(batch)
   spec bees = @histogram.bees + batch.count_ones() - 1

@@ -155,3 +155,9 @@ pub proof fn History.word_is_recorded(self, word: u64) {
 pub proof fn History.dating_keeps_counts(self, now: Int, span: Int) {
   claim @dated(now).bees_in(span) == @bees_in(span)
 }
+
+// It makes no difference which clocks a history has been by before.
+pub proof fn History.last_dating_decides(self, first: Int, second: Int, ticks: Int) {
+  claim @dated(first).dated(second).after_silence(ticks)
+    == @after_silence(ticks).dated(second + ticks)
+}
