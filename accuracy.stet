@@ -93,8 +93,6 @@ pub proof fn one_guess_for_a_bucket(plan: Layout, found: Int, exact: Int, bees: 
 
   claim guess_for(plan, found, bees) == guess_for(plan, exact, bees)
 
-  guess_covers_bucket(plan, found, exact, bees)
-  guess_covers_bucket(plan, exact, found, bees)
   if found != exact {
     plan.head_of_bucket(max(found, exact) - 1, bees)
     plan.same_bucket(min(found, exact) - 1, max(found, exact) - 1, bees)

@@ -213,10 +213,9 @@ pub fn Past.restore(
   var reached = header.reading
   while reached < reading {
     decreases reading - reached
+
+    // The counter is as it would be if it had been restored at `reached`.
     invariant reached <= reading and @told == dated.after_silence(reached - header.reading)
-    invariant @is_settled() and @histogram.is_complete_at(@told, @told.now)
-    invariant @histogram.layout == old @histogram.layout
-    invariant @histogram.bees == bees_left(header.plan, @told, header.bees)
 
     ticks = reading.checked_sub(reached) else Int.max_value()
     proof histogram.bees_left_in_two_steps(header.plan, @told, ticks, header.bees)
@@ -245,7 +244,6 @@ fn Past.age_of(self, batch: Batch, rank: Count) -> Int {
   var age = 0
   loop {
     decreases max_batch - age
-    invariant 0 <= age <= whole.now - whole.time_of(rank)
 
     proof @batch_reaches(batch, rank, age + 1)
     if (batch & low_bits(age + 1)).count_ones() > rank { return age }

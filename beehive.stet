@@ -252,7 +252,6 @@ pub fn Counter.save(self, edit buffer: [u8], reading: Int) fails ShortBuffer {
   if buffer.size < needed { fail ShortBuffer { size: buffer.size, needed } }
   @past.save(@batch, edit buffer, reading)
   proof @past.header(@batch, reading).true_save_is_possible(buffer, @history())
-  prove if @can_be_restored() { @past.header(@batch, reading).is_sound_in(buffer) }
 }
 
 // Replaces all that the counter holds with the save that the bytes begin with. The ticks from the

@@ -214,7 +214,6 @@ pub inline fn Histogram.guess(self, found: Int, waiting: Int, exact: ProofOnly<I
   claim result == accuracy.guess_for(@layout, exact, @bees + waiting)
 
   proof accuracy.guess_covers_bucket(@layout, found, exact, @bees + waiting)
-  proof accuracy.guess_covers_bucket(@layout, exact, found, @bees + waiting)
   proof accuracy.one_guess_for_a_bucket(@layout, found, exact, @bees + waiting)
 
   // Level 0 keeps this many buckets, of one bee each.

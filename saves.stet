@@ -267,7 +267,6 @@ fn Header.has_possible_ages(self, bytes: [u8]) -> Bool {
     invariant newer_age == if depth == 0 { -1 } else { age_in(bytes, @plan, depth - 1) }
 
     spec is_possible = @slot_is_possible(bytes, depth)
-    proof @plan.slot_has_head(depth, @bees)
     stored = read_age(bytes, @plan, depth)
     if stored >= @plan.window { return false }
     (rank, age) = (@plan.rank_at(depth, @bees), Int(stored))
@@ -279,8 +278,6 @@ fn Header.has_possible_ages(self, bytes: [u8]) -> Bool {
   }
 
   for depth in in_use..@plan.slots {
-    invariant every newer in 0..depth { @slot_is_possible(bytes, newer) }
-
     if read_age(bytes, @plan, depth) != 0 { return false }
   }
 

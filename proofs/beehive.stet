@@ -24,7 +24,6 @@ internal proof fn Counter.has_the_same_counts(self, other: Counter, span: Int) {
   claim @history().bees_in(span) == other.history().bees_in(span)
   claim @past.histogram.layout == other.past.histogram.layout
 
-  @history().dating_keeps_counts(other.history().now, span)
   layout.settings_fix_layout(@past.histogram.layout, other.past.histogram.layout)
 }
 

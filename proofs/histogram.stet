@@ -198,7 +198,6 @@ pub proof fn bees_left_by_any_clock(plan: Layout, told: History, now: Int, bees:
   claim bees_left(plan, told.dated(now), bees) == bees_left(plan, told, bees)
 
   if bees > 0 {
-    plan.head_of_bucket(bees - 1, bees)
     bees_left_by_any_clock(plan, told, now, plan.head(bees - 1, bees))
   }
 }

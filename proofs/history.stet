@@ -140,10 +140,6 @@ pub proof fn History.word_is_recorded(self, word: u64) {
   empty = History { now: @now, times: [] }
   empty.batch_is_recorded(0, word, 63)
   alone = empty.after_batch(word, 63)
-  prove next.times == alone.times + @times
-  prove every span in 0..64 { next.bees_in(span) == alone.bees_in(span) } by {
-    @span_has_newest(span - 63)
-  }
 
   prove every rank in 0..alone.times.size {
     alone.times[rank] - @now >= alone.times.size - rank
@@ -152,6 +148,7 @@ pub proof fn History.word_is_recorded(self, word: u64) {
   }
 }
 
+// A restored counter's history is by the caller's clock, which makes no difference to a true count.
 pub proof fn History.dating_keeps_counts(self, now: Int, span: Int) {
   claim @dated(now).bees_in(span) == @bees_in(span)
 }

@@ -222,7 +222,6 @@ pub proof fn settings_fix_layout(a: Layout, b: Layout) {
   claim if a.window == b.window and a.one_in == b.one_in { a == b }
 
   if a.window == b.window and a.one_in == b.one_in {
-    prove a.kept == b.kept and a.shortfall == b.shortfall
     if a.levels < b.levels {
       shifting_further(a.window - 1 + a.shortfall, a.levels - 1, b.levels - 2)
     }
@@ -230,9 +229,5 @@ pub proof fn settings_fix_layout(a: Layout, b: Layout) {
     if b.levels < a.levels {
       shifting_further(a.window - 1 + a.shortfall, b.levels - 1, a.levels - 2)
     }
-
-    prove a.levels == b.levels and a.slots == b.slots
-    prove a.kept_bits == b.kept_bits
-    prove a.reciprocal == b.reciprocal
   }
 }

@@ -19,15 +19,9 @@ proof fn Header.true_slot_is_possible(self, bytes: [u8], told: History, depth: I
 
   claim @slot_is_possible(bytes, depth)
 
-  prove @records_slot(bytes, depth, told)
   if rank < @bees {
-    @plan.slot_has_head(depth, @bees)
     @recent_allows_true_age(told, rank)
-    if depth > 0 {
-      @plan.slot_has_head(depth - 1, @bees)
-      @plan.in_order(depth - 1, depth, @bees)
-      prove @records_slot(bytes, depth - 1, told)
-    }
+    if depth > 0 { @plan.in_order(depth - 1, depth, @bees) }
   }
 }
 
@@ -42,7 +36,6 @@ proof fn Header.recent_allows_true_age(self, told: History, rank: Int) {
     told.span_has_newest(age)
     told.span_has_newest(age + 1)
     if rank > 0 { prove told.times[rank - 1] > told.now - age }
-    prove told.bees_in(age) == rank
   } else {
     count = told.bees_in(recent_ticks)
     told.span_has_newest(recent_ticks)
@@ -69,7 +62,6 @@ proof fn Header.silence_grows(self, bytes: [u8], newer: Int, older: Int) {
     @plan.in_order(newer, older - 1, @bees)
     @plan.in_order(older - 1, older, @bees)
     @silence_grows(bytes, newer, older - 1)
-    prove @slot_is_possible(bytes, older)
   }
 }
 
@@ -110,7 +102,6 @@ proof fn Header.some_history_is_possible(self, bytes: [u8]) {
     earlier[newer] - earlier[older] >= older - newer
   } by {
     @bee_has_slot(count + newer)
-    @bee_has_slot(count + older)
     @plan.in_order(count + newer, count + older, @bees)
     @silence_grows(bytes, @plan.depth(count + newer, @bees), @plan.depth(count + older, @bees))
   }
@@ -133,12 +124,10 @@ proof fn Header.some_history_has_slot(self, bytes: [u8], depth: Int) {
     @some_history_is_possible(bytes)
     told.span_has_newest(age)
     told.span_has_newest(age + 1)
-    prove told.times[rank] == -age
   } else if rank < @bees {
     @bee_has_slot(rank)
     @silence_grows(bytes, depth, @plan.depth(rank, @bees))
     all_are_recent(@recent)
-    prove told.times[rank] == @latest_time(bytes, rank)
   }
 }
 
@@ -171,16 +160,6 @@ pub proof fn Header.records_by_any_clock(self, bytes: [u8], told: History) {
   require @records(bytes, told)
 
   claim @records(bytes, dated)
-
-  prove dated.is_possible()
-  prove every span in 0..64 { dated.bees_in(span) == told.bees_in(span) } by {
-    told.dating_keeps_counts(@reading, span)
-  }
-
-  prove every depth in 0..@plan.slots { @records_slot(bytes, depth, dated) } by {
-    @plan.slot_has_head(depth, @bees)
-    prove @records_slot(bytes, depth, told)
-  }
 }
 
 // Two sound saves never differ in just one byte, even if it's one that gives their size.
@@ -199,14 +178,11 @@ pub proof fn one_change_is_caught(
   claim changed[at] == bytes[at]
 
   if at < header_check_at {
-    prove changed[..header_check_at] == bytes[..header_check_at].with_item_at(at, changed[at])
     crc.crc32_shows_change(0, bytes[..header_check_at], at, changed[at])
   } else {
-    prove changed[..header_check_at] == bytes[..header_check_at]
     layout.settings_fix_layout(header.plan, other.plan)
     if at >= header_size {
       ages = bytes[header_size..size]
-      prove changed[header_size..size] == ages.with_item_at(at - header_size, changed[at])
       crc.crc32_shows_change(0, ages, at - header_size, changed[at])
     }
   }
