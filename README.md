@@ -155,7 +155,7 @@ All that's stored of a bucket is the time of its newest bee, since the number of
 | 86,400 | 1% | 595 | 2,892 |
 | 1,000,000,000 | 1% | 1,284 | 5,648 |
 
-Counting the `Counter` itself, a counter is smaller than its window's bits from about 5,000 ticks at 5%, and from about 10,300 at 1%. In a shorter window, keeping the bits takes less. All counters share one constant table of 2 KB.
+Counting the `Counter` itself, a counter is smaller than its window's bits from about 5,000 ticks at 5%, and from about 10,300 at 1%. In a shorter window, keeping the bits takes less. All counters share one constant table of 2 KB. A program that saves or restores also has the constant tables of Stet's CRC-32.
 
 ## Speed
 These are from one core of an x86-64 server with AVX2.
@@ -165,16 +165,21 @@ bench/apiary.stet gives 24 hives a year of ticks each, and asks each for four es
 bench/main.stet measured under 1 ns for each tick of a silent night, and 1.5 to 4 ns in heavy traffic, with windows from a thousand ticks to ten million. An estimate of a random span took about 35 ns. A batch ends whenever a bucket could leave the window, so with an error of 0, or a window of a few ticks, a tick can take about 20 ns.
 
 ## What's proved
-These hold for every window and error, after any calls of `tick` and `skip`, and however often the stamps or the clock wrap.
+These hold for every window and error, after any calls of `tick`, `skip` and `restore`, and however often the stamps or the clock wrap. A restored counter's true count is that of the counter that was saved, with a silent downtime.
 - Every estimate is within the error that you chose of the true count. Small counts are exact: up to 20 bees at 5%, up to 100 at 1%, and any number at an error of 0.
 - No estimate is more than its span's ticks.
 - An estimate is zero exactly when its span has no bees, so old bees never show up in a silent night. In a span that has bees, earlier ones can add to the estimate, but only within the error.
 - `estimate` refuses exactly the spans that are negative or longer than the window.
 - `skip` refuses exactly the negative numbers, and a refused skip changes nothing.
 - `Counter` never refuses a window of at least 1 with an error from 0 to below 1, unless the window is over 4 billion and the error is also below 1e-9.
-- A counter's array is the size that `bytes_needed` says, and even a swarm fits in it. `tick`, `skip` and `estimate` never allocate (which isn't checked for JavaScript), and never loop forever.
+- A counter's array is the size that `bytes_needed` says, and even a swarm fits in it. `tick`, `skip`, `estimate`, `save`, `restore` and `describe_save` never allocate (which isn't checked for JavaScript), and never loop forever.
 - At any error above 0, the array grows only logarithmically with the window. At an error of 1 in k, doubling the window adds at most 17/16 × (k / 2 + 3) + 1 stamps, which is 14 at 5%, or about one size of bucket's worth. A stamp takes 2 bytes in a window of up to 2^16 ticks, 4 up to 2^32, and 8 beyond that.
-- No argument makes a call panic. The only panic is in a `tick` or `skip` on a counter that has been given nearly 2^63 bees, and it's the one that `stet add` reports.
+- No argument makes a call panic. The only panic is in a `tick` or `skip` on a counter that has been given nearly 2^63 bees, and it's the one that `stet add` reports. No bytes can give a counter even 2^62.
+- `save` fails exactly when the buffer is shorter than `save_size`, and then writes nothing. It never writes past that size, which is less than `bytes_needed`.
+- A save is accepted by any counter with its window and 1 in k, at any reading that isn't earlier, and `describe_save` gives its settings and its reading. The restored counter gives exactly the estimates of one that skipped the downtime, at once and after any later ticks, skips, saves and restores. All of that is for counters that have been given fewer than 2^62 bees when they're saved, and whose k is from 2 to the window (or both are 1). That every counter's k is in that range is only tested.
+- `restore` refuses the bytes that `describe_save` does, then other settings, and then an earlier clock, and those two failures carry the right numbers. A refused restore changes nothing.
+- Any one changed byte of a save is caught, whatever follows the save.
+- Bytes are only accepted if their check values are right, and their buckets' bees could have passed one to a tick.
 
 The proofs assume that there's enough memory. A tiny error in a long window can need many gigabytes, and if they aren't there, the program ends. `bytes_needed` tells you beforehand.
 
@@ -183,7 +188,11 @@ The main claims are in beehive.stet and proved.stet, and the lemmas are in proof
 ## What's only tested
 - **The sizes themselves, and that the array is all that a counter allocates.** The claims only limit how the array grows. Tests check the sizes in the table above and those of the longest windows, and measure what `Counter` allocates for windows from 1 to 2^63 - 1.
 - **That a tick takes constant time on average.** It's proved that a merge waits for a new bee for every 40 slots, but no proof counts the work. test/steady.stet times exact, fine and rough counters in light and heavy traffic, including buckets that leave at every tick. It fails if a window that's a thousand times as long makes a tick ten times as slow.
-- **Which estimate is given,** of those that are within the error. It has to equal that of a plain histogram with whole timestamps, cut down to the span's ticks. They're compared on generated windows of up to 2^63 - 1 ticks, after every tick of generated traffic, through two days with a swarm, and for counters so fine that their inbox grows.
-- **Which settings are refused,** the numbers that a failure carries, and the messages.
+- **That the estimate equals a plain histogram's,** with whole timestamps, cut down to the span's ticks. They're compared on generated windows of up to 2^63 - 1 ticks, after every tick of generated traffic, through two days with a swarm, and for counters so fine that their inbox grows.
+- **The bytes and sizes of a save, as they're described above.** One save is compared with fixed bytes, and generated ones with a plain histogram's.
+- **Damage to more than one byte.** Tests cut a save short and half write one, at every length. The odds of 1 in 2^32 are those of the CRC-32.
+- **That saving and restoring take time in proportion to the save's size.** test/large_save.stet times saves from 5 KB to 80 MB, with the longest downtime.
+- **The routine with two pages,** with the second page cut off at every byte.
+- **Which settings are refused,** which reason a `BadSave` gives, the numbers in a `SetupError`, `BadSpan`, `BadSkip` or `ShortBuffer`, and the messages.
 
 The error is tested as well as proved, against counts of the bits themselves. Every span is checked after every tick, for all histories of 11 ticks, for swarms and nights in windows of up to 40, and for generated traffic. test/year.stet runs a year of days, nights, swarms and storms through seven counters in an optimized build, and checks some 125,000 estimates from each.
