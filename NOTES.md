@@ -1,7 +1,8 @@
 # Notes
 
 ## Open questions
-None.
+1. Should a restore also refuse a save whose bees are possible, but whose oldest bucket is larger than a real counter's could be? Today a save is impossible if its bees couldn't have passed one to a tick (README.md lists the rules). A restore doesn't work out whether each merge could have come before its older half left the window. Such a save has to be forged, and it gives a counter that works.
+2. Should a counter that holds 2^62 bees or more refuse to save? Today it saves, and that save is refused as unsound, as the ticket asks, so rule 8 stops there. It takes over a century at a tick for each nanosecond, or a forged save that's just under the limit.
 
 ## Rules that must always hold
 1. For every span up to the window, the estimate is within the error that I chose of the true count.
@@ -27,6 +28,4 @@ None.
 - A counter panics if its buckets would come within 63 of holding 2^63 bees, which takes centuries at a tick for each nanosecond.
 - A restore gives the first refusal that applies: unsound bytes, then another window or error, then a clock that's earlier than the save's.
 - An error finer than 1 in the window is 1 in the window, which is already exact. So a counter with window 60 and error 0 accepts a save with window 60 and error 0.001, which says that it's 1 in 60.
-- A save is impossible if its bees couldn't have passed one to a tick (README.md lists the rules). A restore doesn't work out whether each merge could have come before its older half left the window, so a forged save may have an oldest bucket that's larger than a real one could be.
 - The documented routine falls back to the older page if the newer sound one is refused. Otherwise a save from before a clock was set back would hide the saves made since.
-- A counter that holds 2^62 bees or more can be saved, but that save is refused as unsound. It takes over a century at a tick for each nanosecond, or a forged save that's just under the limit.
