@@ -188,41 +188,24 @@ pub fn Past.restore(
   edit self,
   header: Header,
   bytes: [u8],
-  reading: Int,
+  downtime: u64,
   saved: ProofOnly<History>,
 ) -> Batch {
   spec dated = saved.dated(header.reading)
 
-  proved require @histogram.stamps_fit(),
-    header.plan == @histogram.layout,
-    header.reading <= reading
+  proved require @histogram.stamps_fit(), header.plan == @histogram.layout
   proved require header.is_sound_in(bytes), header.records(bytes, saved)
   claim @is_valid(result) and @histogram.layout == old @histogram.layout
-  claim @history(result) == dated.after_silence(reading - header.reading)
+  claim @history(result) == dated.after_silence(downtime)
   claim @bees(result) == bees_left(header.plan, @history(result), header.bees)
 
   proof header.records_by_any_clock(bytes, saved)
-  @told = proof_only(dated)
-  @time = u64.wrap(header.reading)
-  @last_ticks = header.recent
+  proof dated.silence_is_recorded(header.recent, downtime)
+  @told = proof_only(dated.after_silence(downtime))
+  @time = u64.wrap(header.reading) +% downtime
+  @last_ticks = if downtime < 64 { header.recent <<% downtime } else { 0 }
   @safe_ticks = 0
-  @histogram.restore(header, bytes, @time, @told)
-  proof @histogram.none_leave(@told, 0)
-
-  // Two readings can be further apart than an Int holds, and then this takes two or three passes.
-  var reached = header.reading
-  while reached < reading {
-    decreases reading - reached
-
-    // The counter is as it would be if it had been restored at `reached`.
-    invariant reached <= reading and @told == dated.after_silence(reached - header.reading)
-
-    ticks = reading.checked_sub(reached) else Int.max_value()
-    proof histogram.bees_left_in_two_steps(header.plan, @told, ticks, header.bees)
-    @pass_silence(ticks)
-    reached += ticks
-  }
-
+  @histogram.restore(header, bytes, downtime, proof_only(dated))
   @start_batch()
 }
 

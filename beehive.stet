@@ -303,10 +303,13 @@ pub fn Counter.restore(
     fail EarlierClock { saved: header.reading, present: reading }
   }
 
+  // Two readings can be further apart than an Int holds.
+  downtime = u64(i128(reading) - header.reading)
+
   proof layout.settings_fix_layout(header.plan, @past.histogram.layout)
   proof header.possible_save_is_true(bytes)
   spec told = if header.records(bytes, saved) { saved } else { header.some_history(bytes) }
-  @batch = @past.restore(header, bytes, reading, proof_only(told))
+  @batch = @past.restore(header, bytes, downtime, proof_only(told))
 }
 
 fn no_history() -> ProofOnly<History> { proof_only(History { now: 0, times: [] }) }

@@ -120,36 +120,65 @@ fn slots_for(plan: Layout) -> Size { plan.slots + inbox_size(plan) + spare_slots
 // so the inbox grows with them, to keep each bee's share of that work constant.
 inline fn inbox_size(plan: Layout) -> Size { max(112, plan.slots / 16) }
 
-// Replaces the buckets with those of a sound save, whose latest tick was at `now`.
+// Replaces the buckets with those of a sound save that are still in the window after the downtime.
+// `saved` is the history up to the save's latest tick.
 pub fn Histogram.restore(
   edit self,
   header: Header,
   bytes: [u8],
-  now: u64,
-  told: ProofOnly<History>,
+  downtime: u64,
+  saved: ProofOnly<History>,
 ) {
+  spec told = saved.after_silence(downtime)
+
   proved require @stamps_fit(), header.plan == @layout, header.is_sound_in(bytes)
-  proved require header.records(bytes, told), now == u64.wrap(told.now)
-  claim @layout == old @layout and @bees == header.bees
+  proved require header.records(bytes, saved), saved.now == header.reading
+  claim @layout == old @layout and @bees == bees_left(@layout, told, header.bees)
   claim @is_valid(told) and @lasts_until(told, told.now) and @is_complete_at(told, told.now)
 
-  for depth in 0..@layout.slots {
+  bees = saved_bees_left(@layout, header, bytes, downtime, saved)
+  for depth in 0..@layout.slots_in_use(bees) {
     invariant @stamps_fit() and @layout == old @layout
     invariant every slot in @layout.slots - depth..@layout.slots {
-      rank = @layout.rank_in(slot, header.bees, 0)
-      rank >= header.bees or @stamps.has(slot, told.time_of(rank))
+      @stamps.has(slot, told.time_of(@layout.rank_in(slot, bees, 0)))
     }
 
-    prove header.records_slot(bytes, depth, told)
-    @stamps.set(@layout.slots - 1 - depth, now -% saves.read_age(bytes, @layout, depth))
+    age = saves.read_age(bytes, header.plan, depth)
+    @stamps.set(@layout.slots - 1 - depth, u64.wrap(header.reading) -% age)
   }
 
   @end = @layout.slots
-  @bees = header.bees
+  @bees = bees
   @merged_bees = @bees
   proof @layout.count_is_head(@bees)
-  if @bees == 0 { @start = @end } else { _ = @find_oldest(told) }
-  prove @bees == 0 or header.records_slot(bytes, @layout.slots - 1 - @start, told)
+  if @bees == 0 { @start = @end } else { _ = @find_oldest(proof_only(told)) }
+}
+
+// Returns how many bees are in the saved buckets whose heads are in `plan`'s window after the
+// downtime.
+fn saved_bees_left(
+  plan: Layout,
+  header: Header,
+  bytes: [u8],
+  downtime: u64,
+  saved: ProofOnly<History>,
+) -> Count {
+  spec told = saved.after_silence(downtime)
+
+  proved require header.plan == plan, header.is_sound_in(bytes), header.records(bytes, saved)
+  claim result == bees_left(plan, told, header.bees)
+
+  var bees = header.bees
+  while bees > 0 {
+    decreases bees
+
+    newer = plan.bucket_of(bees - 1, bees).newer
+    age = saves.read_age(bytes, header.plan, header.plan.depth_of(newer, header.bees))
+    if i128(age) + downtime < plan.window { break }
+    bees = newer
+  }
+
+  bees
 }
 
 // Adds a bee for each set bit. Bit 0 is for `now`, bit 1 for the tick before, and so on.

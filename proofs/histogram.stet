@@ -177,20 +177,6 @@ pub proof fn Histogram.none_leave(self, told: History, ticks: Int) {
   if @bees > 0 { @oldest_is_stored(told) }
 }
 
-// Dropping buckets in two goes drops the same ones.
-pub proof fn bees_left_in_two_steps(plan: Layout, told: History, ticks: Int, bees: Int) {
-  spec later = told.after_silence(ticks)
-
-  require ticks >= 0
-  decreases max(bees, 0)
-
-  claim bees_left(plan, later, bees_left(plan, told, bees)) == bees_left(plan, later, bees)
-
-  if bees > 0 {
-    bees_left_in_two_steps(plan, told, ticks, plan.head(bees - 1, bees))
-  }
-}
-
 pub proof fn bees_left_by_any_clock(plan: Layout, told: History, now: Int, bees: Int) {
   require bees <= told.times.size
   decreases max(bees, 0)
