@@ -192,12 +192,13 @@ pub fn Past.restore(
   saved: ProofOnly<History>,
 ) -> Batch {
   spec dated = saved.dated(header.reading)
+  spec plan = old @histogram.layout
 
-  proved require @histogram.stamps_fit(), header.plan == @histogram.layout
+  proved require @histogram.stamps_fit(), header.suits(plan)
   proved require header.is_sound_in(bytes), header.records(bytes, saved)
   claim @is_valid(result) and @histogram.layout == old @histogram.layout
   claim @history(result) == dated.after_silence(downtime)
-  claim @bees(result) == bees_left(header.plan, @history(result), header.bees)
+  claim @bees(result) == plan.fitted(bees_left(plan, @history(result), header.bees))
 
   proof header.records_by_any_clock(bytes, saved)
   proof dated.silence_is_recorded(header.recent, downtime)

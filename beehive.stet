@@ -264,8 +264,10 @@ pub fn Counter.restore(
   reading: Int,
   saved: ProofOnly<History> = no_history(),
 ) fails BadSave | OtherSettings | EarlierClock {
+  spec plan = old @past.histogram.layout
+
   claim if describe_save(bytes) returns info {
-    if info.window != @window() or info.one_in != @one_in() {
+    if info.window < @window() or info.one_in != @one_in() {
       fails OtherSettings { window: info.window, one_in: info.one_in }
     } else if reading < info.reading {
       fails EarlierClock { saved: info.reading, present: reading }
@@ -281,7 +283,7 @@ pub fn Counter.restore(
   // The counter goes on from the saved history, so all that's claimed of an estimate is about that.
   claim if succeeds and saves.read(bytes) returns header and header.records(bytes, saved) {
     @history() == saved.dated(header.reading).after_silence(reading - header.reading)
-      and @bees() == histogram.bees_left(header.plan, @history(), header.bees)
+      and @bees() == plan.fitted(histogram.bees_left(plan, @history(), header.bees))
   }
 
   // No bytes bring it near the 2^63 bees at which a tick panics.
@@ -295,7 +297,7 @@ pub fn Counter.restore(
 
   header = saves.read(bytes)
   (window, one_in) = (header.plan.window, header.plan.one_in)
-  if window != @window() or one_in != @past.histogram.layout.one_in {
+  if window < @window() or one_in != @past.histogram.layout.one_in {
     fail OtherSettings { window, one_in }
   }
 
@@ -306,7 +308,6 @@ pub fn Counter.restore(
   // Two readings can be further apart than an Int holds.
   downtime = u64(i128(reading) - header.reading)
 
-  proof layout.settings_fix_layout(header.plan, @past.histogram.layout)
   proof header.possible_save_is_true(bytes)
   spec told = if header.records(bytes, saved) { saved } else { header.some_history(bytes) }
   @batch = @past.restore(header, bytes, downtime, proof_only(told))

@@ -131,12 +131,13 @@ pub fn Histogram.restore(
 ) {
   spec told = saved.after_silence(downtime)
 
-  proved require @stamps_fit(), header.plan == @layout, header.is_sound_in(bytes)
+  proved require @stamps_fit(), header.suits(@layout), header.is_sound_in(bytes)
   proved require header.records(bytes, saved), saved.now == header.reading
-  claim @layout == old @layout and @bees == bees_left(@layout, told, header.bees)
+  claim @layout == old @layout and @bees == @layout.fitted(bees_left(@layout, told, header.bees))
   claim @is_valid(told) and @lasts_until(told, told.now) and @is_complete_at(told, told.now)
 
-  bees = saved_bees_left(@layout, header, bytes, downtime, saved)
+  // The window only says how many slots there are, so each bucket keeps its depth.
+  bees = @layout.fit(saved_bees_left(@layout, header, bytes, downtime, saved))
   for depth in 0..@layout.slots_in_use(bees) {
     invariant @stamps_fit() and @layout == old @layout
     invariant every slot in @layout.slots - depth..@layout.slots {
@@ -165,7 +166,7 @@ fn saved_bees_left(
 ) -> Count {
   spec told = saved.after_silence(downtime)
 
-  proved require header.plan == plan, header.is_sound_in(bytes), header.records(bytes, saved)
+  proved require header.suits(plan), header.is_sound_in(bytes), header.records(bytes, saved)
   claim result == bees_left(plan, told, header.bees)
 
   var bees = header.bees

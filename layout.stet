@@ -65,6 +65,11 @@ pub spec fn Layout.is_for_an_error(self) -> Bool { min(2, @window) <= @one_in <=
 // The oldest bucket's head is in the window, though its other bees may not be.
 pub spec fn Layout.most_bees(self) -> Int { @window - 1 + (1 << (@levels - 1)) }
 
+// How many of some bees are kept, if their oldest bucket's head is in the window.
+pub spec fn Layout.fitted(self, bees: Int) -> Int {
+  if bees <= @most_bees() { bees } else { bees - (1 << (@levels - 1)) }
+}
+
 // These are the definitions in buckets.stet, for ranks and depths.
 pub spec fn Layout.head(self, rank: Int, bees: Int) -> Int {
   buckets.head_of(@kept, rank + @shortfall, bees + @shortfall) - @shortfall
@@ -221,6 +226,15 @@ pub fn Layout.slots_in_use(self, bees: Count) -> Int {
 
   proof @bucket_fits(bees - 1, bees)
   if bees == 0 { 0 } else { @depth_of(bees - 1, bees) + 1 }
+}
+
+// A longer window can merge two buckets of this layout's largest size, the older of which would
+// have left this window first. This leaves that half out, and returns the other bees.
+pub fn Layout.fit(self, bees: Count) -> Count {
+  claim result == @fitted(bees)
+
+  largest = 1 << (@levels - 1)
+  if bees - largest < @window { bees } else { bees - largest }
 }
 
 // Returns 1 if a level has one more bucket than it keeps, and otherwise 0.

@@ -15,6 +15,20 @@ pub fn save_of(counter: Counter, reading: Int) -> List<u8> {
   bytes
 }
 
+pub fn restored(window: Int, error: F64, bytes: [u8], reading: Int) -> Counter {
+  var counter = Counter(window, error)
+  counter.restore(bytes, reading)
+  counter
+}
+
+pub fn estimates(counter: Counter, spans: [Int]) -> List<Int> {
+  spans.map(span => counter.estimate(span))
+}
+
+pub fn is_silent(counter: Counter) -> Bool {
+  List.filled_by(counter.window() + 1, span => counter.estimate(span)).all(bees => bees == 0)
+}
+
 // Many tests begin with this counter, or with its save, which they call A.
 pub fn three_bees() -> Counter { after_swarm(60, 0.1, bees: 3) }
 pub fn save_a() -> List<u8> { save_of(three_bees(), 1000) }

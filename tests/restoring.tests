@@ -1,19 +1,7 @@
-import beehive { Counter, EarlierClock, OtherSettings, describe_save }
+import beehive { EarlierClock, OtherSettings, describe_save }
 import sim
-import ./helpers { after_swarm, forge_swarm, save_a, save_of, three_bees }
-
-fn restored(window: Int, error: F64, bytes: [u8], reading: Int) -> Counter {
-  var counter = Counter(window, error)
-  counter.restore(bytes, reading)
-  counter
-}
-
-fn estimates(counter: Counter, spans: [Int]) -> List<Int> {
-  spans.map(span => counter.estimate(span))
-}
-
-fn is_silent(counter: Counter) -> Bool {
-  List.filled_by(counter.window() + 1, span => counter.estimate(span)).all(bees => bees == 0)
+import ./helpers {
+  after_swarm, estimates, forge_swarm, is_silent, restored, save_a, save_of, three_bees,
 }
 
 test "the ticks between the two readings are silent" {

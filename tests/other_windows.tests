@@ -1,0 +1,95 @@
+// Restores saves into counters that have another window.
+import beehive { BadSpan, Counter, EarlierClock, OtherSettings, SaveInfo, describe_save }
+import sim
+import ./helpers { after_swarm, estimates, forge_swarm, is_silent, restored, save_a, save_of }
+
+// A week's counter at 5%, with a bee in every third tick.
+fn save_w() -> List<u8> {
+  var counter = Counter(604_800, 0.05)
+  for tick in 1..=200_000 { counter.tick(tick % 3 == 0) }
+  save_of(counter, 200_000)
+}
+
+test "a day takes a week's save" {
+  week = save_w()
+  at_once = restored(86_400, 0.05, week, 200_000)
+  expect estimates(at_once, [60, 900, 3600, 86_400]) == [20, 306, 1226, 28_778]
+  expect at_once.estimate(86_401) fails BadSpan { span: 86_401, window: 86_400 }
+
+  later = restored(86_400, 0.05, week, 200_600)
+  expect estimates(later, [602, 603, 3600, 86_400]) == [0, 1, 970, 28_778]
+}
+
+test "the next save has the counter's own window and size" {
+  week = save_w()
+  day = save_of(restored(86_400, 0.05, week, 200_000), 200_000)
+  expect (week.size, day.size) == (784, 664)
+  expect describe_save(day) == SaveInfo { window: 86_400, one_in: 20, reading: 200_000 }
+
+  again = restored(86_400, 0.05, day, 200_000)
+  expect estimates(again, [60, 900, 3600, 86_400]) == [20, 306, 1226, 28_778]
+}
+
+test "the counter goes on in its own window" {
+  var counter = restored(86_400, 0.05, save_w(), 200_000)
+  for _ in 0..100_000 { counter.tick(true) }
+  expect 82_080 <= counter.estimate(86_400) <= 86_400
+  counter.skip(86_400)
+  expect is_silent(counter)
+}
+
+test "a week's save replaces what an hour held, though its stamps are narrower" {
+  week = save_w()
+  var counter = after_swarm(3600, 0.05, bees: 1000)
+  counter.restore(week, 200_000)
+  expect estimates(counter, [60, 900, 3600]) == [20, 306, 1226]
+  counter.restore(week, 203_597)
+  expect estimates(counter, [3599, 3600]) == [0, 1]
+
+  // After the longer downtime, a narrow stamp would look new again.
+  counter.restore(week, each(203_598, 200_000 + (1 << 16)))
+  expect is_silent(counter)
+}
+
+test "the downtime takes bees out of the counter's own window" {
+  expect estimates(restored(30, 0.1, save_a(), 1028), [28, 30]) == [0, 2]
+}
+
+test "another 1 in k is refused with the save's settings, before the clock is looked at" {
+  expect restored(86_400, 0.1, save_w(), each(200_000, 199_999)) fails OtherSettings {
+    window: 604_800,
+    one_in: 20,
+  }
+}
+
+test "a window that's shorter than k has another 1 in k" {
+  expect restored(9, 0.1, save_a(), 1000) fails OtherSettings { window: 60, one_in: 10 }
+  expect restored(10, 0.1, save_a(), 1000).estimate(10) == 3
+}
+
+test "an earlier clock and unsound bytes are still refused, and change nothing" {
+  var week = save_w(), counter = after_swarm(86_400, 0.05, bees: 10)
+  expect counter.restore(week, 199_999) fails EarlierClock { saved: 200_000, present: 199_999 }
+  week[week.size - 1] ^= 1
+  expect counter.restore(week, 200_000) fails :damaged
+  expect counter.estimate(60) == 10
+}
+
+// The longer window has merged its oldest four bees, but a window of 42 has no bucket that large.
+test "a swarm's oldest bucket is halved if the window has no room for it" {
+  long = after_swarm(100, 0.05, bees: 44)
+  short = restored(42, 0.05, save_of(long, 0), 0)
+  for span in 0..=41 { expect short.estimate(span) == long.estimate(span) }
+  expect (short.estimate(42), long.estimate(42)) == (41, 42)
+  expect restored(42, 0.05, save_of(short, 0), 0).estimate(42) == 41
+}
+
+test "the shortest window at 1 in 2 takes the most bees that a save can have" {
+  expect estimates(restored(2, 0.5, forge_swarm((1 << 62) - each(1, 2)), 0), [1, 2]) == [1, 2]
+}
+
+test "restoring another window allocates nothing" {
+  week = save_w()
+  var counter = Counter(3600, 0.05)
+  expect sim.bytes_allocated(() => counter.restore(week, 200_600)) == 0
+}
