@@ -194,7 +194,7 @@ pub fn Past.restore(
   spec dated = saved.dated(header.reading)
   spec plan = old @histogram.layout
 
-  proved require @histogram.stamps_fit(), header.suits(plan)
+  proved require @histogram.stamps_fit(), header.suits(plan, downtime)
   proved require header.is_sound_in(bytes), header.records(bytes, saved)
   claim @is_valid(result) and @histogram.layout == old @histogram.layout
   claim @history(result) == dated.after_silence(downtime)

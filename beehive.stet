@@ -257,6 +257,9 @@ pub fn Counter.save(self, edit buffer: [u8], reading: Int) fails ShortBuffer {
 // Replaces all that the counter holds with the save that the bytes begin with. The ticks from the
 // save's reading up to this one count as silent. If it's refused, the counter is left as it was.
 //
+// The save needs this counter's 1 in k. It may have another window, if that and the downtime add up
+// to this one's at least.
+//
 // Leave out `saved`, which is only for proofs. It lets one say which history the save came from.
 pub fn Counter.restore(
   edit self,
@@ -267,10 +270,12 @@ pub fn Counter.restore(
   spec plan = old @past.histogram.layout
 
   claim if describe_save(bytes) returns info {
-    if info.window < @window() or info.one_in != @one_in() {
+    if info.one_in != @one_in() {
       fails OtherSettings { window: info.window, one_in: info.one_in }
     } else if reading < info.reading {
       fails EarlierClock { saved: info.reading, present: reading }
+    } else if info.window + (reading - info.reading) < @window() {
+      fails OtherSettings { window: info.window, one_in: info.one_in }
     } else {
       succeeds
     }
@@ -297,9 +302,7 @@ pub fn Counter.restore(
 
   header = saves.read(bytes)
   (window, one_in) = (header.plan.window, header.plan.one_in)
-  if window < @window() or one_in != @past.histogram.layout.one_in {
-    fail OtherSettings { window, one_in }
-  }
+  if one_in != @past.histogram.layout.one_in { fail OtherSettings { window, one_in } }
 
   if reading < header.reading {
     fail EarlierClock { saved: header.reading, present: reading }
@@ -307,6 +310,10 @@ pub fn Counter.restore(
 
   // Two readings can be further apart than an Int holds.
   downtime = u64(i128(reading) - header.reading)
+
+  // The save has forgotten the bees from before its own window, so a span that reached back to them
+  // would read too low.
+  if i128(window) + downtime < @window() { fail OtherSettings { window, one_in } }
 
   proof header.possible_save_is_true(bytes)
   spec told = if header.records(bytes, saved) { saved } else { header.some_history(bytes) }

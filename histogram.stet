@@ -131,7 +131,7 @@ pub fn Histogram.restore(
 ) {
   spec told = saved.after_silence(downtime)
 
-  proved require @stamps_fit(), header.suits(@layout), header.is_sound_in(bytes)
+  proved require @stamps_fit(), header.suits(@layout, downtime), header.is_sound_in(bytes)
   proved require header.records(bytes, saved), saved.now == header.reading
   claim @layout == old @layout and @bees == @layout.fitted(bees_left(@layout, told, header.bees))
   claim @is_valid(told) and @lasts_until(told, told.now) and @is_complete_at(told, told.now)
@@ -166,7 +166,9 @@ fn saved_bees_left(
 ) -> Count {
   spec told = saved.after_silence(downtime)
 
-  proved require header.suits(plan), header.is_sound_in(bytes), header.records(bytes, saved)
+  proved require header.suits(plan, downtime),
+    header.is_sound_in(bytes),
+    header.records(bytes, saved)
   claim result == bees_left(plan, told, header.bees)
 
   var bees = header.bees

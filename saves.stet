@@ -89,9 +89,9 @@ pub spec fn Header.records_slot(self, bytes: [u8], depth: Int, told: History) ->
   age < @plan.window and age == if rank < @bees { told.now - told.time_of(rank) } else { 0 }
 }
 
-// Whether a counter with this layout can go on from the save.
-pub spec fn Header.suits(self, plan: Layout) -> Bool {
-  @plan.one_in == plan.one_in and @plan.window >= plan.window
+// Whether a counter with this layout can go on from the save, after some silent ticks.
+pub spec fn Header.suits(self, plan: Layout, downtime: Int) -> Bool {
+  @plan.one_in == plan.one_in and @plan.window + downtime >= plan.window
 }
 
 // Whether the bytes begin with a sound save that has this header.

@@ -1,7 +1,9 @@
 // Restores saves into counters that have another window.
 import beehive { BadSpan, Counter, EarlierClock, OtherSettings, SaveInfo, describe_save }
 import sim
-import ./helpers { after_swarm, estimates, forge_swarm, is_silent, restored, save_a, save_of }
+import ./helpers {
+  after_swarm, estimates, forge_swarm, is_silent, restored, save_a, save_of, three_bees,
+}
 
 // A week's counter at 5%, with a bee in every third tick.
 fn save_w() -> List<u8> {
@@ -53,6 +55,42 @@ test "a week's save replaces what an hour held, though its stamps are narrower" 
 
 test "the downtime takes bees out of the counter's own window" {
   expect estimates(restored(30, 0.1, save_a(), 1028), [28, 30]) == [0, 2]
+}
+
+test "a longer window takes a save once the downtime covers the rest of it" {
+  expect estimates(restored(100, 0.1, save_a(), 1050), [50, 51, 100]) == [0, 1, 3]
+  expect estimates(restored(100, 0.1, save_a(), 1040), [40, 41, 100]) == [0, 1, 3]
+}
+
+test "until then it's refused for its settings, after the clock is looked at" {
+  (window, reading) = each((61, 1000), (100, 1000), (100, 1039))
+  var counter = after_swarm(window, 0.1, bees: 10)
+  expect counter.restore(save_a(), reading) fails OtherSettings { window: 60, one_in: 10 }
+  expect counter.restore(save_a(), 999) fails EarlierClock { saved: 1000, present: 999 }
+  expect counter.estimate(60) == 10
+}
+
+// The swarm leaves no trace in the save, so a week that took it would read zero.
+test "a swarm that the save has forgotten is never read as silence" {
+  var day = after_swarm(86_400, 0.05, bees: 1000)
+  day.skip(86_400)
+  bytes = save_of(day, 0)
+  expect bytes == save_of(Counter(86_400, 0.05), 0)
+  expect restored(604_800, 0.05, bytes, each(0, 518_399)) fails OtherSettings {
+    window: 86_400,
+    one_in: 20,
+  }
+
+  expect restored(604_800, 0.05, bytes, 518_400).estimate(604_800) == 0
+}
+
+test "the longest window takes a save after any downtime that covers it" {
+  window = Int.max_value()
+  bytes = save_of(three_bees(), Int.min_value())
+  expect restored(window, 0.1, bytes, -62) fails OtherSettings { window: 60, one_in: 10 }
+  for (reading, bees) in [(-61, 3), (-2, 1), (-1, 0), (Int.max_value(), 0)] {
+    expect restored(window, 0.1, bytes, reading).estimate(window) == bees
+  }
 }
 
 test "another 1 in k is refused with the save's settings, before the clock is looked at" {

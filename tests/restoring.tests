@@ -47,9 +47,8 @@ test "the longest window keeps a bee through a downtime that's one tick shorter"
   expect restored(window, 0.1, bytes, each(-1, 0, Int.max_value())).estimate(window) == 0
 }
 
-test "another window or error is refused, before the clock is looked at" {
-  (window, error) = each((61, 0.1), (60, 0.05))
-  var counter = after_swarm(window, error, bees: 10)
+test "another error is refused, before the clock is looked at" {
+  var counter = after_swarm(60, 0.05, bees: 10)
   expect counter.restore(save_a(), each(1000, 999)) fails OtherSettings { window: 60, one_in: 10 }
   expect counter.estimate(60) == 10
 }
