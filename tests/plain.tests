@@ -4,7 +4,7 @@ import beehive { Counter, SaveInfo, describe_save }
 import crc
 import random
 import ../demo/traffic { day, hour, minute }
-import ./helpers { save_of }
+import ./helpers { restored, save_of }
 
 data Bucket { bees: Int, newest: i128 }
 
@@ -239,5 +239,43 @@ test "a save has the buckets of a plain histogram" (
     counter.skip(silence)
     plain.skip(silence)
     recent = (recent <<% min(silence, 63)) & u64(Int.max_value())
+  }
+}
+
+// Takes another window. No bucket may be larger than those that a swarm makes in that one.
+fn Plain.change_window(edit self, window: Int, downtime: Int) {
+  @window = window
+  @skip(downtime)
+  var swarm = Plain { window, one_in: @one_in }, largest = 1
+  for _ in 0..2 * window {
+    swarm.add_bee()
+    largest = max(largest, swarm.buckets[0].bees)
+  }
+
+  if @buckets.size > 0 and @buckets[0].bees > largest { @buckets[0].bees /= 2 }
+}
+
+test "it agrees with a plain histogram after a change of window" (
+  windows: (ShortWindow, ShortWindow),
+  one_in: OneIn,
+  spells: Spells,
+  seed: i32,
+) {
+  error = 1.001 / F64(one_in)
+  var (window, other) = (one_in + windows.0 / 3, one_in + windows.1 / 3)
+  var counter = Counter(window, error), plain = Plain { window, one_in }, rng = random.new(seed)
+  for spell in spells {
+    for _ in 0..spell.ticks {
+      bee = rng.below(8) < spell.eighths
+      counter.tick(bee)
+      plain.tick(bee)
+    }
+
+    expect_same(counter, plain)
+    downtime = max(other - window, 0) + spell.skipped
+    (window, other) = (other, window)
+    counter = restored(window, error, save_of(counter, seed), seed + downtime)
+    plain.change_window(window, downtime)
+    expect_same(counter, plain)
   }
 }
