@@ -197,6 +197,7 @@ pub fn Past.restore(
   proved require @histogram.stamps_fit(), header.suits(plan, downtime)
   proved require header.is_sound_in(bytes), header.records(bytes, saved)
   claim @is_valid(result) and @histogram.layout == old @histogram.layout
+  claim @histogram.bytes() == (old self).histogram.bytes()
   claim @history(result) == dated.after_silence(downtime)
   claim @bees(result) == plan.fitted(bees_left(plan, @history(result), header.bees))
 

@@ -284,11 +284,19 @@ pub fn Counter.restore(
   }
 
   claim if fails { identical(self, old self) }
+  claim @bytes() == (old self).bytes() and @save_size() == (old self).save_size()
 
   // The counter goes on from the saved history, so all that's claimed of an estimate is about that.
   claim if succeeds and saves.read(bytes) returns header and header.records(bytes, saved) {
     @history() == saved.dated(header.reading).after_silence(reading - header.reading)
       and @bees() == plan.fitted(histogram.bees_left(plan, @history(), header.bees))
+  }
+
+  // In the save's own window, the only buckets to go are those that left in the downtime.
+  claim if succeeds and saves.read(bytes) returns header and header.records(bytes, saved) {
+    if header.plan.window == @window() {
+      @bees() == histogram.bees_left(header.plan, @history(), header.bees)
+    }
   }
 
   // No bytes bring it near the 2^63 bees at which a tick panics.
@@ -315,6 +323,7 @@ pub fn Counter.restore(
   // would read too low.
   if i128(window) + downtime < @window() { fail OtherSettings { window, one_in } }
 
+  proof layout.settings_fix_layout(header.plan, @past.histogram.layout)
   proof header.possible_save_is_true(bytes)
   spec told = if header.records(bytes, saved) { saved } else { header.some_history(bytes) }
   @batch = @past.restore(header, bytes, downtime, proof_only(told))

@@ -135,15 +135,18 @@ pub fn Histogram.restore(
   proved require header.records(bytes, saved), saved.now == header.reading
   claim @layout == old @layout and @bees == @layout.fitted(bees_left(@layout, told, header.bees))
   claim @is_valid(told) and @lasts_until(told, told.now) and @is_complete_at(told, told.now)
+  claim @bytes() == (old self).bytes()
 
   // The window only says how many slots there are, so each bucket keeps its depth.
   bees = @layout.fit(saved_bees_left(@layout, header, bytes, downtime, saved))
+  proof what_is_left_fits(@layout, told, header.bees)
   for depth in 0..@layout.slots_in_use(bees) {
-    invariant @stamps_fit() and @layout == old @layout
+    invariant @stamps_fit() and @layout == old @layout and @bytes() == (old self).bytes()
     invariant every slot in @layout.slots - depth..@layout.slots {
       @stamps.has(slot, told.time_of(@layout.rank_in(slot, bees, 0)))
     }
 
+    proof slot_is_saved(@layout, header, bytes, saved, downtime, depth)
     age = saves.read_age(bytes, header.plan, depth)
     @stamps.set(@layout.slots - 1 - depth, u64.wrap(header.reading) -% age)
   }
@@ -171,11 +174,18 @@ fn saved_bees_left(
     header.records(bytes, saved)
   claim result == bees_left(plan, told, header.bees)
 
+  proof plan.count_is_head(header.bees)
   var bees = header.bees
   while bees > 0 {
     decreases bees
+    invariant 0 <= bees <= header.bees and plan.is_head(bees, header.bees)
+    invariant bees_left(plan, told, bees) == bees_left(plan, told, header.bees)
 
     newer = plan.bucket_of(bees - 1, bees).newer
+    proof plan.head_of_bucket(bees - 1, bees)
+    proof plan.heads_were_heads(newer, bees, 0, header.bees)
+    proof header.bee_has_slot(newer)
+    prove header.records_slot(bytes, header.plan.depth(newer, header.bees), saved)
     age = saves.read_age(bytes, header.plan, header.plan.depth_of(newer, header.bees))
     if i128(age) + downtime < plan.window { break }
     bees = newer

@@ -194,3 +194,49 @@ pub proof fn slot_has_head(kept: Kept, slot: Int, total: Int) {
 
   if slot > 2 * kept { slot_has_head(kept, slot - (kept + 1), total >> 1) }
 }
+
+// When the buckets from `total` on leave, the newer ones stay as they were.
+pub proof fn newer_buckets_stay(kept: Kept, place: Int, total: Int, before: Int) {
+  require is_head(kept, total, before), place < total
+  decreases max(place, 0)
+
+  claim head_of(kept, place, total) == head_of(kept, place, before)
+  claim level_of(kept, place, total) == level_of(kept, place, before)
+
+  if not is_single(kept, place, before) {
+    newer_buckets_stay(kept, pair_of(place, before), total >> 1, before >> 1)
+  }
+}
+
+// Taking off a bucket's worth of this level's bees changes no slot up to this level's last.
+pub proof fn lower_slots_stay(kept: Kept, level: Level, slot: Int, total: Int) {
+  require slot <= level * (kept + 1) + 2 * kept
+  decreases level
+
+  claim head_at(kept, slot, total - (1 << level)) == head_at(kept, slot, total)
+
+  if slot > 2 * kept {
+    lower_slots_stay(kept, level - 1, slot - (kept + 1), total >> 1)
+  }
+}
+
+// Say that the bees overflow a level, but the oldest head is at one of its steps. Then the oldest
+// bucket is twice that level's size, and its newer half is a bucket too.
+pub proof fn oldest_has_halves(kept: Kept, level: Level, total: Int) {
+  spec head = head_of(kept, total - 1, total)
+  spec half = total - (1 << level)
+
+  require total >> level > 2 * kept + 1, head >> level <= 2 * kept
+  decreases level
+
+  claim half == head + (1 << level) and head_of(kept, half - 1, half) == head
+  claim head >> level == 2 * kept
+
+  if level > 0 {
+    halving(level, 0, total)
+    halving(level, 0, head)
+    oldest_has_halves(kept, level - 1, total >> 1)
+  } else {
+    unfold head_of(kept, total - 1, total) 2
+  }
+}

@@ -187,3 +187,71 @@ pub proof fn bees_left_by_any_clock(plan: Layout, told: History, now: Int, bees:
     bees_left_by_any_clock(plan, told, now, plan.head(bees - 1, bees))
   }
 }
+
+// Only whole buckets leave, and the oldest that's left has its head in the window.
+pub proof fn whole_buckets_are_left(plan: Layout, told: History, bees: Int) {
+  spec left = bees_left(plan, told, bees)
+  spec edge = told.now - plan.window
+
+  require bees >= 0
+  decreases bees
+
+  claim left >= 0 and plan.is_head(left, bees)
+  claim left == bees or told.time_of(left) <= edge
+  claim left == 0 or told.time_of(plan.head(left - 1, left)) > edge
+
+  plan.count_is_head(bees)
+  if bees > 0 {
+    head = plan.head(bees - 1, bees)
+    plan.head_of_bucket(bees - 1, bees)
+    whole_buckets_are_left(plan, told, head)
+    plan.heads_were_heads(bees_left(plan, told, head), head, 0, bees)
+  }
+}
+
+// The buckets that are left of any bees can be fitted to the layout, and none in the window is
+// lost.
+pub proof fn what_is_left_fits(plan: Layout, told: History, bees: Int) {
+  spec left = bees_left(plan, told, bees)
+  spec fitted = plan.fitted(left)
+  spec edge = told.now - plan.window
+
+  require told.is_possible(), 0 <= bees <= told.times.size
+
+  claim plan.head(left - 1, left) < plan.window and 0 <= fitted <= min(left, plan.most_bees())
+  claim fitted == bees or told.time_of(fitted) <= edge
+  claim fitted == 0 or told.time_of(plan.head(fitted - 1, fitted)) > edge
+
+  whole_buckets_are_left(plan, told, bees)
+  plan.head_of_bucket(left - 1, left)
+  plan.fitting_keeps_heads(left)
+}
+
+// A slot that's in use after a restore has the same bucket as it does in the save.
+proof fn slot_is_saved(
+  plan: Layout,
+  header: Header,
+  bytes: [u8],
+  saved: History,
+  downtime: Int,
+  depth: Int,
+) {
+  spec told = saved.after_silence(downtime)
+  spec left = bees_left(plan, told, header.bees)
+  spec rank = plan.head_at(depth, plan.fitted(left))
+
+  require header.plan.one_in == plan.one_in, header.records(bytes, saved), downtime >= 0
+  require 0 <= depth < plan.slots, rank < plan.fitted(left)
+
+  claim depth < header.plan.slots
+  claim saves.age_in(bytes, header.plan, depth) == saved.now - saved.time_of(rank)
+
+  whole_buckets_are_left(plan, told, header.bees)
+  what_is_left_fits(plan, told, header.bees)
+  plan.fitting_keeps_heads(left)
+  plan.slot_stays(depth, left, header.bees)
+  prove rank == header.plan.head_at(depth, header.bees)
+  header.plan.slot_is_in_use(depth, header.bees)
+  header.plan.bucket_fits(header.bees - 1, header.bees)
+  prove header.records_slot(bytes, depth, saved)
+}

@@ -208,7 +208,7 @@ pub proof fn Layout.slot_has_head(self, depth: Int, bees: Int) {
 }
 
 // A slot stands for one of the bees exactly if it's no deeper than the oldest bee's.
-proof fn Layout.slot_is_in_use(self, depth: Int, bees: Int) {
+pub proof fn Layout.slot_is_in_use(self, depth: Int, bees: Int) {
   claim (@head_at(depth, bees) < bees) == (depth <= @depth(bees - 1, bees))
 
   @slot_has_head(depth, bees)
@@ -229,5 +229,52 @@ pub proof fn settings_fix_layout(a: Layout, b: Layout) {
     if b.levels < a.levels {
       shifting_further(a.window - 1 + a.shortfall, b.levels - 1, a.levels - 2)
     }
+  }
+}
+
+// These say that the newer buckets stay as they were, when those from `bees` on leave.
+pub proof fn Layout.bucket_stays(self, rank: Int, bees: Int, before: Int) {
+  require @is_head(bees, before), rank < bees
+
+  claim @head(rank, bees) == @head(rank, before) and @level(rank, bees) == @level(rank, before)
+
+  buckets.newer_buckets_stay(@kept, rank + @shortfall, bees + @shortfall, before + @shortfall)
+}
+
+pub proof fn Layout.slot_stays(self, depth: Int, bees: Int, before: Int) {
+  spec slot = depth + @shortfall
+
+  require @is_head(bees, before), @head_at(depth, bees) < bees
+
+  claim @head_at(depth, bees) == @head_at(depth, before)
+
+  if slot >= @kept {
+    buckets.old_buckets_stay(@kept, 0, slot, 0, before + @shortfall, bees + @shortfall)
+  }
+}
+
+// Fitting changes no head, and only leaves out bees that are too old for the window.
+pub proof fn Layout.fitting_keeps_heads(self, bees: Int) {
+  spec head = @head(bees - 1, bees)
+  spec fitted = @fitted(bees)
+  spec top = @levels - 1
+
+  require head < @window
+
+  claim fitted <= min(bees, @most_bees()) and @head(fitted - 1, fitted) == head
+  claim fitted == bees or fitted >= @window and (head + @shortfall) >> top == 2 * @kept
+  claim every depth in 0..@slots { @head_at(depth, fitted) == @head_at(depth, bees) } by {
+    buckets.lower_slots_stay(@kept, top, depth + @shortfall, bees + @shortfall)
+  }
+
+  if bees > @most_bees() {
+    @head_of_bucket(bees - 1, bees)
+    if (bees + @shortfall) >> top <= 2 * @kept + 1 {
+      buckets.no_level_above(@kept, top, bees - 1 + @shortfall, bees + @shortfall)
+      prove false
+    }
+
+    prove (head + @shortfall) >> top <= (@window - 1 + @shortfall) >> top
+    buckets.oldest_has_halves(@kept, top, bees + @shortfall)
   }
 }

@@ -78,7 +78,7 @@ pub spec fn Header.some_history(self, bytes: [u8]) -> History {
   History { now: 0, times: history.times_in(@recent, 0) + earlier }
 }
 
-proof fn Header.bee_has_slot(self, rank: Int) {
+pub proof fn Header.bee_has_slot(self, rank: Int) {
   spec depth = @plan.depth(rank, @bees)
 
   require 0 <= rank < @bees <= @plan.most_bees()
