@@ -99,6 +99,12 @@ pub spec fn Counter.is_like(self, other: Counter) -> Bool {
     and other.history() == @history().dated(other.history().now)
 }
 
+// Whether a span has more bees than k of every k + 1 ticks of the whole window, at an error of 1 in
+// k.
+pub spec fn Counter.has_swarm_in(self, span: Int) -> Bool {
+  @history().bees_in(span) * (@one_in() + 1) > @window() * @one_in()
+}
+
 // An estimate may be off by one bee in this many.
 pub spec fn Counter.one_in(self) -> Int { @past.histogram.layout.one_in }
 

@@ -63,6 +63,34 @@ pub fn a_save_comes_back(cut: Counter, edit next: Counter, edit page: [u8], save
   next.restore(page, now, proof_only(cut.history()))
 }
 
+// So is a counter with another window, if the save's window and the downtime cover it. Each span
+// that fits in both then reads as it would in one that skipped the downtime, unless it's a swarm
+// that nearly fills a shorter window.
+pub fn another_window_reads_the_same(
+  edit steady: Counter,
+  edit next: Counter,
+  edit page: [u8],
+  saved: Int,
+  now: Int,
+) {
+  proved require next.one_in() == steady.one_in(), next.window() <= steady.window() + (now - saved)
+  proved require page.size >= steady.save_size(), steady.can_be_restored()
+  proved require 0 <= now - saved <= Int.max_value()
+  claim succeeds and next.history() == steady.history().dated(now)
+  claim every span in 0..=min(next.window(), steady.window()) {
+    next.estimate(span) == steady.estimate(span)
+      or next.window() < steady.window() and next.has_swarm_in(span)
+  } by {
+    next.reads_like(steady, old steady, now - saved, span)
+  }
+
+  steady.save(edit page, saved)
+  next.restore(page, now, proof_only(steady.history()))
+  prove next.history() == steady.history().after_silence(now - saved).dated(now)
+  prove next.follows(steady, now - saved)
+  steady.skip(now - saved)
+}
+
 // The last four laws show that power cuts change no estimate. After a cut, a counter is like one
 // that skipped the downtime. Two that are alike stay so, and give the same estimates.
 pub fn a_cut_is_like_a_skip(

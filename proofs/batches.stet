@@ -151,7 +151,7 @@ proof fn Past.silence_fits(self, batch: Batch, silence: Int) {
 }
 
 // No bee that's in a span has been dropped.
-proof fn Past.span_is_in_buckets(self, batch: Batch, span: Int) {
+pub proof fn Past.span_is_in_buckets(self, batch: Batch, span: Int) {
   require @is_valid(batch), 0 <= span <= @histogram.layout.window
 
   claim @history(batch).bees_in(span) <= span

@@ -1,4 +1,4 @@
-// The lemmas behind proved.stet's laws about two counters that are alike.
+// The lemmas behind proved.stet's laws about two counters.
 
 part of beehive
 
@@ -36,4 +36,36 @@ internal proof fn Counter.loses_the_same_bees_by_any_clock(self, reading: Int, t
   @past.header_is_true(@batch)
   prove dated == @history().after_silence(ticks).dated(reading + ticks)
   histogram.bees_left_by_any_clock(plan, @history().after_silence(ticks), reading + ticks, @bees())
+}
+
+// Whether this counter has what its window keeps of another's buckets, after some silent ticks.
+internal spec fn Counter.follows(self, cut: Counter, ticks: Int) -> Bool {
+  plan = @past.histogram.layout
+  @one_in() == cut.one_in()
+    and @history() == cut.history().after_silence(ticks).dated(@history().now)
+    and @bees() == plan.fitted(histogram.bees_left(plan, @history(), cut.bees()))
+}
+
+internal proof fn Counter.reads_like(self, steady: Counter, cut: Counter, ticks: Int, span: Int) {
+  spec plan = @past.histogram.layout
+  spec saved_plan = cut.past.histogram.layout
+  spec exact = @history().bees_in(span)
+
+  require @follows(cut, ticks), 0 <= span <= min(@window(), cut.window())
+  require steady.window() == cut.window(), steady.one_in() == cut.one_in()
+  require steady.history() == cut.history().after_silence(ticks)
+  require steady.bees() == cut.bees_after(ticks)
+
+  claim @estimate(span) == steady.estimate(span) or @window() < cut.window() and @has_swarm_in(span)
+
+  layout.settings_fix_layout(saved_plan, steady.past.histogram.layout)
+  cut.past.header_is_true(cut.batch)
+  steady.past.header_is_true(steady.batch)
+  @past.header_is_true(@batch)
+  steady.past.span_is_in_buckets(steady.batch, span)
+  @past.span_is_in_buckets(@batch, span)
+  steady.history().dating_keeps_counts(@history().now, span)
+  histogram.guess_is_kept(saved_plan, steady.history(), cut.bees(), exact)
+  histogram.guess_is_kept(plan, @history(), cut.bees(), exact)
+  if cut.window() <= @window() { layout.longer_windows_hold_more(saved_plan, plan) }
 }

@@ -255,3 +255,28 @@ proof fn slot_is_saved(
   header.plan.bucket_fits(header.bees - 1, header.bees)
   prove header.records_slot(bytes, depth, saved)
 }
+
+// Dropping whole buckets changes no guess for the bees that are left. Halving one may, in a swarm.
+pub proof fn guess_is_kept(plan: Layout, told: History, bees: Int, exact: Int) {
+  spec left = bees_left(plan, told, bees)
+  spec fitted = plan.fitted(left)
+  spec head = plan.head(left - 1, left)
+
+  require told.is_possible(), 0 <= bees <= told.times.size, exact <= fitted
+
+  claim accuracy.guess_for(plan, exact, fitted) == accuracy.guess_for(plan, exact, bees)
+    or bees > plan.most_bees() and exact * (plan.one_in + 1) > plan.window * plan.one_in
+
+  whole_buckets_are_left(plan, told, bees)
+  what_is_left_fits(plan, told, bees)
+  plan.bucket_stays(exact - 1, left, bees)
+  if fitted != left and exact > head {
+    plan.halving_takes_a_swarm(left, exact)
+  } else if fitted != left {
+    plan.fitting_keeps_heads(left)
+    plan.head_of_bucket(left - 1, left)
+    plan.head_of_bucket(fitted - 1, fitted)
+    plan.bucket_stays(exact - 1, head, left)
+    plan.bucket_stays(exact - 1, head, fitted)
+  }
+}

@@ -278,3 +278,27 @@ pub proof fn Layout.fitting_keeps_heads(self, bees: Int) {
     buckets.oldest_has_halves(@kept, top, bees + @shortfall)
   }
 }
+
+// A bucket is only halved if the bees from its head on fill nearly all of the window's ticks.
+pub proof fn Layout.halving_takes_a_swarm(self, bees: Int, count: Int) {
+  spec size = 1 << (@levels - 1)
+
+  require bees > @most_bees(), @head(bees - 1, bees) < min(@window, count)
+
+  claim count * (@one_in + 1) > @window * @one_in
+
+  @fitting_keeps_heads(bees)
+  prove count > 2 * @kept * size - @shortfall >= @one_in * size
+  prove @window <= (2 * @kept + 1) * size - @shortfall
+  prove (@window - count) * @one_in <= size * @one_in
+}
+
+pub proof fn longer_windows_hold_more(short: Layout, long: Layout) {
+  require short.one_in == long.one_in, short.window <= long.window
+
+  claim short.most_bees() <= long.most_bees()
+
+  if long.levels < short.levels {
+    shifting_further(short.window - 1 + short.shortfall, long.levels - 1, short.levels - 2)
+  }
+}
