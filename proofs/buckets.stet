@@ -234,9 +234,6 @@ pub proof fn oldest_has_halves(kept: Kept, level: Level, total: Int) {
 
   if level > 0 {
     halving(level, 0, total)
-    halving(level, 0, head)
     oldest_has_halves(kept, level - 1, total >> 1)
-  } else {
-    unfold head_of(kept, total - 1, total) 2
   }
 }

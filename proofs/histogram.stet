@@ -223,7 +223,6 @@ pub proof fn what_is_left_fits(plan: Layout, told: History, bees: Int) {
   claim fitted == 0 or told.time_of(plan.head(fitted - 1, fitted)) > edge
 
   whole_buckets_are_left(plan, told, bees)
-  plan.head_of_bucket(left - 1, left)
   plan.fitting_keeps_heads(left)
 }
 
@@ -247,13 +246,11 @@ proof fn slot_is_saved(
   claim saves.age_in(bytes, header.plan, depth) == saved.now - saved.time_of(rank)
 
   whole_buckets_are_left(plan, told, header.bees)
-  what_is_left_fits(plan, told, header.bees)
   plan.fitting_keeps_heads(left)
   plan.slot_stays(depth, left, header.bees)
   prove rank == header.plan.head_at(depth, header.bees)
   header.plan.slot_is_in_use(depth, header.bees)
   header.plan.bucket_fits(header.bees - 1, header.bees)
-  prove header.records_slot(bytes, depth, saved)
 }
 
 // Dropping whole buckets changes no guess for the bees that are left. Halving one may, in a swarm.
@@ -268,14 +265,15 @@ pub proof fn guess_is_kept(plan: Layout, told: History, bees: Int, exact: Int) {
     or bees > plan.most_bees() and exact * (plan.one_in + 1) > plan.window * plan.one_in
 
   whole_buckets_are_left(plan, told, bees)
-  what_is_left_fits(plan, told, bees)
-  plan.bucket_stays(exact - 1, left, bees)
+  plan.bucket_stays(exact - 1, left, bees)  // This is all that it takes, if nothing is halved.
   if fitted != left and exact > head {
     plan.halving_takes_a_swarm(left, exact)
   } else if fitted != left {
     plan.fitting_keeps_heads(left)
     plan.head_of_bucket(left - 1, left)
     plan.head_of_bucket(fitted - 1, fitted)
+
+    // With or without its older half, the buckets that are newer than the oldest are the same.
     plan.bucket_stays(exact - 1, head, left)
     plan.bucket_stays(exact - 1, head, fitted)
   }

@@ -271,10 +271,9 @@ pub proof fn Layout.fitting_keeps_heads(self, bees: Int) {
     @head_of_bucket(bees - 1, bees)
     if (bees + @shortfall) >> top <= 2 * @kept + 1 {
       buckets.no_level_above(@kept, top, bees - 1 + @shortfall, bees + @shortfall)
-      prove false
+      prove false  // The oldest bucket would be no larger than `most_bees` allows for.
     }
 
-    prove (head + @shortfall) >> top <= (@window - 1 + @shortfall) >> top
     buckets.oldest_has_halves(@kept, top, bees + @shortfall)
   }
 }
@@ -290,7 +289,6 @@ pub proof fn Layout.halving_takes_a_swarm(self, bees: Int, count: Int) {
   @fitting_keeps_heads(bees)
   prove count > 2 * @kept * size - @shortfall >= @one_in * size
   prove @window <= (2 * @kept + 1) * size - @shortfall
-  prove (@window - count) * @one_in <= size * @one_in
 }
 
 pub proof fn longer_windows_hold_more(short: Layout, long: Layout) {
