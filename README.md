@@ -27,7 +27,7 @@ fn main() {
 | `window()` | Returns the longest span. |
 | `bytes_needed(window, error)` | Says how much a counter would allocate, apart from the 152 bytes of the `Counter` itself. |
 | `save(edit buffer, reading)` | Writes a save at the buffer's start. If there's no room, it fails with `ShortBuffer`, which says how many bytes it needs, and writes nothing. |
-| `restore(bytes, reading)` | Replaces all that the counter holds with a save, and counts the ticks since then as silent. If it's refused, the counter is left as it was. |
+| `restore(bytes, reading)` | Replaces all that the counter holds with a save, and counts the ticks since then as silent. The save may have [another window](#which-saves-a-counter-accepts). If it's refused, the counter is left as it was. |
 | `describe_save(bytes)` | Returns a save's `window`, `one_in` and `reading`, without a counter. It fails with `BadSave` if the bytes are unsound. |
 | `save_size(window, error)` | Says how many bytes a save takes: 664 for a day at 5%, and always less than `bytes_needed`. |
 
@@ -36,7 +36,7 @@ Every span ends at the latest tick. You can subtract two estimates to get an ear
 demo/main.stet counts two days with a swarm, and prints the estimates beside the true counts. Build it with `stet build demo/main.stet -o tmp/demo`, and run `tmp/demo`.
 
 ## Keeping the counts through a power cut
-Give `save` your clock's reading at the counter's latest tick, and give `restore` its present reading. A reading is any whole number of ticks, from a clock that keeps going while the power is off. **Bees that pass between the save and the restore aren't counted.** The restored counter gives exactly the estimates of one that had skipped those ticks.
+Give `save` your clock's reading at the counter's latest tick, and give `restore` its present reading. A reading is any whole number of ticks, from a clock that keeps going while the power is off. **Bees that pass between the save and the restore aren't counted.** In the same window, the restored counter gives exactly the estimates of one that had skipped those ticks.
 
 The power can fail during a write, so save to two pages in turn. This is demo/power_cut.stet, which `stet run demo/power_cut.stet` runs.
 
@@ -86,13 +86,23 @@ fn main() {
 }
 ```
 
+### Which saves a counter accepts
+A counter accepts a sound save that has its own 1 in k, at any reading that isn't earlier, if **the save's window and the downtime add up to at least the counter's window.**
+- So a save with the same window or a longer one is accepted after any downtime, as when you change from a week to a day.
+- A save with a shorter window has forgotten the bees from before that, and the counter's longer spans would read too low. A week's counter refuses a day's save, unless the downtime was six days or more.
+
 `restore` ignores any bytes after the save's end, and fails with the first of these that applies. To tell them apart, write `catch beehive.EarlierClock(e) { … }`, or match on the failure.
 
 | Failure | Why |
 |-|-|
 | `BadSave` | The bytes aren't a sound save. They're `:blank`, `:cut_short`, `:damaged`, of an `:unknown_version(n)`, or `:impossible` though their check values are right. |
-| `OtherSettings { window, one_in }` | The save has this window and an error of 1 in `one_in`, and the counter doesn't. Errors that are tightened to the same 1 in k are the same. |
+| `OtherSettings { window, one_in }` | The save has this window and an error of 1 in `one_in`, and the counter has another 1 in k. Errors that are tightened to the same 1 in k are the same. No error is finer than 1 in the window, so a window of 10 at 5% is 1 in 10, and refuses a day's 1 in 20. |
 | `EarlierClock { saved, present }` | The present reading is before the saved one. |
+| `OtherSettings { window, one_in }` | This window and the downtime add up to less than the counter's window. |
+
+A counter keeps its own window, error and memory, and its next save has its own window and size. The old save may be larger than that, so give `restore` the whole page.
+
+Just after a restore, each span that fits in both windows reads what the saved counter would have read after skipping the downtime. There's one exception, for a span whose bees fill more than k of every k + 1 ticks of a shorter window (20 of every 21 at 5%). That window may only have room for the newer half of the oldest bucket, and the span can then read less, though still within the error. After later ticks, a counter whose window has changed stays within its error, but needn't match any other digit for digit.
 
 Any one changed byte is caught, and other accidental damage gets through about once in 2^32 times. Saving, restoring and describing allocate nothing, and take time in proportion to the save's size.
 
@@ -165,7 +175,7 @@ bench/apiary.stet gives 24 hives a year of ticks each, and asks each for four es
 bench/main.stet measured under 1 ns for each tick of a silent night, and 1.5 to 4 ns in heavy traffic, with windows from a thousand ticks to ten million. An estimate of a random span took about 35 ns. A batch ends whenever a bucket could leave the window, so with an error of 0, or a window of a few ticks, a tick can take about 20 ns.
 
 ## What's proved
-These hold for every window and error, after any calls of `tick`, `skip` and `restore`, and however often the stamps or the clock wrap. A restored counter's true count is that of the counter that was saved, with a silent downtime.
+These hold for every window and error, after any calls of `tick`, `skip` and `restore`, and however often the stamps or the clock wrap. A restored counter's true count is that of the counter that was saved, with a silent downtime, even if it had another window.
 - Every estimate is within the error that you chose of the true count. Small counts are exact: up to 20 bees at 5%, up to 100 at 1%, and any number at an error of 0.
 - No estimate is more than its span's ticks.
 - An estimate is zero exactly when its span has no bees, so old bees never show up in a silent night. In a span that has bees, earlier ones can add to the estimate, but only within the error.
@@ -177,7 +187,8 @@ These hold for every window and error, after any calls of `tick`, `skip` and `re
 - No argument makes a call panic. The only panic is in a `tick` or `skip` on a counter that has been given nearly 2^63 bees, and it's the one that `stet add` reports. No bytes can give a counter even 2^62.
 - `save` fails exactly when the buffer is shorter than `save_size`, and then writes nothing. It never writes past that size, which is less than `bytes_needed`.
 - A save is accepted by any counter with its window and 1 in k, at any reading that isn't earlier, and `describe_save` gives its settings and its reading. The restored counter gives exactly the estimates of one that skipped the downtime, at once and after any later ticks, skips, saves and restores. All of that is for counters that have been given fewer than 2^62 bees when they're saved, and whose k is from 2 to the window (or both are 1). That every counter's k is in that range is only tested.
-- `restore` refuses the bytes that `describe_save` does, then other settings, and then an earlier clock, and those two failures carry the right numbers. A refused restore changes nothing.
+- Such a save is also accepted by a counter with its 1 in k and another window, if its own window and the downtime cover that one. Just after the restore, each span that fits in both reads what the saved counter would after skipping the downtime, unless the new window is shorter and the span's bees fill more than k of every k + 1 of its ticks. That's for downtimes under 2^63 ticks, the longest that a skip can be.
+- `restore` refuses the bytes that `describe_save` does, then another 1 in k, then an earlier clock, and then a window that the save's and the downtime don't cover. Those last three failures carry the right numbers, and it refuses nothing else. A refused restore changes nothing, and no restore changes a counter's window, its 1 in k, or the size of its array or its saves.
 - Any one changed byte of a save is caught, whatever follows the save.
 - Bytes are only accepted if their check values are right, and their buckets' bees could have passed one to a tick.
 
@@ -189,10 +200,11 @@ The main claims are in beehive.stet and proved.stet, and the lemmas are in proof
 - **The sizes themselves, and that the array is all that a counter allocates.** The claims only limit how the array grows. Tests check the sizes in the table above and those of the longest windows, and measure what `Counter` allocates for windows from 1 to 2^63 - 1.
 - **That a tick takes constant time on average.** It's proved that a merge waits for a new bee for every 40 slots, but no proof counts the work. test/steady.stet times exact, fine and rough counters in light and heavy traffic, including buckets that leave at every tick. It fails if a window that's a thousand times as long makes a tick ten times as slow.
 - **That the estimate equals a plain histogram's,** with whole timestamps, cut down to the span's ticks. They're compared on generated windows of up to 2^63 - 1 ticks, after every tick of generated traffic, through two days with a swarm, and for counters so fine that their inbox grows.
+- **What a swarm reads just after a change to a shorter window, and the estimates after later ticks,** beyond being within the error. They're compared with a plain histogram's, through generated changes of window.
 - **The bytes and sizes of a save, as they're described above.** One save is compared with fixed bytes, and generated ones with a plain histogram's.
 - **Damage to more than one byte.** Tests cut a save short and half write one, at every length. The odds of 1 in 2^32 are those of the CRC-32.
-- **That saving and restoring take time in proportion to the save's size.** test/large_save.stet times saves from 5 KB to 80 MB, with the longest downtime.
-- **The routine with two pages,** with the second page cut off at every byte.
+- **That saving and restoring take time in proportion to the save's size.** test/large_save.stet times saves from 5 KB to 80 MB, with the longest downtime, in their own windows and in others.
+- **The routine with two pages,** with the second page cut off at every byte, and across a change of window.
 - **Which settings are refused,** which reason a `BadSave` gives, the numbers in a `SetupError`, `BadSpan`, `BadSkip` or `ShortBuffer`, and the messages.
 
 The error is tested as well as proved, against counts of the bits themselves. Every span is checked after every tick, for all histories of 11 ticks, for swarms and nights in windows of up to 40, and for generated traffic. test/year.stet runs a year of days, nights, swarms and storms through seven counters in an optimized build, and checks some 125,000 estimates from each.

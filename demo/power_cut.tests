@@ -49,3 +49,14 @@ test "a save from before the clock was set back doesn't hide one from after" {
   expect start([save_a(), save_a()], 10) == (0, 0)
   expect start([since, save_a()], 20) == (5, 1)
 }
+
+test "a device keeps its counts when its window is shortened" {
+  long = save_of(after_swarm(600, 0.1, bees: 5), 1002)
+  expect start([save_a(), long], 1002) == (5, 0)
+}
+
+test "a device whose window is lengthened starts empty, unless it was off for long enough" {
+  short = save_of(after_swarm(30, 0.1, bees: 5), 1000)
+  expect start([short, short], 1029) == (0, 0)
+  expect start([short, short], 1030) == (5, 1)
+}
