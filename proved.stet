@@ -63,9 +63,9 @@ pub fn a_save_comes_back(cut: Counter, edit next: Counter, edit page: [u8], save
   next.restore(page, now, proof_only(cut.history()))
 }
 
-// So is a counter with another window, if the save's window and the downtime cover it. Each span
-// that fits in both then reads as it would in one that skipped the downtime, unless it's a swarm
-// that nearly fills a shorter window.
+// A counter with another window accepts it too, if the save's window and the downtime cover that.
+// Each span that fits in both then reads as it would in one that skipped the downtime, unless it
+// has a swarm that nearly fills a shorter window.
 pub fn another_window_reads_the_same(
   edit steady: Counter,
   edit next: Counter,

@@ -4,7 +4,7 @@ import beehive { Counter, SaveInfo, describe_save }
 import crc
 import random
 import ../demo/traffic { day, hour, minute }
-import ./helpers { restored, save_of }
+import ./helpers { after_swarm, restored, save_of }
 
 data Bucket { bees: Int, newest: i128 }
 
@@ -277,5 +277,20 @@ test "it agrees with a plain histogram after a change of window" (
     counter = restored(window, error, save_of(counter, seed), seed + downtime)
     plain.change_window(window, downtime)
     expect_same(counter, plain)
+  }
+}
+
+// Generated traffic is seldom thick enough to leave a bucket that's too large.
+test "it agrees with a plain histogram after a swarm's window is shortened" {
+  (one_in, window, bees) = (each(2, 3), each(3..=20), each(24..40))
+  error = 1.001 / F64(one_in)
+  var counter = restored(window, error, save_of(after_swarm(100, error, bees), 0), 0)
+  var plain = Plain { window: 100, one_in }
+  for _ in 0..bees { plain.add_bee() }
+  plain.change_window(window, downtime: 0)
+  for _ in 0..window {
+    expect_same(counter, plain)
+    counter.tick(true)
+    plain.add_bee()
   }
 }
