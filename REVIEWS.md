@@ -22,3 +22,28 @@ None of these breaks SPEC.md as NOTES.md reads it, so the code is unchanged.
 3. **Should a negative `skip` be a failure and not a panic?** `skip(-1)` ended the program, and a counter is only in memory, so its counts went too. A caller that writes `skip(now - last)` gets that when its clock is set back. With a failure, it could catch that and go on.
 4. **May an estimate be more than the span's ticks?** After the day in 1, `estimate(41_345)` is 43,392, and about half of all spans read over one bee a tick. That's within 5%, but a rate would show as 105%. Capping an estimate at its span could only bring it closer, but it would no longer equal the plain histogram's.
 5. **Do short windows have to save memory?** With the `Counter` itself, a minute at 10% takes 460 bytes, where its bits would take 8. A counter is only smaller than the bits from about 5,000 ticks at 5%, or 10,000 at 1%, and with an error of 0 it never is. This bears on the second open question in NOTES.md.
+
+## 2027-01-07, at e3b6a15
+**No bug found.** This review is mostly of saves and of changing the window, which are new since the last one.
+
+### What was tried
+The callers were optimized builds, and aren't committed.
+- 23,000 random hives against a list of every bee's time, through 200,000 accepted restores and 120,000 refused ones, in 50 million estimates. They had windows from k to 2^63 - 1, including those around 2^16 and 2^32, k from 2 to 130, swarms, readings at both ends of an Int, and downtimes of up to 2^64 - 1 or within a tick of covering the window. Every estimate was within its error, and a longer span never read less. Each restore read as the saved counter did, apart from 63 swarms as in 4 below.
+- Each of those saves cut short, with a byte changed, and at an earlier reading. All were refused, and left the counter as it was.
+- A reader of saves in Python, written from README.md's description. It gave the counter's estimates, and agreed on which of 1.3 million forged saves are impossible. After taking a forgery, a counter still ticked and wrote sound saves.
+- README.md's routine with two pages, changing from a week to a day and back, and the other way around.
+- Saves of up to 14 MB into other windows, which took under 30 ms, and the ticks after them, which took 2 to 13 ns. The tests also pass as JavaScript and as Wasm.
+
+### What the claims permit
+- **Any wrong answer that comes from a refused or stale save.** The true count only has the bees that the counter was given, or that the save it took was (1 and 2 below).
+- **A k that's up to 2 more than the error needs.** Since k decides which saves are accepted, only the tests keep a later version from refusing today's saves.
+
+### For the owner to decide
+None of these breaks README.md or NOTES.md, so the code is unchanged. The hives in 1 and 2 are at 5%, with a bee in every third tick.
+1. **May a longer window lose all the counts?** Save a day's counter, and start up as a week's. Both pages are refused, so the last hour reads 0 and not about 1,200, and the next two saves go over them. That's so even if the hive had only run for an hour, and the save had forgotten nothing. Trying a day for two minutes and then going back to a week loses everything too. This is the first open question in NOTES.md. The alternative is to take the save, and refuse the spans that it can't vouch for until they're covered.
+2. **Should the routine go by the readings alone, when its two pages have different windows?** It can then restore the page that knows less, and its next save can go over the other.
+   - Run as a week, then as a day for one daily save, and then as a week again. The newer page is refused, which is logged, and the older is restored. The last day reads 0, though the newer page has its 28,800 bees. Falling back was settled before a page could have another window.
+   - Run as a day, then as a week for a minute and one save, and then as a day again. The week's nearly empty save is restored, with nothing logged. The last day reads 20, though the other page has the whole day.
+3. **Should a counter be easier to make from a save's `one_in`?** A save at 3% says that it's 1 in 34, but `Counter(86_400, 1.0 / 34.0)` refuses it with OtherSettings. That float is a hair under 1/34, so the counter is 1 in 35. The same goes for 60 of the k from 2 to 100, though not for 10, 20, 50 or 100. A test shows that it's meant, but README.md doesn't warn of it, and no call returns a counter's k. `1.0001 / F64(k)` works for those.
+4. **May a swarm read less after a change to a shorter window?** The ticket asks for the same reading. Give `Counter(604_800, 0.1)` 147,456 ticks that each have a bee, and restore its save at once into `Counter(86_400, 0.1)`. The last day then reads 86,016, where the saved counter read 86,400, which is the true count. At an error of a half, the gap reached 5%. It didn't turn up at 5%, 2% or 1%, in nine usual windows from a minute to a day. This is the second open question in NOTES.md.
+5. **Should an exact counter keep its counts when its window is shortened?** `Counter(60, 0.0)` refuses the save of `Counter(3600, 0.0)`, since that's 1 in 3,600 and not 1 in 60. So at an error of 0, every change of window loses the counts, though the save has all that a shorter one needs. The ticket's rule about 1 in k asks for that.
