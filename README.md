@@ -175,7 +175,9 @@ bench/apiary.stet gives 24 hives a year of ticks each, and asks each for four es
 bench/main.stet measured under 1 ns for each tick of a silent night, and 1.5 to 4 ns in heavy traffic, with windows from a thousand ticks to ten million. An estimate of a random span took about 35 ns. A batch ends whenever a bucket could leave the window, so with an error of 0, or a window of a few ticks, a tick can take about 20 ns.
 
 ## What's proved
-These hold for every window and error, after any calls of `tick`, `skip` and `restore`, and however often the stamps or the clock wrap. A restored counter's true count is that of the counter that was saved, with a silent downtime, even if it had another window.
+These hold for every window and error, after any calls of `tick`, `skip` and `restore`, and however often the stamps or the clock wrap. An error is kept as *1 in k*, so 5% is 1 in 20.
+
+The *true count* is of the bees that the counter was given. A restore replaces those with the saved counter's, even from another window. So it leaves out bees that passed after the save, and those in a save that was refused.
 - Every estimate is within the error that you chose of the true count. Small counts are exact: up to 20 bees at 5%, up to 100 at 1%, and any number at an error of 0.
 - No estimate is more than its span's ticks.
 - An estimate is zero exactly when its span has no bees, so old bees never show up in a silent night. In a span that has bees, earlier ones can add to the estimate, but only within the error.
@@ -185,12 +187,18 @@ These hold for every window and error, after any calls of `tick`, `skip` and `re
 - A counter's array is the size that `bytes_needed` says, and even a swarm fits in it. `tick`, `skip`, `estimate`, `save`, `restore` and `describe_save` never allocate (which isn't checked for JavaScript), and never loop forever.
 - At any error above 0, the array grows only logarithmically with the window. At an error of 1 in k, doubling the window adds at most 17/16 × (k / 2 + 3) + 1 stamps, which is 14 at 5%, or about one size of bucket's worth. A stamp takes 2 bytes in a window of up to 2^16 ticks, 4 up to 2^32, and 8 beyond that.
 - No argument makes a call panic. The only panic is in a `tick` or `skip` on a counter that has been given nearly 2^63 bees, and it's the one that `stet add` reports. No bytes can give a counter even 2^62.
+
+These are about saving and restoring.
 - `save` fails exactly when the buffer is shorter than `save_size`, and then writes nothing. It never writes past that size, which is less than `bytes_needed`.
-- A save is accepted by any counter with its window and 1 in k, at any reading that isn't earlier, and `describe_save` gives its settings and its reading. The restored counter gives exactly the estimates of one that skipped the downtime, at once and after any later ticks, skips, saves and restores. All of that is for counters that have been given fewer than 2^62 bees when they're saved, and whose k is from 2 to the window (or both are 1). That every counter's k is in that range is only tested.
-- Such a save is also accepted by a counter with its 1 in k and another window, if its own window and the downtime cover that one. Just after the restore, each span that fits in both reads what the saved counter would after skipping the downtime, unless the new window is shorter and the span's bees fill more than k of every k + 1 of its ticks. That's for downtimes under 2^63 ticks, the longest that a skip can be.
-- `restore` refuses the bytes that `describe_save` does, then another 1 in k, then an earlier clock, and then a window that the save's and the downtime don't cover. Those last three failures carry the right numbers, and it refuses nothing else. A refused restore changes nothing, and no restore changes a counter's window, its 1 in k, or the size of its array or its saves.
+- `restore` refuses four things, in this order, and nothing else: the bytes that `describe_save` refuses, another 1 in k, an earlier clock, and a save whose window and downtime add up to less than the counter's window. The last three failures carry the right numbers.
+- A refused restore changes nothing. No restore changes a counter's window, its 1 in k, or the size of its array or its saves.
 - Any one changed byte of a save is caught, whatever follows the save.
 - Bytes are only accepted if their check values are right, and their buckets' bees could have passed one to a tick.
+
+These say that a save comes back. They're for a counter that had been given fewer than 2^62 bees when it was saved, and a downtime of under 2^63 ticks. They also need k to be from 2 to the window (or both to be 1), which is only tested.
+- `describe_save` accepts what `save` wrote, and gives its window, its 1 in k and its reading.
+- In the same window, a restored counter gives exactly the estimates of one that skipped the downtime. It goes on doing so through later ticks, skips and power cuts.
+- In another window, that's proved just after the restore, for each span that fits in both. The exception is a span with enough bees to fill more than k of every k + 1 ticks of a shorter window, which is only proved to be within the error.
 
 The proofs assume that there's enough memory. A tiny error in a long window can need many gigabytes, and if they aren't there, the program ends. `bytes_needed` tells you beforehand.
 
@@ -201,6 +209,7 @@ The main claims are in beehive.stet and proved.stet, and the lemmas are in proof
 - **That a tick takes constant time on average.** It's proved that a merge waits for a new bee for every 40 slots, but no proof counts the work. test/steady.stet times exact, fine and rough counters in light and heavy traffic, including buckets that leave at every tick. It fails if a window that's a thousand times as long makes a tick ten times as slow.
 - **That the estimate equals a plain histogram's,** with whole timestamps, cut down to the span's ticks. They're compared on generated windows of up to 2^63 - 1 ticks, after every tick of generated traffic, through two days with a swarm, and for counters so fine that their inbox grows.
 - **What a swarm reads just after a change to a shorter window, and the estimates after later ticks,** beyond being within the error. They're compared with a plain histogram's, through generated changes of window.
+- **Exactly which k an error gives,** which decides whose saves a counter accepts. It's proved to be strict enough for the error, and hardly stricter.
 - **The bytes and sizes of a save, as they're described above.** One save is compared with fixed bytes, and generated ones with a plain histogram's.
 - **Damage to more than one byte.** Tests cut a save short and half write one, at every length. The odds of 1 in 2^32 are those of the CRC-32.
 - **That saving and restoring take time in proportion to the save's size.** test/large_save.stet times saves from 5 KB to 80 MB, with the longest downtime, in their own windows and in others.
