@@ -47,3 +47,28 @@ None of these breaks README.md or NOTES.md, so the code is unchanged. The hives 
 3. **Should a counter be easier to make from a save's `one_in`?** A save at 3% says that it's 1 in 34, but `Counter(86_400, 1.0 / 34.0)` refuses it with OtherSettings. That float is a hair under 1/34, so the counter is 1 in 35. The same goes for 60 of the k from 2 to 100, though not for 10, 20, 50 or 100. A test shows that it's meant, but README.md doesn't warn of it, and no call returns a counter's k. `1.0001 / F64(k)` works for those.
 4. **May a swarm read less after a change to a shorter window?** The ticket asks for the same reading. Give `Counter(604_800, 0.1)` 147,456 ticks that each have a bee, and restore its save at once into `Counter(86_400, 0.1)`. The last day then reads 86,016, where the saved counter read 86,400, which is the true count. At an error of a half, the gap reached 5%. It didn't turn up at 5%, 2% or 1%, in nine usual windows from a minute to a day. This is the second open question in NOTES.md.
 5. **Should an exact counter keep its counts when its window is shortened?** `Counter(60, 0.0)` refuses the save of `Counter(3600, 0.0)`, since that's 1 in 3,600 and not 1 in 60. So at an error of 0, every change of window loses the counts, though the save has all that a shorter one needs. The ticket's rule about 1 in k asks for that.
+
+## 2027-01-07, at 4b9af17
+**No bug found.** The code is the same as at the last review, so this one looked elsewhere: at other builds, other callers, flash that fails in other ways, and clocks that go wrong.
+
+### What was tried
+The callers were in another project, which got the package by `stet add`, and aren't committed.
+- 3,000 random hives against every bee's time, in 3.6 million estimates and 20,000 restores. They had k up to 6,000, saves at unaligned addresses, and readings that cross 0, 2^32 and 2^53. Every estimate was within its error. The estimates and the saves' checksums were the same in a plain build, a release, `--dev`, `--min`, `--no-avx512` and WASI, and for the first 300 hives in JavaScript. Valgrind found nothing in the first 200. The caller builds for ARM64 and RISC-V, but wasn't run there.
+- README.md's routine through 200,000 power cuts, many of them one after another. A page was half erased, written from its end, written in scattered blocks, or written over without an erase. The counter always came back as the newest whole save, after skipping the downtime.
+- All 14 million ways to flip two bits of one day's save. Each was refused.
+- Eight patterns of ticks, skips and estimates that were chosen to be slow, such as a skip after every bee, in windows from 100 to 30 million and at seven errors. A step took 2 to 34 ns. That's only the average: with a window of 100 million and an error of 0, one tick took 65 ms.
+- Catching and matching a restore's failures as README.md says, the messages, odd settings such as NaN and -0.0, copies of a counter in 16 tasks, `stet prove deps`, a wrapper for Python, the demos and the benchmarks.
+
+### What the claims permit
+- **Any downtime that the two readings imply.** The claims trust the clock, so a wrong reading gives wrong counts without breaking one (1 and 2 below).
+
+### For the owner to decide
+None of these breaks README.md or NOTES.md, so the code is unchanged. The hives in 1 and 2 are a day's at 5%, with a bee in every third tick, and use README.md's routine to save each minute.
+1. **Should a clock that's wrong at start-up cost the whole day?** Both pages are then refused as `EarlierClock`, which is logged, and the next two saves go over them.
+   - Save last at 1,800,086,400, and start up at 0, before the clock has been set. Two minutes later, restart with the right time. The last day reads 0 and not about 28,700, though both pages were sound at the first start. The routine could hold off saving, and try again once the clock is set.
+   - Start up 61 ticks before the last save's reading, and the last day reads 0. At 60 ticks before, it reads 27,756.
+   - Save last at 2^32 - 10 by a 32-bit clock, and start up 30 ticks later, when it reads 20. The last day reads 0. README.md's "however often the stamps or the clock wrap" is about the counter's own clock, but could be taken to cover this.
+2. **Should the routine number its saves, and not order them by their readings?** Save at 86,400, set the clock back an hour, and save a minute later at 82,860. Then lose power for an hour, and start up at 86,460. The earlier save has the higher reading, so it's restored with nothing logged. The last hour reads 1,184 and the last 15 minutes read 280, where the later save gives 0 for both. NOTES.md's falling back only helps until the clock passes the old reading. The risk lasts from the first save after the clock is set back to the second.
+3. **Does the counter have to run in firmware with no heap?** SPEC.md's device has little memory, but `stet build --lib c --freestanding` refuses a wrapper of the package, "because it allocates". `Counter` makes its own array, and a caller can't give it one.
+4. **Should a caller be able to say `must not panic`?** `stet prove` refuses a file with that line for calling `Counter` or `estimate`, as well as `tick`, since their checks still run. A `claim never panics` on a caller of `estimate` is proved.
+5. **Should a wrapper for another language be able to pass `BadSave` on?** An `export fn` that says `fails beehive.BadSave` is refused for Python, as having a type that's "in a private module". The package's other failures can be exported. A wrapper that catches it and fails with a type of its own works.
