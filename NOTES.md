@@ -1,8 +1,7 @@
 # Notes
 
 ## Open questions
-1. Should the time before a save's window count as silent, so that a longer window can always take it? The ticket asks for any window, but a day's save has forgotten the six days before it. A week's counter that took it would read low, or zero, for spans that had bees, against rules 1 and 2. So today it's refused for its settings, unless the save's window and the downtime together cover the counter's window. **Going from a day to a week still loses the counts.** That goes by the windows and the readings alone, even where a save's latest 63 ticks or its oldest bucket could vouch for a few ticks more.
-2. Is it right to keep the counts when a shorter window can't match the saved counter digit for digit? If bees passed in more than k of every k + 1 of the new window's ticks, the save's oldest bucket can be twice the largest that the counter's memory and its saves have room for (rules 4, 8 and 12). Today the counter takes the save without that bucket's older half, which has left the window. Its longest spans can then read less than the saved counter's, though within the error: 41 and not 42, in a window of 42 at 5%. The other choice is to refuse such a save.
+None.
 
 ## Rules that must always hold
 1. For every span up to the window, the estimate is within the error that I chose of the true count.
@@ -28,8 +27,9 @@
 - A counter that would need 2^32 or more buckets of one size is refused as `too_precise`. Nothing else limits its memory, so call `bytes_needed` first if the settings come from outside.
 - A counter panics if its buckets would come within 63 of holding 2^63 bees, which takes centuries at a tick for each nanosecond.
 - A restore gives the first refusal that applies: unsound bytes, then another 1 in k, then a clock that's earlier than the save's, and then a window that the save and the downtime don't cover.
-- Just after a restore from another window, each span that fits in both reads what the saved counter would have after skipping the downtime, apart from open question 2. After later ticks, it needn't match any other counter digit for digit.
+- Whether a longer window is covered goes by the windows and the readings alone, even where a save's latest 63 ticks or its oldest bucket could vouch for a few ticks more.
+- Just after a restore from another window, each span that fits in both reads what the saved counter would have after skipping the downtime. But a shorter window may keep only the newer half of a swarm's oldest bucket, and then reads less: 41 and not 42, in a window of 42 at 5%. After later ticks, it needn't match any other counter digit for digit.
 - A forged save whose bees are possible is accepted, even if its oldest bucket is larger than a real counter's could be.
 - A counter with 2^62 bees or more still saves, and that save is refused as unsound, so rule 8 stops there.
-- An error finer than 1 in the window is 1 in the window, which is already exact. So a counter with window 60 and error 0 accepts a save with window 60 and error 0.001, which says that it's 1 in 60. It refuses one with window 100 and error 0, which is 1 in 100.
+- An error finer than 1 in the window is 1 in the window, which is already exact. So a counter with window 60 and error 0 accepts a save with window 60 and error 0.001, which says that it's 1 in 60. It refuses one with window 100 and error 0, which is 1 in 100, so an exact counter can't change its window.
 - The documented routine falls back to the older page if the newer sound one is refused. Otherwise a save from before a clock was set back would hide the saves made since.
