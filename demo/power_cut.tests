@@ -1,5 +1,5 @@
 import system { FakeLog, FakeStdout }
-import ../tests/helpers { after_swarm, save_a, save_of }
+import ../tests/helpers { after_swarm, estimates, save_a, save_of }
 
 const readme: Str = embed "../README.md"
 const example: Str = embed "power_cut.stet"
@@ -59,4 +59,75 @@ test "a device whose window is lengthened starts empty, unless it was off for lo
   short = save_of(after_swarm(30, 0.1, bees: 5), 1000)
   expect start([short, short], 1029) == (0, 0)
   expect start([short, short], 1030) == (5, 1)
+}
+
+const day = 86_400
+const week = 7 * day
+
+// A device at 5%, with a bee in every third tick. Its tests let a save be refused, and look at the
+// pages.
+data Hive { flash: Flash, counter: Counter }
+
+fn switched_on(take pages: [List<u8>; 2], window: Int = day) -> Hive {
+  Hive { flash: Flash { pages }, counter: Counter(window, 0.05) }
+}
+
+fn blank_pages() -> [List<u8>; 2] { [List.filled(4096, u8(255)), List.filled(4096, u8(255))] }
+
+fn Hive.start_up(edit self, reading: Int) { @flash.start_up(edit @counter, reading) }
+
+fn Hive.count_and_save(edit self, ticks: Int, reading: Int) {
+  for tick in 1..=ticks { @counter.tick(tick % 3 == 0) }
+  @flash.save(@counter, reading)
+}
+
+fn Hive.four_spans(self) -> List<Int> { estimates(@counter, [60, 900, 3600, day]) }
+
+// Runs for a day from blank pages, with a save each minute. The last is at this reading.
+fn after_a_day(reading: Int) -> Hive {
+  var hive = switched_on(blank_pages())
+  hive.start_up(reading - day)
+  for minutes_left in reverse 0..1440 { hive.count_and_save(60, reading - 60 * minutes_left) }
+  hive
+}
+
+test "an unset clock doesn't cost the day" {
+  saved = 1_800_086_400
+  pages = after_a_day(saved).flash.pages
+  var hive = switched_on(pages)
+  hive.start_up(0) catch _ {}
+  for reading in [60, 120] {
+    hive.count_and_save(60, reading) catch _ {}
+  }
+
+  hive = switched_on(hive.flash.pages)
+  hive.start_up(saved + 120)
+  expect hive.four_spans() == [0, 264, 1184, 27_776]
+}
+
+test "trying a longer window doesn't cost the day" {
+  var hive = switched_on(after_a_day(day).flash.pages, week)
+  hive.start_up(day) catch _ {}
+  hive.count_and_save(60, day + 60) catch _ {}
+
+  hive = switched_on(hive.flash.pages)
+  hive.start_up(day + 60)
+  expect hive.four_spans() == [0, 280, 1184, 27_776]
+}
+
+test "a stale week isn't restored in place of a later day" {
+  var hive = switched_on(blank_pages(), week)
+  hive.start_up(0)
+  hive.count_and_save(day, day)
+  hive = switched_on(hive.flash.pages)
+  hive.start_up(day)
+  hive.count_and_save(day, 2 * day)
+
+  hive = switched_on(hive.flash.pages, week)
+  hive.start_up(2 * day) catch _ {}
+  expect hive.counter.estimate(week) == 0
+
+  hive = switched_on(hive.flash.pages)
+  hive.start_up(2 * day)
+  expect hive.counter.estimate(day) == 27_904
 }
