@@ -131,3 +131,75 @@ test "a stale week isn't restored in place of a later day" {
   hive.start_up(2 * day)
   expect hive.counter.estimate(day) == 27_904
 }
+
+// A device's life. Its windows and errors are few, so that it accepts some saves and refuses
+// others.
+type Step = count(u8) | save | start_up(Lag) | restart(Settings, Lag)
+type Lag = Int where -50 <= it <= 50  // How far behind the clock is at a start-up.
+
+table Settings | window: Int | error: F64 {
+  usual        | 200         | 0.1
+  longer       | 230         | 0.1
+  shorter      | 60          | 0.1
+  finer        | 200         | 0.05
+}
+
+// The model knows which save was the last, so it never compares the pages.
+data Life { hive: Hive, clock: Int = 0, last: List<u8>? = none, is_refused: Bool = false }
+
+fn Life.start_up(edit self, reading: Int) {
+  var expected = copy @hive.counter, refusal: Text? = none, given: Text? = none
+  if @last is some(last) {
+    expected.restore(last, reading) catch e { refusal = "{e}" }
+  } else {
+    expected.skip(expected.window())
+  }
+
+  pages = @hive.flash.pages
+  @hive.start_up(reading) catch e { given = "{e}" }
+  expect given == refusal and @hive.flash.pages == pages
+  expect every_estimate(@hive.counter) == every_estimate(expected)
+  @is_refused = refusal is not none
+}
+
+fn Life.save(edit self) {
+  pages = @hive.flash.pages
+  var is_written = true
+  @hive.flash.save(@hive.counter, @clock) catch _ { is_written = false }
+  expect is_written == not @is_refused
+  if is_written {
+    @last = save_of(@hive.counter, @clock)
+  } else {
+    expect @hive.flash.pages == pages
+  }
+}
+
+fn Life.step(edit self, step: Step) {
+  match step {
+    :count(ticks) => {
+      for tick in 0..ticks { @hive.counter.tick(tick % 3 == 0) }
+      @clock += ticks
+    }
+    :save => {
+      @clock += 1
+      @save()
+    }
+    :start_up(lag) => @start_up(@clock - lag)
+    :restart(settings, lag) => {
+      @hive.flash = Flash { pages: @hive.flash.pages }
+      @hive.counter = Counter(settings.window, settings.error)
+      @start_up(@clock - lag)
+    }
+  }
+}
+
+fn every_estimate(counter: Counter) -> List<Int> {
+  List.filled_by(counter.window() + 1, span => counter.estimate(span))
+}
+
+test "start-up takes the last save or refuses it, and a refused save is kept" (steps: List<Step>) {
+  var life = Life { hive: switched_on(blank_pages()) }
+  life.step(:restart(:usual, 0))
+  life.step(:save)
+  for step in steps { life.step(step) }
+}
