@@ -18,6 +18,7 @@ None.
 12. A save's size depends only on the window and the error. It's never more than the counter allocates, and at most 700 bytes for 86,400 ticks at 5%. Its bytes are the same on every machine.
 13. Saving, restoring and asking about a save allocate nothing, and take time in proportion to the save's size. A restore's may go with the counter's size too.
 14. A restore never changes a counter's window, error or memory.
+15. The routine with two pages never writes over a sound save that start-up refused, unless a later start-up succeeds.
 
 ## Other rules
 - The time before the first tick counts as silent, so a span may be longer than the counter has been running.
@@ -32,4 +33,4 @@ None.
 - A forged save whose bees are possible is accepted, even if its oldest bucket is larger than a real counter's could be.
 - A counter with 2^62 bees or more still saves, and that save is refused as unsound, so rule 8 stops there.
 - An error finer than 1 in the window is 1 in the window, which is already exact. So a counter with window 60 and error 0 accepts a save with window 60 and error 0.001, which says that it's 1 in 60. It refuses one with window 100 and error 0, which is 1 in 100, so an exact counter can't change its window.
-- The documented routine falls back to the older page if the newer sound one is refused. Otherwise a save from before a clock was set back would hide the saves made since.
+- The routine's saves are also held back before the first start-up, since the pages may have a save that was refused before the restart.

@@ -38,49 +38,86 @@ demo/main.stet counts two days with a swarm, and prints the estimates beside the
 ## Keeping the counts through a power cut
 Give `save` your clock's reading at the counter's latest tick, and give `restore` its present reading. A reading is any whole number of ticks, from a clock that keeps going while the power is off. **Bees that pass between the save and the restore aren't counted.** In the same window, the restored counter gives exactly the estimates of one that had skipped those ticks.
 
-The power can fail during a write, so save to two pages in turn. This is demo/power_cut.stet, which `stet run demo/power_cut.stet` runs.
+The power can fail during a write, so save to two pages in turn, with the routine below.
+- **Start-up goes by the last save.** Only if that page is unsound does it go by the other. With no sound page, it empties the counter.
+- **If the counter refuses that save,** `start_up` fails [as `restore` does](#which-saves-a-counter-accepts), and changes neither the counter nor the pages. The counter can still tick, but the routine's `save` writes nothing, and fails with `NotStarted`.
+- **Try again** when you've set the clock or put the settings back. A start-up that succeeds replaces what was counted meanwhile.
+
+This is demo/power_cut.stet, which `stet run demo/power_cut.stet` runs.
 
 ```stet
 import apiary/beehive { Counter, describe_save, save_size }
 
-// These pages stand in for a device's flash memory. `next` is the one that the next save goes to.
-data Flash { pages: [List<u8>; 2], next: Size = 0 }
+// These pages stand in for a device's flash memory. `is_started` is lost with the power.
+data Flash { pages: [List<u8>; 2], is_started: Bool = false }
 
-// The other page keeps the save before this one, in case the power fails during the write.
-fn Flash.save(edit self, counter: Counter, reading: Int) {
-  counter.save(edit @pages[@next], reading)
-  @next = 1 - @next
+data NotStarted {}
+
+NotStarted is Shown {
+  fn text(self) -> Text { "nothing was saved, since the device hasn't started up" }
 }
 
-// Restores the newer sound save into a new counter. If both pages are refused, it stays empty.
+// Replaces what the counter holds with the last save, or empties it if no page is sound. If the
+// counter refuses that save, this fails as `restore` does, and saves are held back.
 fn Flash.start_up(edit self, edit counter: Counter, reading: Int) {
-  newer = if reading_of(@pages[1]) > reading_of(@pages[0]) { 1 } else { 0 }
-  for page in [newer, 1 - newer] {
-    counter.restore(@pages[page], reading) catch e {
-      Log.line("page {page} wasn't restored: {e}")
-      continue
-    }
+  claim @is_started == succeeds and @pages == old @pages
+  claim if fails { identical(counter, old counter) }
 
-    @next = 1 - page  // The next save mustn't go over the one that's known to be good.
-    return
+  @is_started = false
+  if @last_page() is some(last) {
+    counter.restore(@pages[last], reading)
+  } else {
+    counter.skip(counter.window()) catch _ { panic("a window is never negative") }
+  }
+
+  @is_started = true
+}
+
+fn Flash.save(edit self, counter: Counter, reading: Int) {
+  claim @is_started == old @is_started
+  claim if not @is_started { fails NotStarted and @pages == old @pages }
+
+  if not @is_started { fail NotStarted {} }
+
+  // The last save's page is left alone, in case the power fails during the write.
+  spare = if @last_page() == 0 { 1 } else { 0 }
+  counter.save(edit @pages[spare], reading)
+}
+
+// Returns the sound page with the higher reading.
+fn Flash.last_page(self) -> Size? {
+  match (reading_of(@pages[0]), reading_of(@pages[1])) {
+    (none, none) => none
+    (some(_), none) => 0
+    (none, some(_)) => 1
+    (some(first), some(second)) => if second > first { 1 } else { 0 }
   }
 }
 
-fn reading_of(page: [u8]) -> Int {
-  describe_save(page).reading catch _ { Int.min_value() }
+fn reading_of(page: [u8]) -> Int? {
+  describe_save(page).reading catch _ { none }
 }
 
 fn main() {
   blank = List.filled(save_size(86_400, 0.05), u8(255))
   var flash = Flash { pages: [blank, blank] }, counter = Counter(86_400, 0.05)
+  flash.start_up(edit counter, 0)
   for second in 1..=3600 {
     counter.tick(second % 3 == 0)  // An hour, with 1,200 bees.
     if second % 60 == 0 { flash.save(counter, second) }
   }
 
-  // The power fails during the last write, and comes back ten minutes later.
+  // The power fails during the last write.
   flash.pages[1][100..].fill(255)
+  flash = Flash { pages: flash.pages }
   counter = Counter(86_400, 0.05)
+
+  // It comes back before the clock is set. The counter can tick, but the pages are kept.
+  flash.start_up(edit counter, 0) catch e { Console.print("{e}") }
+  counter.tick(true)
+  flash.save(counter, 1) catch NotStarted(e) { Console.print("{e}") }
+
+  // Try again once the clock is set, ten minutes after the power failed.
   flash.start_up(edit counter, 4200)
   Console.print("last day: {counter.estimate(86_400)}")  // Within 59 of 1,180.
 }

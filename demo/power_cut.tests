@@ -1,23 +1,28 @@
+import beehive { EarlierClock, OtherSettings }
 import system { FakeLog, FakeStdout }
-import ../tests/helpers { after_swarm, estimates, save_a, save_of }
+import ../tests/helpers { after_swarm, estimates, save_a, save_of, three_bees }
 
 const readme: Str = embed "../README.md"
 const example: Str = embed "power_cut.stet"
-
-with Log = FakeLog.new()
 
 // Starts a device with these pages, and returns its last minute's bees and its next page.
 fn start(take pages: [List<u8>; 2], reading: Int) -> (Int, Int) {
   var flash = Flash { pages }, counter = Counter(60, 0.1)
   flash.start_up(edit counter, reading)
-  (counter.estimate(60), flash.next)
+  bees = counter.estimate(60)
+  flash.save(counter, 2000)
+  (bees, flash.pages.find_where(page => reading_of(page) == 2000) else panic("it wasn't saved"))
 }
 
 test "the example keeps all but the minute whose save was cut off" {
   var stdout = FakeStdout.new()
-  code = with Console = edit stdout { main() }
+  code = with Console = edit stdout, Log = FakeLog.new() { main() }
   expect code == 0
-  expect stdout.out.utf8_lossy() == "last day: 1148\n"
+  expect stdout.out.utf8_lossy().lines() == [
+    "the clock reads 0, which is before the save's reading of 3540",
+    "nothing was saved, since the device hasn't started up",
+    "last day: 1148",
+  ]
 }
 
 test "README.md shows this example" {
@@ -44,10 +49,23 @@ test "a device with blank pages starts empty" {
   expect start([blank, blank], 1000) == (0, 0)
 }
 
-test "a save from before the clock was set back doesn't hide one from after" {
-  since = save_of(after_swarm(60, 0.1, bees: 5), 10)
-  expect start([save_a(), save_a()], 10) == (0, 0)
-  expect start([since, save_a()], 20) == (5, 1)
+test "a refused save doesn't give way to the other page" {
+  older = save_of(after_swarm(60, 0.1, bees: 5), 10)
+  expect start([each(older, save_a()), save_a()], 20) fails EarlierClock {
+    saved: 1000,
+    present: 20,
+  }
+}
+
+test "a save at the lowest reading is still found" {
+  (blank, lowest) = (List.filled(100, u8(255)), save_of(three_bees(), Int.min_value()))
+  expect start([blank, lowest], Int.min_value()) == (3, 0)
+}
+
+test "nothing is saved before the first start-up" {
+  var flash = Flash { pages: [save_a(), save_a()] }
+  expect flash.save(three_bees(), 2000) fails NotStarted {}
+  expect flash.pages == [save_a(), save_a()]
 }
 
 test "a device keeps its counts when its window is shortened" {
@@ -55,17 +73,16 @@ test "a device keeps its counts when its window is shortened" {
   expect start([save_a(), long], 1002) == (5, 0)
 }
 
-test "a device whose window is lengthened starts empty, unless it was off for long enough" {
-  short = save_of(after_swarm(30, 0.1, bees: 5), 1000)
-  expect start([short, short], 1029) == (0, 0)
+test "a device whose window is lengthened is refused, unless it was off for long enough" {
+  short = save_of(after_swarm(30, 0.1, bees: 5), 1000) + List.filled(12, u8(255))
+  expect start([short, short], 1029) fails OtherSettings { window: 30, one_in: 10 }
   expect start([short, short], 1030) == (5, 1)
 }
 
 const day = 86_400
 const week = 7 * day
 
-// A device at 5%, with a bee in every third tick. Its tests let a save be refused, and look at the
-// pages.
+// A device at 5%, with a bee in every third tick.
 data Hive { flash: Flash, counter: Counter }
 
 fn switched_on(take pages: [List<u8>; 2], window: Int = day) -> Hive {
@@ -91,24 +108,51 @@ fn after_a_day(reading: Int) -> Hive {
   hive
 }
 
+// The routine used to save to each page in turn, whatever the readings. Devices still have those.
+fn pages_saved_in_turn(reading: Int) -> [List<u8>; 2] {
+  var pages = blank_pages(), counter = Counter(day, 0.05)
+  for tick in 1..=day {
+    counter.tick(tick % 3 == 0)
+    if tick % 60 == 0 {
+      counter.save(edit pages[(tick / 60 - 1) % 2], reading - day + tick)
+    }
+  }
+
+  pages
+}
+
 test "an unset clock doesn't cost the day" {
   saved = 1_800_086_400
   pages = after_a_day(saved).flash.pages
   var hive = switched_on(pages)
-  hive.start_up(0) catch _ {}
-  for reading in [60, 120] {
-    hive.count_and_save(60, reading) catch _ {}
-  }
+  expect hive.start_up(0) fails EarlierClock { saved, present: 0 }
+  for reading in [60, 120] { expect hive.count_and_save(60, reading) fails NotStarted {} }
+  expect hive.flash.pages == pages and hive.counter.estimate(day) == 39
 
-  hive = switched_on(hive.flash.pages)
+  if each(true, false) { hive = switched_on(hive.flash.pages) }
   hive.start_up(saved + 120)
   expect hive.four_spans() == [0, 264, 1184, 27_776]
+  hive.count_and_save(60, saved + 180)
+  expect hive.flash.pages[0].starts_with(save_of(hive.counter, saved + 180))
+}
+
+test "a clock that's a little behind doesn't get the save before the last" {
+  saved = 1_800_086_400
+  var hive = switched_on(each(after_a_day(saved).flash.pages, pages_saved_in_turn(saved)))
+  for present in [saved - 1, saved - 60] {
+    expect hive.start_up(present) fails EarlierClock { saved, present }
+  }
+
+  hive.start_up(saved)
+  expect hive.four_spans() == [20, 296, 1184, 27_776]
 }
 
 test "trying a longer window doesn't cost the day" {
-  var hive = switched_on(after_a_day(day).flash.pages, week)
-  hive.start_up(day) catch _ {}
-  hive.count_and_save(60, day + 60) catch _ {}
+  pages = after_a_day(day).flash.pages
+  var hive = switched_on(pages, week)
+  expect hive.start_up(day) fails OtherSettings { window: day, one_in: 20 }
+  expect hive.count_and_save(60, day + 60) fails NotStarted {}
+  expect hive.flash.pages == pages
 
   hive = switched_on(hive.flash.pages)
   hive.start_up(day + 60)
@@ -124,7 +168,7 @@ test "a stale week isn't restored in place of a later day" {
   hive.count_and_save(day, 2 * day)
 
   hive = switched_on(hive.flash.pages, week)
-  hive.start_up(2 * day) catch _ {}
+  expect hive.start_up(2 * day) fails OtherSettings { window: day, one_in: 20 }
   expect hive.counter.estimate(week) == 0
 
   hive = switched_on(hive.flash.pages)
@@ -165,7 +209,7 @@ fn Life.start_up(edit self, reading: Int) {
 fn Life.save(edit self) {
   pages = @hive.flash.pages
   var is_written = true
-  @hive.flash.save(@hive.counter, @clock) catch _ { is_written = false }
+  @hive.flash.save(@hive.counter, @clock) catch NotStarted(_) { is_written = false }
   expect is_written == not @is_refused
   if is_written {
     @last = save_of(@hive.counter, @clock)
