@@ -176,6 +176,15 @@ test "a stale week isn't restored in place of a later day" {
   expect hive.counter.estimate(day) == 27_904
 }
 
+test "no bees pass while the power is off, after the clock was set back" {
+  var hive = after_a_day(day)
+  hive.count_and_save(60, 82_860)
+
+  hive = switched_on(hive.flash.pages)
+  hive.start_up(86_460)
+  expect hive.four_spans() == [0, 0, 0, 27_796]
+}
+
 // A device's life. Its windows and errors are few, so that it accepts some saves and refuses
 // others.
 type Step = count(u8) | save | start_up(Lag) | restart(Settings, Lag)
