@@ -187,8 +187,20 @@ test "no bees pass while the power is off, after the clock was set back" {
 
 // A device's life. Its windows and errors are few, so that it accepts some saves and refuses
 // others.
-type Step = count(u8) | save | start_up(Lag) | restart(Settings, Lag)
-type Lag = Int where -50 <= it <= 50  // How far behind the clock is at a start-up.
+type Step =
+  | count(u8)
+  | set_back(Lag)
+  | save
+  | cut_save(Cut)
+  | damage
+  | start_up(Lag)
+  | restart(Settings, Lag)
+
+type Lag = Int where -50 <= it <= 50  // How far behind the clock is.
+
+// The power fails after this many bytes. A page may be erased before it's written.
+data Cut { bytes: Written, is_erased: Bool }
+type Written = Int where 0 <= it <= 400
 
 table Settings | window: Int | error: F64 {
   usual        | 200         | 0.1
@@ -197,8 +209,15 @@ table Settings | window: Int | error: F64 {
   finer        | 200         | 0.05
 }
 
-// The model knows which save was the last, so it never compares the pages.
-data Life { hive: Hive, clock: Int = 0, last: List<u8>? = none, is_refused: Bool = false }
+// The model knows which save was the last, so it never compares readings. `unlost` has the last
+// save that was finished, and those that were cut off since.
+data Life {
+  hive: Hive,
+  clock: Int = 0,
+  last: List<u8>? = none,
+  unlost: List<List<u8>?> = [none],
+  is_refused: Bool = false,
+}
 
 fn Life.start_up(edit self, reading: Int) {
   var expected = copy @hive.counter, refusal: Text? = none, given: Text? = none
@@ -220,11 +239,49 @@ fn Life.save(edit self) {
   var is_written = true
   @hive.flash.save(@hive.counter, @clock) catch NotStarted(_) { is_written = false }
   expect is_written == not @is_refused
-  if is_written {
-    @last = save_of(@hive.counter, @clock)
-  } else {
+  if not is_written {
     expect @hive.flash.pages == pages
+    return
   }
+
+  @last = save_of(@hive.counter, @clock)
+  @unlost = [@last]
+}
+
+// Undoes the end of a save. If that wrote to both pages, the last save's was the second.
+fn Life.cut_save(edit self, cut: Cut) {
+  if @is_refused { return }
+  before = copy @hive.flash
+  @hive.flash.save(@hive.counter, @clock)
+  bytes = save_of(@hive.counter, @clock)
+  first = if before.last_page() == 0 { 1 } else { 0 }
+  var pages = copy before.pages, left: Int = cut.bytes
+  for page in [first, 1 - first] {
+    if left < 0 or @hive.flash.pages[page] == pages[page] { continue }
+    if cut.is_erased { pages[page].fill(255) }
+    for at, byte in bytes.first_items(left) { pages[page][at] = byte }
+    left -= bytes.size
+  }
+
+  @hive.flash = Flash { pages }
+  @unlost.push(bytes)
+  @last = @hive.flash.last_page().map(page => save_in(pages[page]))
+  expect @unlost.has(@last)
+  @start_up(@clock)
+}
+
+// Spoils the last save's page, so that the other is the one to go by.
+fn Life.damage(edit self) {
+  page = @hive.flash.last_page() else return
+  @hive.flash.pages[page][48] ^= 1
+  other = @hive.flash.pages[1 - page]
+  @last = if reading_of(other) is none { none } else { save_in(other) }
+  @unlost.push(@last)
+}
+
+fn save_in(page: [u8]) -> List<u8> {
+  info = describe_save(page)
+  copy page[..save_size(info.window, 1.0001 / F64(info.one_in))]
 }
 
 fn Life.step(edit self, step: Step) {
@@ -233,10 +290,10 @@ fn Life.step(edit self, step: Step) {
       for tick in 0..ticks { @hive.counter.tick(tick % 3 == 0) }
       @clock += ticks
     }
-    :save => {
-      @clock += 1
-      @save()
-    }
+    :set_back(lag) => @clock -= lag
+    :save => @save()
+    :cut_save(cut) => @cut_save(cut)
+    :damage => @damage()
     :start_up(lag) => @start_up(@clock - lag)
     :restart(settings, lag) => {
       @hive.flash = Flash { pages: @hive.flash.pages }
@@ -250,9 +307,10 @@ fn every_estimate(counter: Counter) -> List<Int> {
   List.filled_by(counter.window() + 1, span => counter.estimate(span))
 }
 
-test "start-up takes the last save or refuses it, and a refused save is kept" (steps: List<Step>) {
+test "start-up takes or refuses the last save, and a cut loses no other" (steps: List<Step>) {
   var life = Life { hive: switched_on(blank_pages()) }
   life.step(:restart(:usual, 0))
   life.step(:save)
   for step in steps { life.step(step) }
+  life.start_up(life.clock)
 }
