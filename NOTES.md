@@ -19,6 +19,7 @@ None.
 13. Saving, restoring and asking about a save allocate nothing, and take time in proportion to the save's size. A restore's may go with the counter's size too.
 14. A restore never changes a counter's window, error or memory.
 15. The routine with two pages never writes over a sound save that start-up refused, unless a later start-up succeeds.
+16. A power cut during one of the routine's writes loses only that save, whatever the readings and windows.
 
 ## Other rules
 - The time before the first tick counts as silent, so a span may be longer than the counter has been running.
@@ -34,3 +35,5 @@ None.
 - A counter with 2^62 bees or more still saves, and that save is refused as unsound, so rule 8 stops there.
 - An error finer than 1 in the window is 1 in the window, which is already exact. So a counter with window 60 and error 0 accepts a save with window 60 and error 0.001, which says that it's 1 in 60. It refuses one with window 100 and error 0, which is 1 in 100, so an exact counter can't change its window.
 - The routine's saves are also held back before the first start-up, since the pages may have a save that was refused before the restart.
+- A save that goes to both pages is finished once both have it. After a cut between the two writes, start-up goes by the save before. After one in the second write, it goes by the new save, which is then the only sound one.
+- If two sound pages have the same reading, page 0 is the last.

@@ -39,9 +39,10 @@ demo/main.stet counts two days with a swarm, and prints the estimates beside the
 Give `save` your clock's reading at the counter's latest tick, and give `restore` its present reading. A reading is any whole number of ticks, from a clock that keeps going while the power is off. **Bees that pass between the save and the restore aren't counted.** In the same window, the restored counter gives exactly the estimates of one that had skipped those ticks.
 
 The power can fail during a write, so save to two pages in turn, with the routine below.
-- **Start-up goes by the last save.** Only if that page is unsound does it go by the other. With no sound page, it empties the counter.
+- **Start-up goes by the last save that the routine finished writing,** whatever the readings and windows. Only if that page is unsound does it go by the other. With no sound page, it empties the counter.
 - **If the counter refuses that save,** `start_up` fails [as `restore` does](#which-saves-a-counter-accepts), and changes neither the counter nor the pages. The counter can still tick, but the routine's `save` writes nothing, and fails with `NotStarted`.
 - **Try again** when you've set the clock or put the settings back. A start-up that succeeds replaces what was counted meanwhile.
+- **A power cut during a write loses at most that save.** A page holds a plain save and nothing else, and the one with the higher reading is the last. So if a save's reading isn't above the last one's, as when the clock was set back, the routine writes it to the spare page, and then to the other too if that would still look like the last.
 
 This is demo/power_cut.stet, which `stet run demo/power_cut.stet` runs.
 
@@ -50,6 +51,8 @@ import apiary/beehive { Counter, describe_save, save_size }
 
 // These pages stand in for a device's flash memory. `is_started` is lost with the power.
 data Flash { pages: [List<u8>; 2], is_started: Bool = false }
+
+type Page = Int where 0 <= it <= 1
 
 data NotStarted {}
 
@@ -82,13 +85,26 @@ fn Flash.save(edit self, counter: Counter, reading: Int) {
 
   if not @is_started { fail NotStarted {} }
 
-  // The last save's page is left alone, in case the power fails during the write.
   spare = if @last_page() == 0 { 1 } else { 0 }
-  counter.save(edit @pages[spare], reading)
+  @write(spare, counter, reading)
+
+  // If the clock was set back or stood still, the other page can still look like the last.
+  if reading_of(@pages[spare]) is not none and @last_page() != spare {
+    @write(1 - spare, counter, reading)
+  }
+}
+
+// On a device, this erases and programs the page, and has to finish before it returns.
+fn Flash.write(edit self, page: Page, counter: Counter, reading: Int) {
+  // The power may fail, so the last save is only written over once the other page has this one.
+  proved require @last_page() != page
+    or reading_of(@pages[1 - page]) is not none and counter.is_saved_in(@pages[1 - page], reading)
+
+  counter.save(edit @pages[page], reading)
 }
 
 // Returns the sound page with the higher reading.
-fn Flash.last_page(self) -> Size? {
+fn Flash.last_page(self) -> Page? {
   match (reading_of(@pages[0]), reading_of(@pages[1])) {
     (none, none) => none
     (some(_), none) => 0

@@ -3,6 +3,8 @@ import beehive { Counter, describe_save, save_size }
 // These pages stand in for a device's flash memory. `is_started` is lost with the power.
 data Flash { pages: [List<u8>; 2], is_started: Bool = false }
 
+type Page = Int where 0 <= it <= 1
+
 data NotStarted {}
 
 NotStarted is Shown {
@@ -34,13 +36,26 @@ fn Flash.save(edit self, counter: Counter, reading: Int) {
 
   if not @is_started { fail NotStarted {} }
 
-  // The last save's page is left alone, in case the power fails during the write.
   spare = if @last_page() == 0 { 1 } else { 0 }
-  counter.save(edit @pages[spare], reading)
+  @write(spare, counter, reading)
+
+  // If the clock was set back or stood still, the other page can still look like the last.
+  if reading_of(@pages[spare]) is not none and @last_page() != spare {
+    @write(1 - spare, counter, reading)
+  }
+}
+
+// On a device, this erases and programs the page, and has to finish before it returns.
+fn Flash.write(edit self, page: Page, counter: Counter, reading: Int) {
+  // The power may fail, so the last save is only written over once the other page has this one.
+  proved require @last_page() != page
+    or reading_of(@pages[1 - page]) is not none and counter.is_saved_in(@pages[1 - page], reading)
+
+  counter.save(edit @pages[page], reading)
 }
 
 // Returns the sound page with the higher reading.
-fn Flash.last_page(self) -> Size? {
+fn Flash.last_page(self) -> Page? {
   match (reading_of(@pages[0]), reading_of(@pages[1])) {
     (none, none) => none
     (some(_), none) => 0

@@ -185,6 +185,32 @@ test "no bees pass while the power is off, after the clock was set back" {
   expect hive.four_spans() == [0, 0, 0, 27_796]
 }
 
+test "a cut in either write after the clock was set back leaves one of the two saves" {
+  var hive = after_a_day(day)
+  before = hive.flash.pages
+  hive.count_and_save(60, 82_860)
+  after = hive.flash.pages
+  for written in 1..save_size(day, 0.05) {
+    torn = after[0][..written] + List.filled(4096 - written, u8(255))
+    hive = switched_on([torn, before[1]])
+    hive.start_up(86_460)
+    expect hive.four_spans() == [0, 280, 1184, 27_776]
+
+    hive = switched_on([after[0], torn])
+    hive.start_up(86_460)
+    expect hive.four_spans() == [0, 0, 0, 27_796]
+  }
+}
+
+test "a save at a later reading writes one page, and any other writes both" {
+  (reading, pages_written) = each((1001, 1), (1000, 2), (999, 2), (Int.min_value(), 2))
+  var flash = Flash { pages: [save_a(), save_a()] }, counter = Counter(60, 0.1)
+  flash.start_up(edit counter, 1000)
+  counter.tick(true)
+  flash.save(counter, reading)
+  expect flash.pages.count(page => page == save_of(counter, reading)) == pages_written
+}
+
 // A device's life. Its windows and errors are few, so that it accepts some saves and refuses
 // others.
 type Step =
