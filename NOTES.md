@@ -1,7 +1,7 @@
 # Notes
 
 ## Open questions
-None.
+1. Should starting empty keep the bees that were counted since a start-up was refused? The ticket says that a start-up that succeeds replaces them, and doesn't say for this. Today it's taken at its word, so the counter reads zero afterward, as it does after a start-up with no sound page. The other choice is to give up only the refused save.
 
 ## Rules that must always hold
 1. For every span up to the window, the estimate is within the error that I chose of the true count.
@@ -18,7 +18,7 @@ None.
 12. A save's size depends only on the window and the error. It's never more than the counter allocates, and at most 700 bytes for 86,400 ticks at 5%. Its bytes are the same on every machine.
 13. Saving, restoring and asking about a save allocate nothing, and take time in proportion to the save's size. A restore's may go with the counter's size too.
 14. A restore never changes a counter's window, error or memory.
-15. The routine with two pages never writes over a sound save that start-up refused, unless a later start-up succeeds.
+15. The routine with two pages never writes over a sound save that start-up refused, unless I choose to start empty or a later start-up succeeds.
 16. A power cut during one of the routine's writes loses only that save, whatever the readings and windows.
 
 ## Other rules

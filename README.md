@@ -38,10 +38,13 @@ demo/main.stet counts two days with a swarm, and prints the estimates beside the
 ## Keeping the counts through a power cut
 Give `save` your clock's reading at the counter's latest tick, and give `restore` its present reading. A reading is any whole number of ticks, from a clock that keeps going while the power is off. **Bees that pass between the save and the restore aren't counted.** In the same window, the restored counter gives exactly the estimates of one that had skipped those ticks.
 
+**Readings mustn't wrap,** as a 32-bit clock's do, so widen such a clock first. **A wrong reading goes unnoticed unless it's earlier than the save's.** One that's too late counts as a longer downtime, which can empty the counter, and one that's too early counts as a shorter one.
+
 The power can fail during a write, so save to two pages in turn, with the routine below.
 - **Start-up goes by the last save that the routine finished writing,** whatever the readings and windows. Only if that page is unsound does it go by the other. With no sound page, it empties the counter.
 - **If the counter refuses that save,** `start_up` fails [as `restore` does](#which-saves-a-counter-accepts), and changes neither the counter nor the pages. The counter can still tick, but the routine's `save` writes nothing, and fails with `NotStarted`.
 - **Try again** when you've set the clock or put the settings back. A start-up that succeeds replaces what was counted meanwhile.
+- **Or start empty,** if you choose to give that save up. `start_empty` empties the counter, and lets saves be written again. The refused save stays the last until the next one is written.
 - **A power cut during a write loses at most that save.** A page holds a plain save and nothing else, and the one with the higher reading is the last. So if a save's reading isn't above the last one's, as when the clock was set back, the routine writes it to the spare page, and then to the other too if that would still look like the last.
 
 This is demo/power_cut.stet, which `stet run demo/power_cut.stet` runs.
@@ -67,12 +70,14 @@ fn Flash.start_up(edit self, edit counter: Counter, reading: Int) {
   claim if fails { identical(counter, old counter) }
 
   @is_started = false
-  if @last_page() is some(last) {
-    counter.restore(@pages[last], reading)
-  } else {
-    counter.skip(counter.window()) catch _ { panic("a window is never negative") }
-  }
+  last = @last_page() else return @start_empty(edit counter)
+  counter.restore(@pages[last], reading)
+  @is_started = true
+}
 
+// Empties the counter, and lets its saves go over whatever the pages hold.
+fn Flash.start_empty(edit self, edit counter: Counter) {
+  counter.skip(counter.window()) catch _ { panic("a window is never negative") }
   @is_started = true
 }
 
@@ -118,7 +123,7 @@ fn reading_of(page: [u8]) -> Int? {
 }
 
 fn main() {
-  blank = List.filled(save_size(86_400, 0.05), u8(255))
+  blank = List.filled(save_size(604_800, 0.05), u8(255))  // Room for a day's save or a week's.
   var flash = Flash { pages: [blank, blank] }, counter = Counter(86_400, 0.05)
   flash.start_up(edit counter, 0)
   for second in 1..=3600 {
@@ -139,6 +144,17 @@ fn main() {
   // Try again once the clock is set, ten minutes after the power failed.
   flash.start_up(edit counter, 4200)
   Console.print("last day: {counter.estimate(86_400)}")  // Within 59 of 1,180.
+
+  // A week's counter refuses a day's save. Starting empty gives that save up, so it's for the
+  // beekeeper to choose, and not for every failure.
+  wants_fresh_start = true
+  counter = Counter(604_800, 0.05)
+  flash.start_up(edit counter, 4200) catch e {
+    Console.print("{e}")
+    if wants_fresh_start { flash.start_empty(edit counter) }
+  }
+
+  flash.save(counter, 4200)
 }
 ```
 
@@ -231,7 +247,7 @@ bench/apiary.stet gives 24 hives a year of ticks each, and asks each for four es
 bench/main.stet measured under 1 ns for each tick of a silent night, and 1.5 to 4 ns in heavy traffic, with windows from a thousand ticks to ten million. An estimate of a random span took about 35 ns. A batch ends whenever a bucket could leave the window, so with an error of 0, or a window of a few ticks, a tick can take about 20 ns.
 
 ## What's proved
-These hold for every window and error, after any calls of `tick`, `skip` and `restore`, and however often the stamps or the clock wrap. An error is kept as *1 in k*, so 5% is 1 in 20.
+These hold for every window and error, after any calls of `tick`, `skip` and `restore`, and however often the counter's own stamps and count of ticks wrap. They trust the readings that you give, which mustn't wrap. An error is kept as *1 in k*, so 5% is 1 in 20.
 
 The *true count* is of the bees that the counter was given. A restore replaces those with the saved counter's, even from another window. So it leaves out bees that passed after the save, and those in a save that was refused.
 - Every estimate is within the error that you chose of the true count. Small counts are exact: up to 20 bees at 5%, up to 100 at 1%, and any number at an error of 0.

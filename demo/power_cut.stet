@@ -18,12 +18,14 @@ fn Flash.start_up(edit self, edit counter: Counter, reading: Int) {
   claim if fails { identical(counter, old counter) }
 
   @is_started = false
-  if @last_page() is some(last) {
-    counter.restore(@pages[last], reading)
-  } else {
-    counter.skip(counter.window()) catch _ { panic("a window is never negative") }
-  }
+  last = @last_page() else return @start_empty(edit counter)
+  counter.restore(@pages[last], reading)
+  @is_started = true
+}
 
+// Empties the counter, and lets its saves go over whatever the pages hold.
+fn Flash.start_empty(edit self, edit counter: Counter) {
+  counter.skip(counter.window()) catch _ { panic("a window is never negative") }
   @is_started = true
 }
 
@@ -69,7 +71,7 @@ fn reading_of(page: [u8]) -> Int? {
 }
 
 fn main() {
-  blank = List.filled(save_size(86_400, 0.05), u8(255))
+  blank = List.filled(save_size(604_800, 0.05), u8(255))  // Room for a day's save or a week's.
   var flash = Flash { pages: [blank, blank] }, counter = Counter(86_400, 0.05)
   flash.start_up(edit counter, 0)
   for second in 1..=3600 {
@@ -90,4 +92,15 @@ fn main() {
   // Try again once the clock is set, ten minutes after the power failed.
   flash.start_up(edit counter, 4200)
   Console.print("last day: {counter.estimate(86_400)}")  // Within 59 of 1,180.
+
+  // A week's counter refuses a day's save. Starting empty gives that save up, so it's for the
+  // beekeeper to choose, and not for every failure.
+  wants_fresh_start = true
+  counter = Counter(604_800, 0.05)
+  flash.start_up(edit counter, 4200) catch e {
+    Console.print("{e}")
+    if wants_fresh_start { flash.start_empty(edit counter) }
+  }
+
+  flash.save(counter, 4200)
 }

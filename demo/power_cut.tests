@@ -1,6 +1,6 @@
 import beehive { EarlierClock, OtherSettings }
 import system { FakeLog, FakeStdout }
-import ../tests/helpers { after_swarm, estimates, save_a, save_of, three_bees }
+import ../tests/helpers { after_swarm, estimates, is_silent, save_a, save_of, three_bees }
 
 const readme: Str = embed "../README.md"
 const example: Str = embed "power_cut.stet"
@@ -22,6 +22,7 @@ test "the example keeps all but the minute whose save was cut off" {
     "the clock reads 0, which is before the save's reading of 3540",
     "nothing was saved, since the device hasn't started up",
     "last day: 1148",
+    "the save is for other settings: a window of 86400 ticks, and an error of 1 in 20",
   ]
 }
 
@@ -147,6 +148,19 @@ test "a clock that's a little behind doesn't get the save before the last" {
   expect hive.four_spans() == [20, 296, 1184, 27_776]
 }
 
+test "a device whose clock has wrapped can start empty" {
+  saved = 4_294_967_286
+  var hive = switched_on(after_a_day(saved).flash.pages)
+  expect hive.start_up(20) fails EarlierClock { saved, present: 20 }
+  hive.flash.start_empty(edit hive.counter)
+  hive.count_and_save(60, 80)
+
+  (present, bees) = each((80, 20), (saved, 0))
+  hive = switched_on(hive.flash.pages)
+  hive.start_up(present)
+  expect hive.four_spans() == [bees, bees, bees, bees]
+}
+
 test "trying a longer window doesn't cost the day" {
   pages = after_a_day(day).flash.pages
   var hive = switched_on(pages, week)
@@ -219,6 +233,7 @@ type Step =
   | save
   | cut_save(Cut)
   | damage
+  | start_empty
   | start_up(Lag)
   | restart(Settings, Lag)
 
@@ -258,6 +273,13 @@ fn Life.start_up(edit self, reading: Int) {
   expect given == refusal and @hive.flash.pages == pages
   expect every_estimate(@hive.counter) == every_estimate(expected)
   @is_refused = refusal is not none
+}
+
+fn Life.start_empty(edit self) {
+  pages = @hive.flash.pages
+  @hive.flash.start_empty(edit @hive.counter)
+  expect is_silent(@hive.counter) and @hive.flash.pages == pages
+  @is_refused = false
 }
 
 fn Life.save(edit self) {
@@ -320,6 +342,7 @@ fn Life.step(edit self, step: Step) {
     :save => @save()
     :cut_save(cut) => @cut_save(cut)
     :damage => @damage()
+    :start_empty => @start_empty()
     :start_up(lag) => @start_up(@clock - lag)
     :restart(settings, lag) => {
       @hive.flash = Flash { pages: @hive.flash.pages }
