@@ -251,12 +251,13 @@ table Settings | window: Int | error: F64 {
 }
 
 // The model knows which save was the last, so it never compares readings. `unlost` has the last
-// save that was finished, and those that were cut off since.
+// save that was finished, and those that were cut off since. `earlier` is what it had before that.
 data Life {
   hive: Hive,
   clock: Int = 0,
   last: List<u8>? = none,
   unlost: List<List<u8>?> = [none],
+  earlier: List<List<u8>?> = [],
   is_refused: Bool = false,
 }
 
@@ -293,7 +294,7 @@ fn Life.save(edit self) {
   }
 
   @last = save_of(@hive.counter, @clock)
-  @unlost = [@last]
+  @earlier = replace(edit @unlost, [@last])
 }
 
 // Undoes the end of a save. If that wrote to both pages, the last save's was the second.
@@ -324,7 +325,8 @@ fn Life.damage(edit self) {
   @hive.flash.pages[page][48] ^= 1
   other = @hive.flash.pages[1 - page]
   @last = if reading_of(other) is none { none } else { save_in(other) }
-  @unlost.push(@last)
+  @unlost += @earlier + [none]
+  expect @unlost.has(@last)
 }
 
 fn save_in(page: [u8]) -> List<u8> {
@@ -356,10 +358,29 @@ fn every_estimate(counter: Counter) -> List<Int> {
   List.filled_by(counter.window() + 1, span => counter.estimate(span))
 }
 
-test "start-up takes or refuses the last save, and a cut loses no other" (steps: List<Step>) {
+fn expect_life(steps: [Step]) {
   var life = Life { hive: switched_on(blank_pages()) }
   life.step(:restart(:usual, 0))
   life.step(:save)
   for step in steps { life.step(step) }
   life.start_up(life.clock)
+}
+
+test "start-up takes or refuses the last save, and a cut loses no other" (steps: List<Step>) {
+  expect_life(steps)
+}
+
+// The first cut changes the older page's 1 in k, and the second changes it back.
+test "a cut may mend the older page, after the last one was damaged" {
+  cut = Step.cut_save(Cut { bytes: 5, is_erased: false })
+  expect_life([
+    :count(1),
+    :save,
+    :restart(:finer, 0),
+    :start_empty,
+    cut,
+    :damage,
+    :restart(:usual, 0),
+    cut,
+  ])
 }
