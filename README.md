@@ -85,7 +85,9 @@ fn Flash.save(edit self, counter: Counter, reading: Int) {
   claim @is_started == old @is_started
   claim if not @is_started { fails NotStarted and @pages == old @pages }
   claim if succeeds and counter.can_be_restored() {
-    @last_page() is some(last) and counter.is_saved_in(@pages[last], reading)
+    @last_page() is some(last)
+      and counter.is_saved_in(@pages[last], reading)
+      and reading_of(@pages[1 - last]) is not none
   }
 
   if not @is_started { fail NotStarted {} }

@@ -384,3 +384,16 @@ test "a cut may mend the older page, after the last one was damaged" {
     cut,
   ])
 }
+
+test "a cut can't bring back an old save in place of one made when no page was sound" {
+  cut = Step.cut_save(Cut { bytes: 9, is_erased: false })
+  spoil_both: List<Step> = [
+    :restart(:shorter, 0),
+    :save,
+    :restart(:longer, 0),
+    :start_empty,
+    cut,
+    :damage,
+  ]
+  expect_life(spoil_both + [:set_back(1), :restart(:shorter, 0), :save, cut])
+}
