@@ -35,5 +35,5 @@
 - A counter with 2^62 bees or more still saves, and that save is refused as unsound, so rule 8 stops there.
 - An error finer than 1 in the window is 1 in the window, which is already exact. So a counter with window 60 and error 0 accepts a save with window 60 and error 0.001, which says that it's 1 in 60. It refuses one with window 100 and error 0, which is 1 in 100, so an exact counter can't change its window.
 - The routine's saves are also held back before the first start-up, since the pages may have a save that was refused before the restart.
-- A save that goes to both pages is finished once both have it. After a cut between the two writes, start-up goes by the save before. After one in the second write, it goes by the new save, which is then the only sound one.
+- A save that goes to both pages is finished once both have it. After a cut between the two writes, start-up may go by the save before. After one in the second write, it goes by the new save, which is then the only sound one.
 - If two sound pages have the same reading, page 0 is the last.

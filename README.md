@@ -45,7 +45,7 @@ The power can fail during a write, so save to two pages in turn, with the routin
 - **If the counter refuses that save,** `start_up` fails [as `restore` does](#which-saves-a-counter-accepts), and changes neither the counter nor the pages. The counter can still tick, but the routine's `save` writes nothing, and fails with `NotStarted`.
 - **Try again** when you've set the clock or put the settings back. A start-up that succeeds replaces what was counted meanwhile.
 - **Or start empty,** if you choose to give that save up. `start_empty` empties the counter, and lets saves be written again. The refused save stays the last until the next one is written.
-- **A power cut during a write loses at most that save.** A page holds a plain save and nothing else, and the one with the higher reading is the last. So if a save's reading isn't above the last one's, as when the clock was set back, the routine writes it to the spare page, and then to the other too if that would still look like the last.
+- **A power cut during a write loses at most that save.** A page holds a plain save and nothing else, and the one with the higher reading is the last. So unless the other page has a sound save with an earlier reading, the routine writes a save to both, one after the other. That happens for the first save, and when the clock was set back or stood still.
 
 This is demo/power_cut.stet, which `stet run demo/power_cut.stet` runs.
 
@@ -95,8 +95,9 @@ fn Flash.save(edit self, counter: Counter, reading: Int) {
   spare = if @last_page() == 0 { 1 } else { 0 }
   @write(spare, counter, reading)
 
-  // If the clock was set back or stood still, the other page can still look like the last.
-  if reading_of(@pages[spare]) is not none and @last_page() != spare {
+  // Unless the other page has an earlier save, it could pass for the last, so it gets this one too.
+  is_earlier = reading_of(@pages[1 - spare]) is some(other) and other < reading
+  if not is_earlier and reading_of(@pages[spare]) is not none {
     @write(1 - spare, counter, reading)
   }
 }

@@ -43,8 +43,9 @@ fn Flash.save(edit self, counter: Counter, reading: Int) {
   spare = if @last_page() == 0 { 1 } else { 0 }
   @write(spare, counter, reading)
 
-  // If the clock was set back or stood still, the other page can still look like the last.
-  if reading_of(@pages[spare]) is not none and @last_page() != spare {
+  // Unless the other page has an earlier save, it could pass for the last, so it gets this one too.
+  is_earlier = reading_of(@pages[1 - spare]) is some(other) and other < reading
+  if not is_earlier and reading_of(@pages[spare]) is not none {
     @write(1 - spare, counter, reading)
   }
 }
