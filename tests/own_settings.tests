@@ -1,6 +1,6 @@
 // Makes counters from what a save says of its settings.
-import beehive { Counter, describe_save }
-import ./helpers { estimates, save_of }
+import beehive { Counter, SaveInfo, describe_save }
+import ./helpers { after_swarm, estimates, save_of }
 
 fn restored_as_saved(bytes: [u8]) -> Counter {
   info = describe_save(bytes)
@@ -19,4 +19,26 @@ test "a save at 3% is accepted by a counter with its own settings" {
 
 test "an error of 1.0 / 34.0 is still 1 in 35" {
   expect describe_save(save_of(Counter(86_400, 1.0 / 34.0), 0)).one_in == 35
+}
+
+fn expect_comes_back(window: Int, one_in: Int) {
+  error = if one_in == window { 0.0 } else { 1.0 / (F64(one_in) - 0.5) }
+  bytes = save_of(after_swarm(window, error, bees: 200), 7)
+  expect describe_save(bytes) == SaveInfo { window, one_in, reading: 7 }
+  expect save_of(restored_as_saved(bytes), 7) == bytes
+}
+
+test "every k from 2 to 100 comes back, and so do exact counters" {
+  for one_in in 2..=100 { expect_comes_back(86_400, one_in) }
+  for window in [1, 2, 60] { expect_comes_back(window, window) }
+}
+
+type AnyWindow = Int where it >= 1
+type SmallOneIn = Int where 2 <= it <= 3000
+
+test "any save comes back in a counter with its own settings" (
+  window: AnyWindow,
+  one_in: SmallOneIn,
+) {
+  expect_comes_back(window, min(one_in, window))
 }
