@@ -26,6 +26,7 @@
 - A bee that passed in the latest tick is in a span of 1, and stays in the window for exactly `window` ticks.
 - An error of 0 gives exact counts, but takes a slot for each tick, which is more than the bits themselves would.
 - An error that isn't 1 in a whole number is tightened to the next that is, so 3% is treated as 1 in 34.
+- `with_one_in` tightens no k, but one above the window is 1 in the window. A k below 2 is refused as the `bad_error` that it stands for, except for 1 in 1 in a window of 1.
 - A counter that would need 2^32 or more buckets of one size is refused as `too_precise`. Nothing else limits its memory, so call `bytes_needed` first if the settings come from outside.
 - A counter panics if its buckets would come within 63 of holding 2^63 bees, which takes centuries at a tick for each nanosecond.
 - A restore gives the first refusal that applies: unsound bytes, then another 1 in k, then a clock that's earlier than the save's, and then a window that the save and the downtime don't cover.

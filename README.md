@@ -21,6 +21,7 @@ fn main() {
 | Call | What it does |
 |-|-|
 | `Counter(window, error)` | Makes a counter, and allocates all of its memory. It fails with a `SetupError` unless the window is at least 1 tick and the error is at least 0 and below 1. |
+| `Counter.with_one_in(window, one_in)` | Makes a counter with an error of exactly 1 in `one_in`, [as a save gives it](#which-saves-a-counter-accepts). |
 | `tick(bee)` | Records one tick, and whether a bee passed in it. |
 | `skip(ticks)` | Records any number of silent ticks at once. It fails with `BadSkip` if the number is negative, as when a clock was set back, and the counter is left as it was. |
 | `estimate(span)` | Estimates the bees in the last `span` ticks. It fails with `BadSpan` unless the span is from 0 to the window. |
@@ -175,6 +176,14 @@ A counter accepts a sound save that has its own 1 in k, at any reading that isn'
 | `EarlierClock { saved, present }` | The present reading is before the saved one. |
 | `OtherSettings { window, one_in }` | This window and the downtime add up to less than the counter's window. |
 
+To make a counter with a save's own settings, use `with_one_in`. That works for any sound save. Don't pass `1.0 / 34.0` as an error, since that float is a hair less than 1 in 34, and is tightened to 1 in 35.
+
+```stet
+info = describe_save(page)
+var counter = Counter.with_one_in(info.window, info.one_in)
+counter.restore(page, reading)
+```
+
 A counter keeps its own window, error and memory, and its next save has its own window and size. The old save may be larger than that, so give `restore` the whole page.
 
 Just after a restore, each span that fits in both windows reads what the saved counter would have read after skipping the downtime. There's one exception, for a span whose bees fill more than k of every k + 1 ticks of a shorter window (20 of every 21 at 5%). That window may only have room for the newer half of the oldest bucket, and the span can then read less, though still within the error. After later ticks, a counter whose window has changed stays within its error, but needn't match any other digit for digit.
@@ -259,13 +268,14 @@ The *true count* is of the bees that the counter was given. A restore replaces t
 - `estimate` refuses exactly the spans that are negative or longer than the window.
 - `skip` refuses exactly the negative numbers, and a refused skip changes nothing.
 - `Counter` never refuses a window of at least 1 with an error from 0 to below 1, unless the window is over 4 billion and the error is also below 1e-9.
-- A counter's array is the size that `bytes_needed` says, and even a swarm fits in it. `tick`, `skip`, `estimate`, `save`, `restore` and `describe_save` never allocate (which isn't checked for JavaScript), and never loop forever.
+- `Counter` makes an array of the size that `bytes_needed` says, and even a swarm fits in any counter's array. `tick`, `skip`, `estimate`, `save`, `restore` and `describe_save` never allocate (which isn't checked for JavaScript), and never loop forever.
 - At any error above 0, the array grows only logarithmically with the window. At an error of 1 in k, doubling the window adds at most 17/16 × (k / 2 + 3) + 1 stamps, which is 14 at 5%, or about one size of bucket's worth. A stamp takes 2 bytes in a window of up to 2^16 ticks, 4 up to 2^32, and 8 beyond that.
 - No argument makes a call panic. The only panic is in a `tick` or `skip` on a counter that has been given nearly 2^63 bees, and it's the one that `stet add` reports. No bytes can give a counter even 2^62.
 
 These are about saving and restoring.
 - `save` fails exactly when the buffer is shorter than `save_size`, and then writes nothing. It never writes past that size, which is less than `bytes_needed`.
 - `restore` refuses four things, in this order, and nothing else: the bytes that `describe_save` refuses, another 1 in k, an earlier clock, and a save whose window and downtime add up to less than the counter's window. The last three failures carry the right numbers.
+- For any sound save, `with_one_in` makes a counter with exactly its window and 1 in k, which accepts it at any reading that isn't earlier.
 - A refused restore changes nothing. No restore changes a counter's window, its 1 in k, or the size of its array or its saves.
 - Any one changed byte of a save is caught, whatever follows the save.
 - Bytes are only accepted if their check values are right, and their buckets' bees could have passed one to a tick.
@@ -280,7 +290,7 @@ The proofs assume that there's enough memory. A tiny error in a long window can 
 The main claims are in beehive.stet and proved.stet, and the lemmas are in proofs/. They compare the counter with a list of every bee's time (history.stet), which only proofs see. The compiler can't use all of these proofs to remove its checks, so some still run, though they can't fail.
 
 ## What's only tested
-- **The sizes themselves, and that the array is all that a counter allocates.** The claims only limit how the array grows. Tests check the sizes in the table above and those of the longest windows, and measure what `Counter` allocates for windows from 1 to 2^63 - 1.
+- **The sizes themselves, and that the array is all that a counter allocates.** The claims only limit how the array grows. Tests check the sizes in the table above and those of the longest windows, and measure what `Counter` allocates for windows from 1 to 2^63 - 1. One checks that `with_one_in` allocates the same.
 - **That a tick takes constant time on average.** It's proved that a merge waits for a new bee for every 40 slots, but no proof counts the work. test/steady.stet times exact, fine and rough counters in light and heavy traffic, including buckets that leave at every tick. It fails if a window that's a thousand times as long makes a tick ten times as slow.
 - **That the estimate equals a plain histogram's,** with whole timestamps, cut down to the span's ticks. They're compared on generated windows of up to 2^63 - 1 ticks, after every tick of generated traffic, through two days with a swarm, and for counters so fine that their inbox grows.
 - **What a swarm reads just after a change to a shorter window, and the estimates after later ticks,** beyond being within the error. They're compared with a plain histogram's, through generated changes of window.

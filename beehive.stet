@@ -13,7 +13,7 @@ part proofs/beehive
 import ./batches { Batch, Past, no_batch }
 import ./histogram
 import ./history
-import ./layout { Layout, Window, one_in_for }
+import ./layout { Layout, OneIn, Window, one_in_for }
 import ./saves
 
 pub type SetupError = bad_window(Int) | bad_error(F64) | too_precise
@@ -144,6 +144,22 @@ pub fn Counter.new(window: Int, error: F64) -> Counter fails SetupError {
   }
 
   Counter { batch: no_batch, past: Past(layout_for(window, error)) }
+}
+
+// Makes a counter with an error of exactly 1 in `one_in`, as a save gives it. An error of
+// `1.0 / F64(one_in)` won't do, since that float is often a hair less, and is then tightened.
+pub fn Counter.with_one_in(window: Int, one_in: Int) -> Counter fails SetupError {
+  claim succeeds == (window >= 1 and min(2, window) <= min(one_in, window) <= layout.max_one_in)
+  claim if succeeds {
+    result.window() == window and result.one_in() == min(one_in, window)
+  }
+
+  claim if succeeds { result.history().times.size == 0 }
+
+  ticks = Window.of(window) else fail :bad_window(window)
+  if one_in < min(2, window) { fail :bad_error(1.0 / F64(one_in)) }
+  plan = Layout(ticks, OneIn.of(min(one_in, window)) else fail :too_precise)
+  Counter { batch: no_batch, past: Past(plan) }
 }
 
 // Returns how many bytes `Counter.new` would allocate, without allocating them.

@@ -6,12 +6,13 @@ import ./saves
 
 // A function's own `claim never panics` leaves out the calls that break a `require`. These make
 // every public call with arguments that nothing has checked, so a bad one has to be a failure.
-pub fn no_setting_panics(window: Int, error: F64) {
+pub fn no_setting_panics(window: Int, error: F64, one_in: Int) {
   claim never panics
 
   _ = bytes_needed(window, error) catch _ {}
   _ = save_size(window, error) catch _ {}
   _ = Counter(window, error) catch _ {}
+  _ = Counter.with_one_in(window, one_in) catch _ {}
 }
 
 pub fn no_argument_panics(edit counter: Counter, bee: Bool, ticks: Int, span: Int) {
@@ -61,6 +62,18 @@ pub fn a_save_comes_back(cut: Counter, edit next: Counter, edit page: [u8], save
   proof cut.loses_the_same_bees_by_any_clock(saved, now - saved)
   cut.save(edit page, saved)
   next.restore(page, now, proof_only(cut.history()))
+}
+
+// A counter can be made with any sound save's own settings, and accepts it.
+pub fn a_save_suits_its_own_settings(bytes: [u8], now: Int) -> Counter {
+  claim if describe_save(bytes) returns info and info.reading <= now {
+    succeeds and result.window() == info.window and result.one_in() == info.one_in
+  }
+
+  info = describe_save(bytes)
+  var counter = Counter.with_one_in(info.window, info.one_in)
+  counter.restore(bytes, now)
+  counter
 }
 
 // A counter with another window accepts it too, if the save's window and the downtime cover that.

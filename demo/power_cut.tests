@@ -331,7 +331,7 @@ fn Life.damage(edit self) {
 
 fn save_in(page: [u8]) -> List<u8> {
   info = describe_save(page)
-  copy page[..save_size(info.window, 1.0001 / F64(info.one_in))]
+  copy page[..save_of(Counter.with_one_in(info.window, info.one_in), 0).size]
 }
 
 fn Life.step(edit self, step: Step) {

@@ -1,10 +1,11 @@
 // Makes counters from what a save says of its settings.
-import beehive { Counter, SaveInfo, describe_save }
+import beehive { Counter, SaveInfo, bytes_needed, describe_save }
+import sim
 import ./helpers { after_swarm, estimates, save_of }
 
 fn restored_as_saved(bytes: [u8]) -> Counter {
   info = describe_save(bytes)
-  var counter = Counter(info.window, 1.0 / F64(info.one_in))
+  var counter = Counter.with_one_in(info.window, info.one_in)
   counter.restore(bytes, info.reading)
   counter
 }
@@ -41,4 +42,17 @@ test "any save comes back in a counter with its own settings" (
   one_in: SmallOneIn,
 ) {
   expect_comes_back(window, min(one_in, window))
+}
+
+test "a 1 in k is refused or tightened as its error would be" {
+  expect Counter.with_one_in(each(0, Int.min_value()), 20) fails :bad_window(_)
+  expect Counter.with_one_in(60, 1) fails :bad_error(_)
+  expect Counter.with_one_in(each(1, 60), each(0, -20, Int.min_value())) fails :bad_error(_)
+  expect Counter.with_one_in(1 << 40, (1 << 32) - 1) fails :too_precise
+  expect describe_save(save_of(Counter.with_one_in(60, each(61, Int.max_value())), 0)).one_in == 60
+}
+
+test "a 1 in k allocates what its error would" {
+  expect sim.bytes_allocated(() => { _ = Counter.with_one_in(86_400, 34) })
+    == bytes_needed(86_400, 0.03)
 }
