@@ -32,6 +32,8 @@ fn main() {
 | `describe_save(bytes)` | Returns a save's `window`, `one_in` and `reading`, without a counter. It fails with `BadSave` if the bytes are unsound. |
 | `save_size(window, error)` | Says how many bytes a save takes: 664 for a day at 5%, and always less than `bytes_needed`. |
 
+A wrapper for another language can pass on any of these failures, as in `export fn saved_reading(bytes: [u8]) -> Int fails BadSave`.
+
 Every span ends at the latest tick. You can subtract two estimates to get an earlier span, but the result has the error of both, which can be more than its whole count: at 5%, a busy hour 15 hours ago can read zero. For counts by the hour, save an estimate of the last hour as each one ends.
 
 demo/main.stet counts two days with a swarm, and prints the estimates beside the true counts. Build it with `stet build demo/main.stet -o tmp/demo`, and run `tmp/demo`.
@@ -299,6 +301,7 @@ The main claims are in beehive.stet and proved.stet, and the lemmas are in proof
 - **Damage to more than one byte.** Tests cut a save short and half write one, at every length. The odds of 1 in 2^32 are those of the CRC-32.
 - **That saving and restoring take time in proportion to the save's size.** test/large_save.stet times saves from 5 KB to 80 MB, with the longest downtime, in their own windows and in others.
 - **The routine with two pages,** with the second page cut off at every byte, and across a change of window.
+- **That a wrapper can pass on every failure.** test/wrapper.py builds one for Python in another project, and gets each type of failure from it.
 - **Which settings are refused,** which reason a `BadSave` gives, the numbers in a `SetupError`, `BadSpan`, `BadSkip` or `ShortBuffer`, and the messages.
 
 The error is tested as well as proved, against counts of the bits themselves. Every span is checked after every tick, for all histories of 11 ticks, for swarms and nights in windows of up to 40, and for generated traffic. test/year.stet runs a year of days, nights, swarms and storms through seven counters in an optimized build, and checks some 125,000 estimates from each.

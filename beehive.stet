@@ -49,8 +49,22 @@ ShortBuffer is Shown {
   fn text(self) -> Text { "a save needs {@needed} bytes, but the buffer has {@size}" }
 }
 
-// Why some bytes aren't a sound save: blank, cut_short, damaged, unknown_version or impossible.
-pub type BadSave = saves.BadSave
+// Why some bytes aren't a sound save. Another language can't be given a failure that's declared in
+// a private module, even through an alias, so this can't go in saves.stet.
+pub type BadSave = blank | cut_short | damaged | unknown_version(Int) | impossible
+
+BadSave is Shown {
+  fn text(self) -> Text {
+    match self {
+      :blank => "there's no save, since the bytes are blank"
+      :cut_short => "the save is cut short"
+      :damaged => "the bytes are damaged, or aren't a save"
+      :unknown_version(found) =>
+        "the save has version {found}, but only version {saves.version} is known"
+      :impossible => "the save has the right check values, but no counter could have written it"
+    }
+  }
+}
 
 // These are the save's settings, and not the counter's.
 pub data OtherSettings { window: Int, one_in: Int }

@@ -7,12 +7,13 @@
 part proofs/saves
 
 import crc
+import ./beehive { BadSave }
 import ./history { History }
 import ./layout { Count, Layout, OneIn, Window }
 import ./stamps { stamp_bytes }
 
 const magic: [u8; 3] = ['B', 'E', 'E']
-const version: u8 = 1
+pub const version: u8 = 1
 
 // Where each of the header's fields begins.
 const version_at = 3
@@ -32,20 +33,6 @@ pub const header_size = 48
 
 // A restored counter has to have room for centuries more bees.
 const too_many_bees = 1 << 62
-
-pub type BadSave = blank | cut_short | damaged | unknown_version(Int) | impossible
-
-BadSave is Shown {
-  fn text(self) -> Text {
-    match self {
-      :blank => "there's no save, since the bytes are blank"
-      :cut_short => "the save is cut short"
-      :damaged => "the bytes are damaged, or aren't a save"
-      :unknown_version(found) => "the save has version {found}, but only version {version} is known"
-      :impossible => "the save has the right check values, but no counter could have written it"
-    }
-  }
-}
 
 pub const recent_ticks = 63
 
