@@ -20,6 +20,7 @@
 14. A restore never changes a counter's window, error or memory.
 15. The routine with two pages never writes over a sound save that start-up refused, unless I choose to start empty or a later start-up succeeds.
 16. A power cut during one of the routine's writes loses only that save, whatever the readings and windows.
+17. A wrapper for another language can pass on every failure that the package gives.
 
 ## Other rules
 - The time before the first tick counts as silent, so a span may be longer than the counter has been running.

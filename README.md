@@ -287,6 +287,11 @@ These say that a save comes back. They're for a counter that had been given fewe
 - In the same window, a restored counter gives exactly the estimates of one that skipped the downtime. It goes on doing so through later ticks, skips and power cuts.
 - In another window, that's proved just after the restore, for each span that fits in both. The exception is a span with enough bees to fill more than k of every k + 1 ticks of a shorter window, which is only proved to be within the error.
 
+These are about the routine with two pages, as it's written above. The *last page* is the one that `last_page` picks.
+- A start-up changes no page. A refused one leaves the counter as it was, and holds saves back. A save that's held back fails with `NotStarted`, writes nothing, and leaves them held back.
+- After a save succeeds, the last page has it and both pages are sound, whatever the readings and windows. That has the same limits on bees and k as a save that comes back.
+- `write` is only given the last page when the other is sound and already has the new save.
+
 The proofs assume that there's enough memory. A tiny error in a long window can need many gigabytes, and if they aren't there, the program ends. `bytes_needed` tells you beforehand.
 
 The main claims are in beehive.stet and proved.stet, and the lemmas are in proofs/. They compare the counter with a list of every bee's time (history.stet), which only proofs see. The compiler can't use all of these proofs to remove its checks, so some still run, though they can't fail.
@@ -300,7 +305,7 @@ The main claims are in beehive.stet and proved.stet, and the lemmas are in proof
 - **The bytes and sizes of a save, as they're described above.** One save is compared with fixed bytes, and generated ones with a plain histogram's.
 - **Damage to more than one byte.** Tests cut a save short and half write one, at every length. The odds of 1 in 2^32 are those of the CRC-32.
 - **That saving and restoring take time in proportion to the save's size.** test/large_save.stet times saves from 5 KB to 80 MB, with the longest downtime, in their own windows and in others.
-- **The routine with two pages,** with the second page cut off at every byte, and across a change of window.
+- **That start-up restores the last page, that starting empty empties the counter, and what a power cut leaves.** The routine is compared with a model that remembers the last save, through generated restarts, changes of settings, wrong clocks, damaged pages and cuts in either write. Other tests cut a write off at every byte, and open pages that were saved strictly in turn.
 - **That a wrapper can pass on every failure.** test/wrapper.py builds one for Python in another project, and gets each type of failure from it.
 - **Which settings are refused,** which reason a `BadSave` gives, the numbers in a `SetupError`, `BadSpan`, `BadSkip` or `ShortBuffer`, and the messages.
 
