@@ -305,7 +305,7 @@ The main claims are in beehive.stet and proved.stet, and the lemmas are in proof
 - **The bytes and sizes of a save, as they're described above.** One save is compared with fixed bytes, and generated ones with a plain histogram's.
 - **Damage to more than one byte.** Tests cut a save short and half write one, at every length. The odds of 1 in 2^32 are those of the CRC-32.
 - **That saving and restoring take time in proportion to the save's size.** test/large_save.stet times saves from 5 KB to 80 MB, with the longest downtime, in their own windows and in others.
-- **That start-up restores the last page, that starting empty empties the counter, and what a power cut leaves.** The routine is compared with a model that remembers the last save, through generated restarts, changes of settings, wrong clocks, damaged pages and cuts in either write. Other tests cut a write off at every byte, and open pages that were saved strictly in turn.
+- **That start-up restores the last page, that starting empty empties the counter, that a save is written unless it's held back, and what a power cut leaves.** The routine is compared with a model that remembers the last save, through generated restarts, changes of settings, wrong clocks, damaged pages and cuts in either write. Other tests cut a write off at every byte, and open pages that were saved strictly in turn.
 - **That a wrapper can pass on every failure.** test/wrapper.py builds one for Python in another project, and gets each type of failure from it.
 - **Which settings are refused,** which reason a `BadSave` gives, the numbers in a `SetupError`, `BadSpan`, `BadSkip` or `ShortBuffer`, and the messages.
 

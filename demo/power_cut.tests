@@ -325,7 +325,7 @@ fn Life.damage(edit self) {
   @hive.flash.pages[page][48] ^= 1
   other = @hive.flash.pages[1 - page]
   @last = if reading_of(other) is none { none } else { save_in(other) }
-  @unlost += @earlier + [none]
+  for save in @earlier + [none] { @unlost.push_unique(save) }
   expect @unlost.has(@last)
 }
 
