@@ -1,5 +1,6 @@
 import random
 import sim
+import ./tests/helpers { after_swarm, every_estimate, is_silent, stamp_size }
 
 // Each error is a power of two or a whole percentage, so the tests can check it in whole numbers.
 table Accuracy | error: F64 | per_thousand: Int {
@@ -33,12 +34,6 @@ fn expect_always_accurate(window: Int, accuracy: Accuracy, bits: [Bool]) {
   }
 }
 
-fn every_estimate(counter: Counter) -> List<Int> {
-  var estimates = List<Int>()
-  for span in 0..=counter.window() { estimates.push(counter.estimate(span)) }
-  estimates
-}
-
 test "a new counter reads zero" { expect every_estimate(Counter(4, 0.1)) == [0, 0, 0, 0, 0] }
 
 test "estimates, worked by hand" {
@@ -48,12 +43,6 @@ test "estimates, worked by hand" {
   // From the newest, the buckets have 1, 1, 2 and 4 bees. Half of the last makes 6, which is more
   // than a span of 5 can hold.
   expect every_estimate(counter) == [0, 1, 2, 3, 3, 5, 6, 6, 6, 6, 6, 6, 6]
-}
-
-fn after_swarm(window: Int, error: F64, bees: Int) -> Counter {
-  var counter = Counter(window, error)
-  for _ in 0..bees { counter.tick(true) }
-  counter
 }
 
 test "a day's swarm never reads more than one bee a tick" {
@@ -184,7 +173,7 @@ test "no night is so long that old bees come back" {
   for _ in 0..3 {
     for _ in 0..100 { counter.tick(true) }
     counter.skip(each(64, 65, 128, 1 << 16, 1 << 32, 1 << 62, Int.max_value()))
-    expect every_estimate(counter).all(estimate => estimate == 0)
+    expect is_silent(counter)
   }
 }
 
@@ -226,8 +215,7 @@ test "a counter is smaller than its bits from about 5,000 ticks at 5%, and 10,30
 }
 
 fn stamps_needed(window: Int, error: F64) -> Int {
-  width = if window <= 1 << 16 { 2 } else if window <= 1 << 32 { 4 } else { 8 }
-  bytes_needed(window, error).ceil_div(width)
+  bytes_needed(window, error).ceil_div(stamp_size(window))
 }
 
 // This halves a window all the way down, so each run tries long ones and short ones.

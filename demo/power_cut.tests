@@ -1,6 +1,8 @@
 import beehive { EarlierClock, OtherSettings }
 import system { FakeLog, FakeStdout }
-import ../tests/helpers { after_swarm, estimates, is_silent, save_a, save_of, three_bees }
+import ../tests/helpers {
+  after_swarm, estimates, every_estimate, is_silent, save_a, save_of, three_bees,
+}
 
 const readme: Str = embed "../README.md"
 const example: Str = embed "power_cut.stet"
@@ -352,10 +354,6 @@ fn Life.step(edit self, step: Step) {
       @start_up(@clock - lag)
     }
   }
-}
-
-fn every_estimate(counter: Counter) -> List<Int> {
-  List.filled_by(counter.window() + 1, span => counter.estimate(span))
 }
 
 fn expect_life(steps: [Step]) {

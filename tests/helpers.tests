@@ -25,8 +25,15 @@ pub fn estimates(counter: Counter, spans: [Int]) -> List<Int> {
   spans.map(span => counter.estimate(span))
 }
 
-pub fn is_silent(counter: Counter) -> Bool {
-  List.filled_by(counter.window() + 1, span => counter.estimate(span)).all(bees => bees == 0)
+pub fn every_estimate(counter: Counter) -> List<Int> {
+  List.filled_by(counter.window() + 1, span => counter.estimate(span))
+}
+
+pub fn is_silent(counter: Counter) -> Bool { every_estimate(counter).all(bees => bees == 0) }
+
+// The bytes in a stamp, or in a save's slot. The tests don't ask the code that they check.
+pub fn stamp_size(window: Int) -> Size {
+  if window <= 1 << 16 { 2 } else if window <= 1 << 32 { 4 } else { 8 }
 }
 
 // Many tests begin with this counter, or with its save, which they call A.
@@ -48,8 +55,7 @@ pub fn forge(window: Int, bees: Int, recent: u64, ages: [Int]) -> List<u8> {
   bytes.put_le32(2)
   for n in [window, 0, bees] { bytes.put_le_i64(n) }
   for n in [recent, 0] { bytes.put_le64(n) }
-  width = if window <= 1 << 16 { 2 } else if window <= 1 << 32 { 4 } else { 8 }
-  for age in ages { bytes.extend(u64.wrap(age).le_bytes()[..width]) }
+  for age in ages { bytes.extend(u64.wrap(age).le_bytes()[..stamp_size(window)]) }
   bytes.grow_to(save_size(window, 0.5), 0)
   with_checks(bytes)
 }

@@ -4,7 +4,7 @@ import beehive { Counter, SaveInfo, describe_save }
 import crc
 import random
 import ../demo/traffic { day, hour, minute }
-import ./helpers { after_swarm, restored, save_of }
+import ./helpers { after_swarm, restored, save_of, stamp_size }
 
 data Bucket { bees: Int, newest: i128 }
 
@@ -191,7 +191,7 @@ test "it agrees with a plain histogram when it's so fine that its inbox grows" {
 // Writes a save as README.md describes it. `recent` is the latest 63 ticks.
 fn Plain.save(self, size: Size, reading: Int, recent: u64) -> List<u8> {
   var ages = List<u8>()
-  width = if @window <= 1 << 16 { 2 } else if @window <= 1 << 32 { 4 } else { 8 }
+  width = stamp_size(@window)
   var places_left = @most_of(1), bees = 1
   for bucket in reverse @buckets {
     age = u64(@now - bucket.newest).le_bytes()
