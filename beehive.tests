@@ -1,6 +1,7 @@
 import random
 import sim
 import ./tests/helpers { after_swarm, every_estimate, is_silent, stamp_size }
+import ./tests/spells { Spell }
 
 // Each error is a power of two or a whole percentage, so the tests can check it in whole numbers.
 table Accuracy | error: F64 | per_thousand: Int {
@@ -84,19 +85,11 @@ test "a swarm fits in every small window, and so does the night after it" {
 }
 
 type SmallWindow = Int where 1 <= it <= 130
-
-// A stretch of ticks in which a bee passes with some chance, in quarters.
-data Spell { ticks: u8, quarters: Quarters }
-type Quarters = Int where 0 <= it <= 4
 type Spells = List<Spell> where it.size <= 8
 
 fn bits_of(spells: [Spell], seed: Int) -> List<Bool> {
-  var rng = random.new(seed), bits = List<Bool>()
-  for spell in spells {
-    for _ in 0..spell.ticks { bits.push(rng.below(4) < spell.quarters) }
-  }
-
-  bits
+  var rng = random.new(seed)
+  spells.flat_map(spell => spell.bits(edit rng))
 }
 
 test "any traffic is estimated well" (

@@ -5,6 +5,7 @@ import crc
 import random
 import ../demo/traffic { day, hour, minute }
 import ./helpers { after_swarm, restored, save_of, stamp_size }
+import ./spells { Spell, random_bits }
 
 data Bucket { bees: Int, newest: i128 }
 
@@ -112,11 +113,9 @@ fn expect_same_after_each(steps: [Step], window: Int, one_in: Int) {
   }
 }
 
-// A stretch of ticks in which a bee passes with some chance, in eighths, and then a skip.
-data Spell { ticks: u8, eighths: Eighths, skipped: Skipped }
-type Eighths = Int where 0 <= it <= 8
+// Each spell is followed by a skip.
+type Spells = List<(Spell, Skipped)> where it.size <= 12
 type Skipped = Int where 0 <= it <= 70
-type Spells = List<Spell> where it.size <= 12
 type FineOneIn = Int where 2 <= it <= 40
 type ShortWindow = Int where 1 <= it <= 600
 
@@ -128,9 +127,8 @@ test "it agrees with a plain histogram after every tick" (
 ) {
   var counter = Counter(window, 1.001 / F64(one_in))
   var plain = Plain { window, one_in }, rng = random.new(seed)
-  for spell in spells {
-    for _ in 0..spell.ticks {
-      bee = rng.below(8) < spell.eighths
+  for (spell, skipped) in spells {
+    for bee in spell.bits(edit rng) {
       counter.tick(bee)
       plain.tick(bee)
       for span in [window, rng.below(window + 1)] {
@@ -138,8 +136,8 @@ test "it agrees with a plain histogram after every tick" (
       }
     }
 
-    counter.skip(spell.skipped)
-    plain.skip(spell.skipped)
+    counter.skip(skipped)
+    plain.skip(skipped)
     expect_same(counter, plain)
   }
 }
@@ -172,8 +170,7 @@ test "it agrees with a plain histogram when it's so fine that its inbox grows" {
 
   // The first swarm overfills the two short windows, and the nights drop buckets from all four.
   for (ticks, eighths) in [(10_000, 8), (3000, 4), (3000, 1), (3000, 7)] {
-    for at in 0..ticks {
-      bee = rng.below(8) < eighths
+    for at, bee in random_bits(ticks, eighths, edit rng) {
       counter.tick(bee)
       plain.tick(bee)
       if at % 7 != 0 { continue }
@@ -224,9 +221,8 @@ test "a save has the buckets of a plain histogram" (
   var counter = Counter(window, 1.001 / F64(one_in))
   var plain = Plain { window, one_in: min(one_in, window) }
   var rng = random.new(reading), recent = u64(0)
-  for spell in spells {
-    for _ in 0..spell.ticks {
-      bee = rng.below(8) < spell.eighths
+  for (spell, skipped) in spells {
+    for bee in spell.bits(edit rng) {
       counter.tick(bee)
       plain.tick(bee)
       recent = (recent * 2 + u64(bee)) & u64(Int.max_value())
@@ -235,7 +231,7 @@ test "a save has the buckets of a plain histogram" (
     saved = save_of(counter, reading)
     expect saved == plain.save(saved.size, reading, recent)
     expect describe_save(saved) == SaveInfo { window, one_in: plain.one_in, reading }
-    silence = spell.skipped * (1 + window / 600)
+    silence = skipped * (1 + window / 600)
     counter.skip(silence)
     plain.skip(silence)
     recent = (recent <<% min(silence, 63)) & u64(Int.max_value())
@@ -264,15 +260,14 @@ test "it agrees with a plain histogram after a change of window" (
   error = 1.001 / F64(one_in)
   var (window, other) = (one_in + windows.0 / 3, one_in + windows.1 / 3)
   var counter = Counter(window, error), plain = Plain { window, one_in }, rng = random.new(seed)
-  for spell in spells {
-    for _ in 0..spell.ticks {
-      bee = rng.below(8) < spell.eighths
+  for (spell, skipped) in spells {
+    for bee in spell.bits(edit rng) {
       counter.tick(bee)
       plain.tick(bee)
     }
 
     expect_same(counter, plain)
-    downtime = max(other - window, 0) + spell.skipped
+    downtime = max(other - window, 0) + skipped
     (window, other) = (other, window)
     counter = restored(window, error, save_of(counter, seed), seed + downtime)
     plain.change_window(window, downtime)

@@ -2,11 +2,11 @@
 import beehive { Counter, describe_save }
 import random
 import ./helpers { after_swarm, save_of, with_checks }
+import ./spells { Spell, random_bits }
 
-// A stretch of ticks in which a bee passes with some chance, in eighths, and then a silence.
-data Spell { ticks: u8, eighths: Eighths, silence: u8, is_cut: Bool }
-type Eighths = Int where 0 <= it <= 8
-type Spells = List<Spell> where it.size <= 12
+// Each spell is followed by a pause, in which the power may be off.
+data Pause { units: u8, is_cut: Bool }
+type Spells = List<(Spell, Pause)> where it.size <= 12
 type ShortWindow = Int where 1 <= it <= 400
 type WindowBits = Int where 9 <= it <= 63
 
@@ -26,12 +26,11 @@ fn expect_same(cut: Counter, steady: Counter, edit rng: random.Rng) {
   expect save_of(cut, 0) == save_of(steady, 0)
 }
 
-// Each spell's silence is measured in units, so that buckets leave a long window too.
-fn expect_cuts_change_nothing(window: Int, error: F64, spells: [Spell], unit: Int, seed: i32) {
+// Each pause is measured in units, so that buckets leave a long window too.
+fn expect_cuts_change_nothing(window: Int, error: F64, spells: Spells, unit: Int, seed: i32) {
   var steady = Counter(window, error), cut = Counter(window, error), rng = random.new(seed)
-  for spell in spells {
-    for _ in 0..spell.ticks {
-      bee = rng.below(8) < spell.eighths
+  for (spell, pause) in spells {
+    for bee in spell.bits(edit rng) {
       steady.tick(bee)
       cut.tick(bee)
       for span in [window, 1 + rng.below(min(window, 400))] {
@@ -39,9 +38,9 @@ fn expect_cuts_change_nothing(window: Int, error: F64, spells: [Spell], unit: In
       }
     }
 
-    silence = spell.silence * unit
+    silence = pause.units * unit
     steady.skip(silence)
-    if spell.is_cut { cut = after_cut(cut, error, seed, silence) } else { cut.skip(silence) }
+    if pause.is_cut { cut = after_cut(cut, error, seed, silence) } else { cut.skip(silence) }
     expect_same(cut, steady, edit rng)
   }
 }
@@ -66,8 +65,7 @@ test "power cuts change no estimate at any stamp width" (
 test "a cut after every tick changes no estimate" {
   (window, error) = each((1, 0.5), (7, 0.5), (63, 0.2), (64, 0.0), (65, 0.34), (200, 0.1))
   var steady = Counter(window, error), cut = Counter(window, error), rng = random.new(window)
-  for at in 0..600 {
-    bee = rng.below(8) < [8, 1, 5][at / 200]
+  for at, bee in [8, 1, 5].flat_map(eighths => random_bits(200, eighths, edit rng)) {
     steady.tick(bee)
     cut.tick(bee)
     cut = after_cut(cut, error, at, downtime: 0)
@@ -79,11 +77,12 @@ test "a cut after every tick changes no estimate" {
 // the forgeries are possible ones.
 type Changes = List<(u8, Nudge)> where it.size <= 3
 type Nudge = Int where -3 <= it <= 3
+type Gap = Int where 0 <= it <= 8
 
 test "a forgery is refused, or gives a counter that works" (
   window: ShortWindow,
   bees: u8,
-  gap: Eighths,
+  gap: Gap,
   changes: Changes,
 ) {
   var counter = Counter(window, 0.25)

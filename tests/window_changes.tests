@@ -2,6 +2,7 @@
 import beehive { Counter, OtherSettings, SaveInfo, describe_save, save_size }
 import random
 import ./helpers { after_swarm, restored, save_of }
+import ./spells { Spell }
 
 // A counter, and the time of each bee that it or an earlier one was given.
 data Hive { counter: Counter, one_in: Int, now: Int = 0, times: List<Int> = [] }
@@ -60,10 +61,9 @@ fn Hive.change_window(edit self, window: Int, downtime: Int) {
   }
 }
 
-// Some ticks in which a bee passes with some chance, in eighths, and then a change of window.
-data Spell { ticks: u8, eighths: Eighths, window: ShortWindow, downtime: u8 }
-type Eighths = Int where 0 <= it <= 8
-type Spells = List<Spell> where it.size <= 8
+// Each spell is followed by a change of window.
+data Change { window: ShortWindow, downtime: u8 }
+type Spells = List<(Spell, Change)> where it.size <= 8
 type ShortWindow = Int where 12 <= it <= 300
 type OneIn = Int where 2 <= it <= 12
 
@@ -77,14 +77,14 @@ test "no change of window puts an estimate out of its error" (
   unit = each(1, 1 << 9, 1 << 25)
   var hive = Hive { counter: Counter(200 * unit, error_for(one_in)), one_in }
   var rng = random.new(seed)
-  for spell in spells {
-    for _ in 0..spell.ticks {
-      hive.tick(rng.below(8) < spell.eighths)
+  for (spell, change) in spells {
+    for bee in spell.bits(edit rng) {
+      hive.tick(bee)
       window = hive.counter.window()
       for span in [window, 1 + rng.below(min(window, 300))] { hive.expect_close(span) }
     }
 
-    hive.change_window(spell.window * unit, spell.downtime * unit)
+    hive.change_window(change.window * unit, change.downtime * unit)
   }
 }
 
