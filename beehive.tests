@@ -1,6 +1,6 @@
 import random
 import sim
-import ./tests/helpers { after_swarm, every_estimate, is_silent, stamp_size }
+import ./tests/helpers { after_swarm, error_for, every_estimate, is_silent, stamp_size }
 import ./tests/spells { Spell }
 
 // Each error is a power of two or a whole percentage, so the tests can check it in whole numbers.
@@ -214,7 +214,7 @@ fn stamps_needed(window: Int, error: F64) -> Int {
 // This halves a window all the way down, so each run tries long ones and short ones.
 test "doubling the window adds about one size of bucket" (shorter: u32) {
   one_in = each(2, 3, 20, 100, 1000, 65_537, 1_000_000, 4_000_000_000)
-  error = (1.0 + 1e-12) / F64(one_in)
+  error = error_for(one_in)
   var long = each(Int.max_value(), 3 << 61, 1 << 62) - shorter
   while long > 1 {
     short = long.ceil_div(2)

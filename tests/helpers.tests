@@ -1,6 +1,10 @@
 import beehive { Counter, save_size }
 import crc
 
+// An error that gives this k, for the calls that only take an error. `1.0 / F64(one_in)` is often a
+// hair too fine, and gives the next k, so this is halfway to the one before.
+pub fn error_for(one_in: Int) -> F64 { 1.0 / (F64(one_in) - 0.5) }
+
 pub fn after_swarm(window: Int, error: F64, bees: Int) -> Counter {
   var counter = Counter(window, error)
   for _ in 0..bees { counter.tick(true) }

@@ -4,7 +4,7 @@ import beehive { Counter, SaveInfo, describe_save }
 import crc
 import random
 import ../demo/traffic { day, hour, minute }
-import ./helpers { after_swarm, restored, save_of, stamp_size }
+import ./helpers { after_swarm, error_for, restored, save_of, stamp_size }
 import ./spells { Spell, random_bits }
 
 data Bucket { bees: Int, newest: i128 }
@@ -93,7 +93,7 @@ test "a swarm leaves a window that uses every value of its stamps" {
 }
 
 fn expect_same_after_each(steps: [Step], window: Int, one_in: Int) {
-  var counter = Counter(window, 1.001 / F64(one_in))
+  var counter = Counter.with_one_in(window, one_in)
   var plain = Plain { window, one_in }
   for step in steps {
     (bees, silence) = match step {
@@ -125,7 +125,7 @@ test "it agrees with a plain histogram after every tick" (
   spells: Spells,
   seed: Int,
 ) {
-  var counter = Counter(window, 1.001 / F64(one_in))
+  var counter = Counter.with_one_in(window, one_in)
   var plain = Plain { window, one_in }, rng = random.new(seed)
   for (spell, skipped) in spells {
     for bee in spell.bits(edit rng) {
@@ -145,8 +145,8 @@ test "it agrees with a plain histogram after every tick" (
 test "it agrees with a plain histogram through two days and a swarm" {
   set_time_limit(120s)
   window = each(hour, day, 30 * day)
-  one_in = each(20, 100)
-  var counter = Counter(window, 1.0 / F64(one_in))
+  (error, one_in) = each((0.05, 20), (0.01, 100))
+  var counter = Counter(window, error)
   var plain = Plain { window, one_in }, rng = random.new(window)
   for second, bee in traffic.invent(days: 2, seed: 3) {
     counter.tick(bee)
@@ -165,7 +165,7 @@ const fine_settings: List<(Int, Int)> = [(2500, 2500), (9000, 1001), (70_000, 60
 test "it agrees with a plain histogram when it's so fine that its inbox grows" {
   set_time_limit(120s)
   (window, one_in) = each(fine_settings)
-  var counter = Counter(window, 1.0001 / F64(one_in))
+  var counter = Counter.with_one_in(window, one_in)
   var plain = Plain { window, one_in }, rng = random.new(window)
 
   // The first swarm overfills the two short windows, and the nights drop buckets from all four.
@@ -218,7 +218,7 @@ test "a save has the buckets of a plain histogram" (
   reading: Int,
 ) {
   window = short + each(0, 65_000, 1 << 16, 1 << 32)
-  var counter = Counter(window, 1.001 / F64(one_in))
+  var counter = Counter.with_one_in(window, one_in)
   var plain = Plain { window, one_in: min(one_in, window) }
   var rng = random.new(reading), recent = u64(0)
   for (spell, skipped) in spells {
@@ -257,7 +257,7 @@ test "it agrees with a plain histogram after a change of window" (
   spells: Spells,
   seed: i32,
 ) {
-  error = 1.001 / F64(one_in)
+  error = error_for(one_in)
   var (window, other) = (one_in + windows.0 / 3, one_in + windows.1 / 3)
   var counter = Counter(window, error), plain = Plain { window, one_in }, rng = random.new(seed)
   for (spell, skipped) in spells {
@@ -278,7 +278,7 @@ test "it agrees with a plain histogram after a change of window" (
 // Generated traffic is seldom thick enough to leave a bucket that's too large.
 test "it agrees with a plain histogram after a swarm's window is shortened" {
   (one_in, window, bees) = (each(2, 3), each(3..=20), each(24..40))
-  error = 1.001 / F64(one_in)
+  error = error_for(one_in)
   var counter = restored(window, error, save_of(after_swarm(100, error, bees), 0), 0)
   var plain = Plain { window: 100, one_in }
   for _ in 0..bees { plain.add_bee() }

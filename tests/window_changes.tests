@@ -1,13 +1,11 @@
 // Keeps changing a counter's window, and compares it with the saved counter and with every bee.
 import beehive { Counter, OtherSettings, SaveInfo, describe_save, save_size }
 import random
-import ./helpers { after_swarm, restored, save_of }
+import ./helpers { after_swarm, error_for, restored, save_of }
 import ./spells { Spell }
 
 // A counter, and the time of each bee that it or an earlier one was given.
 data Hive { counter: Counter, one_in: Int, now: Int = 0, times: List<Int> = [] }
-
-fn error_for(one_in: Int) -> F64 { 1.001 / F64(one_in) }
 
 fn Hive.tick(edit self, bee: Bool) {
   @counter.tick(bee)
@@ -75,7 +73,7 @@ test "no change of window puts an estimate out of its error" (
   seed: i32,
 ) {
   unit = each(1, 1 << 9, 1 << 25)
-  var hive = Hive { counter: Counter(200 * unit, error_for(one_in)), one_in }
+  var hive = Hive { counter: Counter.with_one_in(200 * unit, one_in), one_in }
   var rng = random.new(seed)
   for (spell, change) in spells {
     for bee in spell.bits(edit rng) {
@@ -92,7 +90,7 @@ test "no change of window puts an estimate out of its error" (
 test "a swarm fits in every shorter window" {
   set_time_limit(120s)
   (one_in, downtime) = (each(2, 3, 6), each(0, 1))
-  var long = Hive { counter: Counter(100, error_for(one_in)), one_in }
+  var long = Hive { counter: Counter.with_one_in(100, one_in), one_in }
   for _ in 0..56 {
     long.tick(true)
     for window in one_in..=40 {
