@@ -1,3 +1,4 @@
+// What several files of tests use to make counters and saves, and to read them.
 import beehive { Counter, save_size }
 import crc
 

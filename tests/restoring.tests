@@ -1,8 +1,11 @@
-import beehive { EarlierClock, OtherSettings, describe_save }
+// Restores saves into counters that have the same window.
+import beehive { Counter, EarlierClock, OtherSettings, describe_save }
+import random
 import sim
 import ./helpers {
   after_swarm, estimates, forge_swarm, is_silent, restored, save_a, save_of, three_bees,
 }
+import ./spells { Spell, random_bits }
 
 test "the ticks between the two readings are silent" {
   bytes = save_a() + List.filled(each(0, 100), u8(255))
@@ -82,4 +85,76 @@ test "saving, restoring and describing allocate nothing" {
     _ = describe_save(page)
     counter.restore(page, 85_000)
   }) == 0
+}
+
+// The rest compare a counter that keeps losing power with one that never does, and skips the
+// downtime.
+
+// Each spell is followed by a pause, in which the power may be off.
+data Pause { units: u8, is_cut: Bool }
+type Spells = List<(Spell, Pause)> where it.size <= 12
+type ShortWindow = Int where 1 <= it <= 400
+type WindowBits = Int where 9 <= it <= 63
+
+// The counter that takes the save has bees of its own, some of which are waiting to be merged.
+fn after_cut(counter: Counter, error: F64, reading: Int, downtime: Int) -> Counter {
+  var next = after_swarm(counter.window(), error, bees: 150)
+  next.restore(save_of(counter, reading), reading + downtime)
+  next
+}
+
+fn expect_same(cut: Counter, steady: Counter, edit rng: random.Rng) {
+  window = steady.window()
+  for span in 0..=min(window, 400) { expect cut.estimate(span) == steady.estimate(span) }
+  for span in [window, 1 + rng.below(window)] { expect cut.estimate(span) == steady.estimate(span) }
+
+  // A save has every bucket, so this covers the longer spans.
+  expect save_of(cut, 0) == save_of(steady, 0)
+}
+
+// Each pause is measured in units, so that buckets leave a long window too.
+fn expect_cuts_change_nothing(window: Int, error: F64, spells: Spells, unit: Int, seed: i32) {
+  var steady = Counter(window, error), cut = Counter(window, error), rng = random.new(seed)
+  for (spell, pause) in spells {
+    for bee in spell.bits(edit rng) {
+      steady.tick(bee)
+      cut.tick(bee)
+      for span in [window, 1 + rng.below(min(window, 400))] {
+        expect cut.estimate(span) == steady.estimate(span)
+      }
+    }
+
+    silence = pause.units * unit
+    steady.skip(silence)
+    if pause.is_cut { cut = after_cut(cut, error, seed, silence) } else { cut.skip(silence) }
+    expect_same(cut, steady, edit rng)
+  }
+}
+
+test "power cuts change no estimate in a short window" (
+  window: ShortWindow,
+  spells: Spells,
+  seed: i32,
+) {
+  expect_cuts_change_nothing(window, each(0.0, 0.05, 0.2, 0.5), spells, unit: 1, seed: seed)
+}
+
+test "power cuts change no estimate at any stamp width" (
+  bits: WindowBits,
+  spells: Spells,
+  seed: i32,
+) {
+  window = each(Int.max_value() >> (63 - bits), 1 << 16, 1 << 32)
+  expect_cuts_change_nothing(window, each(0.03, 0.4), spells, unit: window / 300, seed: seed)
+}
+
+test "a cut after every tick changes no estimate" {
+  (window, error) = each((1, 0.5), (7, 0.5), (63, 0.2), (64, 0.0), (65, 0.34), (200, 0.1))
+  var steady = Counter(window, error), cut = Counter(window, error), rng = random.new(window)
+  for at, bee in [8, 1, 5].flat_map(eighths => random_bits(200, eighths, edit rng)) {
+    steady.tick(bee)
+    cut.tick(bee)
+    cut = after_cut(cut, error, at, downtime: 0)
+    expect_same(cut, steady, edit rng)
+  }
 }

@@ -1,3 +1,4 @@
+// Checks the bytes that a save writes, and how many there are.
 import beehive { ShortBuffer, bytes_needed, save_size }
 import codec
 import ./helpers { after_swarm, save_a, three_bees }

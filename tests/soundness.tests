@@ -1,4 +1,5 @@
-import beehive { BadSave, SaveInfo, describe_save }
+// Checks which bytes are refused as blank, damaged or forged.
+import beehive { BadSave, Counter, SaveInfo, describe_save }
 import ./helpers { after_swarm, forge, forge_swarm, save_a, save_of, with_checks }
 
 fn expect_refused(bytes: [u8], reason: BadSave) {
@@ -101,6 +102,43 @@ test is_possible {
 test "2^62 bees or more are refused, and one fewer isn't" {
   expect describe_save(forge_swarm((1 << 62) - 1)) succeeds
   expect_refused(forge_swarm(each(1 << 62, Int.max_value())), :impossible)
+}
+
+// Each change adds a little to a byte of the bees, the latest ticks or the ages, so that many of
+// the forgeries are possible ones.
+type Changes = List<(u8, Nudge)> where it.size <= 3
+type Nudge = Int where -3 <= it <= 3
+type Gap = Int where 0 <= it <= 8
+type ShortWindow = Int where 1 <= it <= 400
+
+test "a forgery is refused, or gives a counter that works" (
+  window: ShortWindow,
+  bees: u8,
+  gap: Gap,
+  changes: Changes,
+) {
+  var counter = Counter(window, 0.25)
+  for _ in 0..bees {
+    counter.tick(true)
+    counter.skip(gap)
+  }
+
+  var bytes = save_of(counter, 0)
+  for (place, nudge) in changes {
+    at = 24 + Int(place) % (bytes.size - 24)
+    bytes[at] = u8.wrap(Int(bytes[at]) + nudge)
+  }
+
+  forgery = with_checks(bytes)
+  _ = describe_save(forgery) catch :impossible { return }
+  counter.restore(forgery, 0)
+  expect save_of(counter, 0) == forgery
+  for _ in 0..window {
+    counter.tick(true)
+    expect describe_save(save_of(counter, 0)) succeeds
+  }
+
+  for span in 0..=window { expect 0 <= span - counter.estimate(span) <= span / 4 }
 }
 
 test "an unsound save's message says what's wrong" {

@@ -1,4 +1,4 @@
-// Makes counters from what a save says of its settings.
+// Checks which 1 in k an error gives, and makes counters from a k, as a save gives it.
 import beehive { Counter, SaveInfo, bytes_needed, describe_save }
 import sim
 import ./helpers { after_swarm, error_for, estimates, save_of }
