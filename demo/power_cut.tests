@@ -1,7 +1,7 @@
 import beehive { EarlierClock, OtherSettings }
 import system { FakeLog, FakeStdout }
 import ../tests/helpers {
-  after_swarm, estimates, every_estimate, is_silent, save_a, save_of, three_bees,
+  after_swarm, estimates, every_estimate, is_silent, three_bee_save, save_of, three_bees,
 }
 
 const readme: Str = embed "../README.md"
@@ -33,16 +33,16 @@ test "README.md shows this example" {
 }
 
 test "a half-written page gives way to the other, and is the next to be written" {
-  (a, b) = (save_a(), save_of(after_swarm(60, 0.1, bees: 5), 1002))
-  for written in 0..=b.size {
-    page = b[..written] + a[written..]
-    if page == b {
-      expect start([a, page], 1002) == (5, 0) and start([page, a], 1002) == (5, 1)
-    } else if page == a {
-      expect start([a, page], 1002) == (3, 1)
+  (older, newer) = (three_bee_save(), save_of(after_swarm(60, 0.1, bees: 5), 1002))
+  for written in 0..=newer.size {
+    page = newer[..written] + older[written..]
+    if page == newer {
+      expect start([older, page], 1002) == (5, 0) and start([page, older], 1002) == (5, 1)
+    } else if page == older {
+      expect start([older, page], 1002) == (3, 1)
     } else {
       expect describe_save(page) fails
-      expect start([a, page], 1002) == (3, 1) and start([page, a], 1002) == (3, 0)
+      expect start([older, page], 1002) == (3, 1) and start([page, older], 1002) == (3, 0)
     }
   }
 }
@@ -54,7 +54,7 @@ test "a device with blank pages starts empty" {
 
 test "a refused save doesn't give way to the other page" {
   older = save_of(after_swarm(60, 0.1, bees: 5), 10)
-  expect start([each(older, save_a()), save_a()], 20) fails EarlierClock {
+  expect start([each(older, three_bee_save()), three_bee_save()], 20) fails EarlierClock {
     saved: 1000,
     present: 20,
   }
@@ -66,14 +66,14 @@ test "a save at the lowest reading is still found" {
 }
 
 test "nothing is saved before the first start-up" {
-  var flash = Flash { pages: [save_a(), save_a()] }
+  var flash = Flash { pages: [three_bee_save(), three_bee_save()] }
   expect flash.save(three_bees(), 2000) fails NotStarted {}
-  expect flash.pages == [save_a(), save_a()]
+  expect flash.pages == [three_bee_save(), three_bee_save()]
 }
 
 test "a device keeps its counts when its window is shortened" {
   long = save_of(after_swarm(600, 0.1, bees: 5), 1002)
-  expect start([save_a(), long], 1002) == (5, 0)
+  expect start([three_bee_save(), long], 1002) == (5, 0)
 }
 
 test "a device whose window is lengthened is refused, unless it was off for long enough" {
@@ -220,7 +220,7 @@ test "a cut in either write after the clock was set back leaves one of the two s
 
 test "a save at a later reading writes one page, and any other writes both" {
   (reading, pages_written) = each((1001, 1), (1000, 2), (999, 2), (Int.min_value(), 2))
-  var flash = Flash { pages: [save_a(), save_a()] }, counter = Counter(60, 0.1)
+  var flash = Flash { pages: [three_bee_save(), three_bee_save()] }, counter = Counter(60, 0.1)
   flash.start_up(edit counter, 1000)
   counter.tick(true)
   flash.save(counter, reading)

@@ -3,19 +3,20 @@ import beehive { BadSpan, Counter, EarlierClock, OtherSettings, SaveInfo, descri
 import random
 import sim
 import ./helpers {
-  after_swarm, error_for, estimates, forge_swarm, is_silent, restored, save_a, save_of, three_bees,
+  after_swarm, error_for, estimates, forge_swarm, is_silent, restored, three_bee_save, save_of,
+  three_bees,
 }
 import ./spells { Spell }
 
 // A week's counter at 5%, with a bee in every third tick.
-fn save_w() -> List<u8> {
+fn week_save() -> List<u8> {
   var counter = Counter(604_800, 0.05)
   for tick in 1..=200_000 { counter.tick(tick % 3 == 0) }
   save_of(counter, 200_000)
 }
 
 test "a day takes a week's save" {
-  week = save_w()
+  week = week_save()
   at_once = restored(86_400, 0.05, week, 200_000)
   expect estimates(at_once, [60, 900, 3600, 86_400]) == [20, 306, 1226, 28_778]
   expect at_once.estimate(86_401) fails BadSpan { span: 86_401, window: 86_400 }
@@ -25,7 +26,7 @@ test "a day takes a week's save" {
 }
 
 test "the next save has the counter's own window and size" {
-  week = save_w()
+  week = week_save()
   day = save_of(restored(86_400, 0.05, week, 200_000), 200_000)
   expect (week.size, day.size) == (784, 664)
   expect describe_save(day) == SaveInfo { window: 86_400, one_in: 20, reading: 200_000 }
@@ -35,7 +36,7 @@ test "the next save has the counter's own window and size" {
 }
 
 test "the counter goes on in its own window" {
-  var counter = restored(86_400, 0.05, save_w(), 200_000)
+  var counter = restored(86_400, 0.05, week_save(), 200_000)
   for _ in 0..100_000 { counter.tick(true) }
   expect 82_080 <= counter.estimate(86_400) <= 86_400
   counter.skip(86_400)
@@ -43,7 +44,7 @@ test "the counter goes on in its own window" {
 }
 
 test "a week's save replaces what an hour held, though its stamps are narrower" {
-  week = save_w()
+  week = week_save()
   var counter = after_swarm(3600, 0.05, bees: 1000)
   counter.restore(week, 200_000)
   expect estimates(counter, [60, 900, 3600]) == [20, 306, 1226]
@@ -56,19 +57,19 @@ test "a week's save replaces what an hour held, though its stamps are narrower" 
 }
 
 test "the downtime takes bees out of the counter's own window" {
-  expect estimates(restored(30, 0.1, save_a(), 1028), [28, 30]) == [0, 2]
+  expect estimates(restored(30, 0.1, three_bee_save(), 1028), [28, 30]) == [0, 2]
 }
 
 test "a longer window takes a save once the downtime covers the rest of it" {
-  expect estimates(restored(100, 0.1, save_a(), 1050), [50, 51, 100]) == [0, 1, 3]
-  expect estimates(restored(100, 0.1, save_a(), 1040), [40, 41, 100]) == [0, 1, 3]
+  expect estimates(restored(100, 0.1, three_bee_save(), 1050), [50, 51, 100]) == [0, 1, 3]
+  expect estimates(restored(100, 0.1, three_bee_save(), 1040), [40, 41, 100]) == [0, 1, 3]
 }
 
 test "until then it's refused for its settings, after the clock is looked at" {
   (window, reading) = each((61, 1000), (100, 1000), (100, 1039))
   var counter = after_swarm(window, 0.1, bees: 10)
-  expect counter.restore(save_a(), reading) fails OtherSettings { window: 60, one_in: 10 }
-  expect counter.restore(save_a(), 999) fails EarlierClock { saved: 1000, present: 999 }
+  expect counter.restore(three_bee_save(), reading) fails OtherSettings { window: 60, one_in: 10 }
+  expect counter.restore(three_bee_save(), 999) fails EarlierClock { saved: 1000, present: 999 }
   expect counter.estimate(60) == 10
 }
 
@@ -96,19 +97,19 @@ test "the longest window takes a save after any downtime that covers it" {
 }
 
 test "another 1 in k is refused with the save's settings, before the clock is looked at" {
-  expect restored(86_400, 0.1, save_w(), each(200_000, 199_999)) fails OtherSettings {
+  expect restored(86_400, 0.1, week_save(), each(200_000, 199_999)) fails OtherSettings {
     window: 604_800,
     one_in: 20,
   }
 }
 
 test "a window that's shorter than k has another 1 in k" {
-  expect restored(9, 0.1, save_a(), 1000) fails OtherSettings { window: 60, one_in: 10 }
-  expect restored(10, 0.1, save_a(), 1000).estimate(10) == 3
+  expect restored(9, 0.1, three_bee_save(), 1000) fails OtherSettings { window: 60, one_in: 10 }
+  expect restored(10, 0.1, three_bee_save(), 1000).estimate(10) == 3
 }
 
 test "an earlier clock and unsound bytes are still refused, and change nothing" {
-  var week = save_w(), counter = after_swarm(86_400, 0.05, bees: 10)
+  var week = week_save(), counter = after_swarm(86_400, 0.05, bees: 10)
   expect counter.restore(week, 199_999) fails EarlierClock { saved: 200_000, present: 199_999 }
   week[week.size - 1] ^= 1
   expect counter.restore(week, 200_000) fails :damaged
@@ -129,7 +130,7 @@ test "the shortest window at 1 in 2 takes the most bees that a save can have" {
 }
 
 test "restoring another window allocates nothing" {
-  week = save_w()
+  week = week_save()
   var counter = Counter(3600, 0.05)
   expect sim.bytes_allocated(() => counter.restore(week, 200_600)) == 0
 }

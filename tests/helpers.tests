@@ -41,9 +41,9 @@ pub fn stamp_size(window: Int) -> Size {
   if window <= 1 << 16 { 2 } else if window <= 1 << 32 { 4 } else { 8 }
 }
 
-// Many tests begin with this counter, or with its save, which they call A.
+// Many tests begin with this counter, or with its save at a reading of 1,000.
 pub fn three_bees() -> Counter { after_swarm(60, 0.1, bees: 3) }
-pub fn save_a() -> List<u8> { save_of(three_bees(), 1000) }
+pub fn three_bee_save() -> List<u8> { save_of(three_bees(), 1000) }
 
 // Gives some bytes the right check values, whatever they hold.
 pub fn with_checks(take bytes: List<u8>) -> List<u8> {

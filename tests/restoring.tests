@@ -3,12 +3,12 @@ import beehive { Counter, EarlierClock, OtherSettings, describe_save }
 import random
 import sim
 import ./helpers {
-  after_swarm, estimates, forge_swarm, is_silent, restored, save_a, save_of, three_bees,
+  after_swarm, estimates, forge_swarm, is_silent, restored, three_bee_save, save_of, three_bees,
 }
 import ./spells { Spell, random_bits }
 
 test "the ticks between the two readings are silent" {
-  bytes = save_a() + List.filled(each(0, 100), u8(255))
+  bytes = three_bee_save() + List.filled(each(0, 100), u8(255))
   expect estimates(restored(60, 0.1, bytes, 1000), [1, 60]) == [1, 3]
   expect estimates(restored(60, 0.1, bytes, 1058), [58, 60]) == [0, 2]
   expect is_silent(restored(60, 0.1, bytes, each(1060, 66_536)))
@@ -28,9 +28,9 @@ test "a day's swarm comes back, and the counter goes on" {
 
 test "an earlier clock is refused, and a restore then replaces what the counter held" {
   var counter = after_swarm(60, 0.1, bees: 10)
-  expect counter.restore(save_a(), 999) fails EarlierClock { saved: 1000, present: 999 }
+  expect counter.restore(three_bee_save(), 999) fails EarlierClock { saved: 1000, present: 999 }
   expect counter.estimate(60) == 10
-  counter.restore(save_a(), 1000)
+  counter.restore(three_bee_save(), 1000)
   expect counter.estimate(60) == 3
 }
 
@@ -52,7 +52,11 @@ test "the longest window keeps a bee through a downtime that's one tick shorter"
 
 test "another error is refused, before the clock is looked at" {
   var counter = after_swarm(60, 0.05, bees: 10)
-  expect counter.restore(save_a(), each(1000, 999)) fails OtherSettings { window: 60, one_in: 10 }
+  expect counter.restore(three_bee_save(), each(1000, 999)) fails OtherSettings {
+    window: 60,
+    one_in: 10,
+  }
+
   expect counter.estimate(60) == 10
 }
 

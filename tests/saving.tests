@@ -1,7 +1,7 @@
 // Checks the bytes that a save writes, and how many there are.
 import beehive { ShortBuffer, bytes_needed, save_size }
 import codec
-import ./helpers { after_swarm, save_a, three_bees }
+import ./helpers { after_swarm, three_bee_save, three_bees }
 
 // These bytes were made by another program, with zlib's CRC-32. A device may hold them for years.
 test "a save's bytes never change" {
@@ -19,7 +19,7 @@ test "a save's bytes never change" {
     "0000".repeat(23),
   ]
 
-  expect codec.hex(save_a()) == fields.join("")
+  expect codec.hex(three_bee_save()) == fields.join("")
 }
 
 test save_size {
@@ -61,7 +61,7 @@ test "a long buffer keeps its end, and nothing else of what it held" {
   counter = three_bees()
   var buffer = List.filled(110, filler)
   counter.save(edit buffer, 1000)
-  expect buffer == save_a() + List.filled(10, filler)
+  expect buffer == three_bee_save() + List.filled(10, filler)
   expect counter.estimate(60) == 3
 }
 

@@ -1,6 +1,6 @@
 // Checks which bytes are refused as blank, damaged or forged.
 import beehive { BadSave, Counter, SaveInfo, describe_save }
-import ./helpers { after_swarm, forge, forge_swarm, save_a, save_of, with_checks }
+import ./helpers { after_swarm, forge, forge_swarm, three_bee_save, save_of, with_checks }
 
 fn expect_refused(bytes: [u8], reason: BadSave) {
   var reasons = List<BadSave>(), counter = after_swarm(60, 0.1, bees: 10)
@@ -14,7 +14,7 @@ fn expect_refused(bytes: [u8], reason: BadSave) {
 }
 
 test "a save says what it is, whatever follows it" {
-  bytes = save_a() + List.filled(each(0, 100), u8(255))
+  bytes = three_bee_save() + List.filled(each(0, 100), u8(255))
   expect describe_save(bytes) == SaveInfo { window: 60, one_in: 10, reading: 1000 }
 }
 
@@ -23,15 +23,15 @@ test "a blank page is refused" {
 }
 
 test "a save that's cut short is refused" {
-  a = save_a()
-  for size in 1..a.size { expect_refused(a[..size], :cut_short) }
+  sound = three_bee_save()
+  for size in 1..sound.size { expect_refused(sound[..size], :cut_short) }
 }
 
 // With bytes after it, a changed window or error could make the save seem longer.
 test "a save with any one byte changed is refused" {
-  a = save_a()
-  var bytes = a + List.filled(each(0, 4000), u8(255))
-  for at, byte in a {
+  sound = three_bee_save()
+  var bytes = sound + List.filled(each(0, 4000), u8(255))
+  for at, byte in sound {
     for other in 0..256 {
       if other == byte { continue }
       bytes[at] = u8(other)
@@ -43,7 +43,7 @@ test "a save with any one byte changed is refused" {
 }
 
 test "a save that's half written over another is refused" {
-  first = each(save_a(), save_of(after_swarm(60, 0.1, bees: 50), 1000))
+  first = each(three_bee_save(), save_of(after_swarm(60, 0.1, bees: 50), 1000))
   second = save_of(after_swarm(60, 0.1, bees: 5), 1002)
   for written in 0..=second.size {
     page = second[..written] + first[written..]
@@ -53,14 +53,14 @@ test "a save that's half written over another is refused" {
 
 test "settings that no counter has are refused" {
   (window, one_in) = each((0, 1), (-1, 2), (60, 0), (60, 1), (9, 10), (1 << 40, (1 << 32) - 1))
-  var bytes = save_a()
+  var bytes = three_bee_save()
   bytes.store_le32(4, u32(one_in))
   bytes.store_le64(8, u64.wrap(window))
   expect_refused(with_checks(bytes), :impossible)
 }
 
 test "a header that promises gigabytes is only cut short" {
-  var bytes = save_a()
+  var bytes = three_bee_save()
   bytes.store_le32(4, 4_000_000_000)
   bytes.store_le64(8, u64(Int.max_value()))
   expect_refused(with_checks(bytes), :cut_short)
