@@ -200,7 +200,7 @@ test "the longest windows take few bytes" {
   expect bytes_needed(1 << 48, 0.001) == 170_560
 }
 
-// README.md gives these windows, and the 152 bytes of the Counter itself.
+// docs/design.md gives these windows, and the 152 bytes of the Counter itself.
 test "a counter is smaller than its bits from about 5,000 ticks at 5%, and 10,300 at 1%" {
   (least, error) = each((5000, 0.05), (10_300, 0.01))
   expect bytes_needed(least - 100, error) + 152 > (least - 100) / 8

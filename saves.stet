@@ -1,5 +1,5 @@
 // The bytes of a save: a header, and then an age for each slot of the layout, with the newest
-// first. README.md describes them for other programs.
+// first. docs/save-format.md describes them for other programs.
 //
 // They say what the buckets are once every waiting bee is merged, so two counters that have been
 // given the same ticks write the same bytes.
@@ -89,8 +89,8 @@ pub spec fn Header.is_sound_in(self, bytes: [u8]) -> Bool {
     and @is_possible_in(bytes)
 }
 
-// The rules that README.md lists. proofs/saves.stet shows that they hold exactly if the save
-// records some history.
+// The rules that docs/save-format.md lists. proofs/saves.stet shows that they hold exactly if the
+// save records some history.
 pub spec fn Header.is_possible_in(self, bytes: [u8]) -> Bool {
   @bees_are_possible() and every depth in 0..@plan.slots { @slot_is_possible(bytes, depth) }
 }

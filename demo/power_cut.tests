@@ -4,7 +4,7 @@ import ../tests/helpers {
   after_swarm, estimates, every_estimate, is_silent, three_bee_save, save_of, three_bees,
 }
 
-const readme: Str = embed "../README.md"
+const guide: Str = embed "../docs/power-cuts.md"
 const example: Str = embed "power_cut.stet"
 
 // Starts a device with these pages, and returns its last minute's bees and its next page.
@@ -28,8 +28,8 @@ test "the example keeps all but the minute whose save was cut off" {
   ]
 }
 
-test "README.md shows this example" {
-  expect readme.contains(example.replace("import beehive", "import apiary/beehive"))
+test "docs/power-cuts.md shows this example" {
+  expect guide.contains(example.replace("import beehive", "import apiary/beehive"))
 }
 
 test "a half-written page gives way to the other, and is the next to be written" {

@@ -185,7 +185,7 @@ test "it agrees with a plain histogram when it's so fine that its inbox grows" {
   }
 }
 
-// Writes a save as README.md describes it. `recent` is the latest 63 ticks.
+// Writes a save as docs/save-format.md describes it. `recent` is the latest 63 ticks.
 fn Plain.save(self, size: Size, reading: Int, recent: u64) -> List<u8> {
   var ages = List<u8>()
   width = stamp_size(@window)
