@@ -1,19 +1,19 @@
 import beehive { Counter, describe_save, save_size }
 
 // These pages stand in for a device's flash memory. `is_started` is lost with the power.
-data Flash { pages: [List<u8>; 2], is_started: Bool = false }
+pub data Flash { pages: [List<u8>; 2], is_started: Bool = false }
 
-type Page = Int where 0 <= it <= 1
+pub type Page = Int where 0 <= it <= 1
 
-data NotStarted {}
+pub data NotStarted {}
 
-NotStarted is Shown {
+pub NotStarted is Shown {
   fn text(self) -> Text { "nothing was saved, since the device hasn't started up" }
 }
 
 // Replaces what the counter holds with the last save, or empties it if no page is sound. If the
 // counter refuses that save, this fails as `restore` does, and saves are held back.
-fn Flash.start_up(edit self, edit counter: Counter, reading: Int) {
+pub fn Flash.start_up(edit self, edit counter: Counter, reading: Int) {
   claim @is_started == succeeds and @pages == old @pages
   claim if fails { identical(counter, old counter) }
 
@@ -24,12 +24,12 @@ fn Flash.start_up(edit self, edit counter: Counter, reading: Int) {
 }
 
 // Empties the counter, and lets its saves go over whatever the pages hold.
-fn Flash.start_empty(edit self, edit counter: Counter) {
+pub fn Flash.start_empty(edit self, edit counter: Counter) {
   counter.skip(counter.window()) catch _ { panic("a window is never negative") }
   @is_started = true
 }
 
-fn Flash.save(edit self, counter: Counter, reading: Int) {
+pub fn Flash.save(edit self, counter: Counter, reading: Int) {
   claim @is_started == old @is_started
   claim if not @is_started { fails NotStarted and @pages == old @pages }
   claim if succeeds and counter.can_be_restored() {
@@ -60,7 +60,7 @@ fn Flash.write(edit self, page: Page, counter: Counter, reading: Int) {
 }
 
 // Returns the sound page with the higher reading.
-fn Flash.last_page(self) -> Page? {
+pub fn Flash.last_page(self) -> Page? {
   match (reading_of(@pages[0]), reading_of(@pages[1])) {
     (none, none) => none
     (some(_), none) => 0

@@ -1,8 +1,7 @@
+// Examples of the routine with two pages. routine_model.tests tries it on generated lives.
 import beehive { EarlierClock, OtherSettings }
 import system { FakeLog, FakeStdout }
-import ../tests/helpers {
-  after_swarm, estimates, every_estimate, is_silent, three_bee_save, save_of, three_bees,
-}
+import ../tests/helpers { after_swarm, blank_pages, estimates, three_bee_save, save_of, three_bees }
 
 const guide: Str = embed "../docs/power-cuts.md"
 const example: Str = embed "power_cut.stet"
@@ -91,8 +90,6 @@ data Hive { flash: Flash, counter: Counter }
 fn switched_on(take pages: [List<u8>; 2], window: Int = day) -> Hive {
   Hive { flash: Flash { pages }, counter: Counter(window, 0.05) }
 }
-
-fn blank_pages() -> [List<u8>; 2] { [List.filled(4096, u8(255)), List.filled(4096, u8(255))] }
 
 fn Hive.start_up(edit self, reading: Int) { @flash.start_up(edit @counter, reading) }
 
@@ -225,173 +222,4 @@ test "a save at a later reading writes one page, and any other writes both" {
   counter.tick(true)
   flash.save(counter, reading)
   expect flash.pages.count(page => page == save_of(counter, reading)) == pages_written
-}
-
-// A device's life. Its windows and errors are few, so that it accepts some saves and refuses
-// others.
-type Step =
-  | count(u8)
-  | set_back(Lag)
-  | save
-  | cut_save(Cut)
-  | damage
-  | start_empty
-  | start_up(Lag)
-  | restart(Settings, Lag)
-
-type Lag = Int where -50 <= it <= 50  // How far behind the clock is.
-
-// The power fails after this many bytes. A page may be erased before it's written.
-data Cut { bytes: Written, is_erased: Bool }
-type Written = Int where 0 <= it <= 400
-
-table Settings | window: Int | error: F64 {
-  usual        | 200         | 0.1
-  longer       | 230         | 0.1
-  shorter      | 60          | 0.1
-  finer        | 200         | 0.05
-}
-
-// The model knows which save was the last, so it never compares readings. `unlost` has the last
-// save that was finished, and those that were cut off since. `earlier` is what it had before that.
-data Life {
-  hive: Hive,
-  clock: Int = 0,
-  last: List<u8>? = none,
-  unlost: List<List<u8>?> = [none],
-  earlier: List<List<u8>?> = [],
-  is_refused: Bool = false,
-}
-
-fn Life.start_up(edit self, reading: Int) {
-  var expected = copy @hive.counter, refusal: Text? = none, given: Text? = none
-  if @last is some(last) {
-    expected.restore(last, reading) catch e { refusal = "{e}" }
-  } else {
-    expected.skip(expected.window())
-  }
-
-  pages = @hive.flash.pages
-  @hive.start_up(reading) catch e { given = "{e}" }
-  expect given == refusal and @hive.flash.pages == pages
-  expect every_estimate(@hive.counter) == every_estimate(expected)
-  @is_refused = refusal is not none
-}
-
-fn Life.start_empty(edit self) {
-  pages = @hive.flash.pages
-  @hive.flash.start_empty(edit @hive.counter)
-  expect is_silent(@hive.counter) and @hive.flash.pages == pages
-  @is_refused = false
-}
-
-fn Life.save(edit self) {
-  pages = @hive.flash.pages
-  var is_written = true
-  @hive.flash.save(@hive.counter, @clock) catch NotStarted(_) { is_written = false }
-  expect is_written == not @is_refused
-  if not is_written {
-    expect @hive.flash.pages == pages
-    return
-  }
-
-  @last = save_of(@hive.counter, @clock)
-  @earlier = replace(edit @unlost, [@last])
-}
-
-// Undoes the end of a save. If that wrote to both pages, the last save's was the second.
-fn Life.cut_save(edit self, cut: Cut) {
-  if @is_refused { return }
-  before = copy @hive.flash
-  @hive.flash.save(@hive.counter, @clock)
-  bytes = save_of(@hive.counter, @clock)
-  first = if before.last_page() == 0 { 1 } else { 0 }
-  var pages = copy before.pages, left: Int = cut.bytes
-  for page in [first, 1 - first] {
-    if left < 0 or @hive.flash.pages[page] == pages[page] { continue }
-    if cut.is_erased { pages[page].fill(255) }
-    for at, byte in bytes.first_items(left) { pages[page][at] = byte }
-    left -= bytes.size
-  }
-
-  @hive.flash = Flash { pages }
-  @unlost.push(bytes)
-  @last = @hive.flash.last_page().map(page => save_in(pages[page]))
-  expect @unlost.has(@last)
-  @start_up(@clock)
-}
-
-// Spoils the last save's page, so that the other is the one to go by.
-fn Life.damage(edit self) {
-  page = @hive.flash.last_page() else return
-  @hive.flash.pages[page][48] ^= 1
-  other = @hive.flash.pages[1 - page]
-  @last = if reading_of(other) is none { none } else { save_in(other) }
-  for save in @earlier + [none] { @unlost.push_unique(save) }
-  expect @unlost.has(@last)
-}
-
-fn save_in(page: [u8]) -> List<u8> {
-  info = describe_save(page)
-  copy page[..save_of(Counter.with_one_in(info.window, info.one_in), 0).size]
-}
-
-fn Life.step(edit self, step: Step) {
-  match step {
-    :count(ticks) => {
-      for tick in 0..ticks { @hive.counter.tick(tick % 3 == 0) }
-      @clock += ticks
-    }
-    :set_back(lag) => @clock -= lag
-    :save => @save()
-    :cut_save(cut) => @cut_save(cut)
-    :damage => @damage()
-    :start_empty => @start_empty()
-    :start_up(lag) => @start_up(@clock - lag)
-    :restart(settings, lag) => {
-      @hive.flash = Flash { pages: @hive.flash.pages }
-      @hive.counter = Counter(settings.window, settings.error)
-      @start_up(@clock - lag)
-    }
-  }
-}
-
-fn expect_life(steps: [Step]) {
-  var life = Life { hive: switched_on(blank_pages()) }
-  life.step(:restart(:usual, 0))
-  life.step(:save)
-  for step in steps { life.step(step) }
-  life.start_up(life.clock)
-}
-
-test "start-up takes or refuses the last save, and a cut loses no other" (steps: List<Step>) {
-  expect_life(steps)
-}
-
-// The first cut changes the older page's 1 in k, and the second changes it back.
-test "a cut may mend the older page, after the last one was damaged" {
-  cut = Step.cut_save(Cut { bytes: 5, is_erased: false })
-  expect_life([
-    :count(1),
-    :save,
-    :restart(:finer, 0),
-    :start_empty,
-    cut,
-    :damage,
-    :restart(:usual, 0),
-    cut,
-  ])
-}
-
-test "a cut can't bring back an old save in place of one made when no page was sound" {
-  cut = Step.cut_save(Cut { bytes: 9, is_erased: false })
-  spoil_both: List<Step> = [
-    :restart(:shorter, 0),
-    :save,
-    :restart(:longer, 0),
-    :start_empty,
-    cut,
-    :damage,
-  ]
-  expect_life(spoil_both + [:set_back(1), :restart(:shorter, 0), :save, cut])
 }

@@ -45,6 +45,8 @@ pub fn stamp_size(window: Int) -> Size {
 pub fn three_bees() -> Counter { after_swarm(60, 0.1, bees: 3) }
 pub fn three_bee_save() -> List<u8> { save_of(three_bees(), 1000) }
 
+pub fn blank_pages() -> [List<u8>; 2] { [List.filled(4096, u8(255)), List.filled(4096, u8(255))] }
+
 // Gives some bytes the right check values, whatever they hold.
 pub fn with_checks(take bytes: List<u8>) -> List<u8> {
   ages_check = crc.crc32(0, bytes[48..])
