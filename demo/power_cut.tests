@@ -6,13 +6,19 @@ import ../tests/helpers { after_swarm, blank_pages, estimates, three_bee_save, s
 const guide: Str = embed "../docs/power-cuts.md"
 const example: Str = embed "power_cut.stet"
 
-// Starts a device with these pages, and returns its last minute's bees and its next page.
-fn start(take pages: [List<u8>; 2], reading: Int) -> (Int, Int) {
+// Returns the last minute's bees on a device that has just started up with these pages.
+fn bees_at_start_up(take pages: [List<u8>; 2], reading: Int) -> Int {
   var flash = Flash { pages }, counter = Counter(60, 0.1)
   flash.start_up(edit counter, reading)
-  bees = counter.estimate(60)
+  counter.estimate(60)
+}
+
+// Starts such a device up, saves at a later reading, and returns the first page that has that save.
+fn page_saved_next(take pages: [List<u8>; 2], reading: Int) -> Int {
+  var flash = Flash { pages }, counter = Counter(60, 0.1)
+  flash.start_up(edit counter, reading)
   flash.save(counter, 2000)
-  (bees, flash.pages.find_where(page => reading_of(page) == 2000) else panic("it wasn't saved"))
+  flash.pages.find_where(page => reading_of(page) == 2000) else panic("it wasn't saved")
 }
 
 test "the example keeps all but the minute whose save was cut off" {
@@ -36,32 +42,41 @@ test "a half-written page gives way to the other, and is the next to be written"
   for written in 0..=newer.size {
     page = newer[..written] + older[written..]
     if page == newer {
-      expect start([older, page], 1002) == (5, 0) and start([page, older], 1002) == (5, 1)
+      expect bees_at_start_up([older, page], 1002) == 5
+      expect page_saved_next([older, page], 1002) == 0
+      expect bees_at_start_up([page, older], 1002) == 5
+      expect page_saved_next([page, older], 1002) == 1
     } else if page == older {
-      expect start([older, page], 1002) == (3, 1)
+      expect bees_at_start_up([older, page], 1002) == 3
+      expect page_saved_next([older, page], 1002) == 1
     } else {
       expect describe_save(page) fails
-      expect start([older, page], 1002) == (3, 1) and start([page, older], 1002) == (3, 0)
+      expect bees_at_start_up([older, page], 1002) == 3
+      expect page_saved_next([older, page], 1002) == 1
+      expect bees_at_start_up([page, older], 1002) == 3
+      expect page_saved_next([page, older], 1002) == 0
     }
   }
 }
 
 test "a device with blank pages starts empty" {
   blank = List.filled(4096, each(u8(0), 255))
-  expect start([blank, blank], 1000) == (0, 0)
+  expect bees_at_start_up([blank, blank], 1000) == 0
+  expect page_saved_next([blank, blank], 1000) == 0
 }
 
 test "a refused save doesn't give way to the other page" {
   older = save_of(after_swarm(60, 0.1, bees: 5), 10)
-  expect start([each(older, three_bee_save()), three_bee_save()], 20) fails EarlierClock {
-    saved: 1000,
-    present: 20,
-  }
+  expect bees_at_start_up(
+    [each(older, three_bee_save()), three_bee_save()],
+    20,
+  ) fails EarlierClock { saved: 1000, present: 20 }
 }
 
 test "a save at the lowest reading is still found" {
   (blank, lowest) = (List.filled(100, u8(255)), save_of(three_bees(), Int.min_value()))
-  expect start([blank, lowest], Int.min_value()) == (3, 0)
+  expect bees_at_start_up([blank, lowest], Int.min_value()) == 3
+  expect page_saved_next([blank, lowest], Int.min_value()) == 0
 }
 
 test "nothing is saved before the first start-up" {
@@ -72,13 +87,15 @@ test "nothing is saved before the first start-up" {
 
 test "a device keeps its counts when its window is shortened" {
   long = save_of(after_swarm(600, 0.1, bees: 5), 1002)
-  expect start([three_bee_save(), long], 1002) == (5, 0)
+  expect bees_at_start_up([three_bee_save(), long], 1002) == 5
+  expect page_saved_next([three_bee_save(), long], 1002) == 0
 }
 
 test "a device whose window is lengthened is refused, unless it was off for long enough" {
   short = save_of(after_swarm(30, 0.1, bees: 5), 1000) + List.filled(12, u8(255))
-  expect start([short, short], 1029) fails OtherSettings { window: 30, one_in: 10 }
-  expect start([short, short], 1030) == (5, 1)
+  expect bees_at_start_up([short, short], 1029) fails OtherSettings { window: 30, one_in: 10 }
+  expect bees_at_start_up([short, short], 1030) == 5
+  expect page_saved_next([short, short], 1030) == 1
 }
 
 const day = 86_400
