@@ -1,6 +1,6 @@
 import random
 import sim
-import ./tests/helpers { after_swarm, error_for, every_estimate, is_silent, stamp_size }
+import ./tests/helpers { after_swarm, error_for, estimates, every_estimate, is_silent, stamp_size }
 import ./tests/spells { Spell }
 
 // Each error is a power of two or a whole percentage, so the tests can check it in whole numbers.
@@ -57,6 +57,22 @@ test "a day's swarm still reads low where the buckets do" {
   expect counter.estimate(60) == 58
   expect counter.estimate(3600) == 3584
   expect counter.estimate(86_400) == 84_352
+}
+
+// Spans of up to 63 ticks are read from a word of bits, and the whole window from the total.
+test "spans on either side of a word and of the window, as the bees leave" {
+  var counter = Counter.with_one_in(200, 3)
+  for tick in 1..=130 { counter.tick(tick % 4 != 0) }
+  for (silence, expected) in [
+    (0, [42, 42, 42, 82, 82]),
+    (63, [0, 1, 2, 82, 82]),
+    (134, [0, 0, 0, 2, 2]),
+    (2, [0, 0, 0, 0, 1]),
+    (1, [0, 0, 0, 0, 0]),
+  ] {
+    counter.skip(silence)
+    expect estimates(counter, [63, 64, 65, 199, 200]) == expected
+  }
 }
 
 test "a bee counts for exactly one window, and never again" {
@@ -189,7 +205,11 @@ test bytes_needed {
   86_400, 0.05        => 1128  // 154 stamps of 4 bytes
   86_400, 0.01        => 2892  // 595 stamps of 4 bytes
   1_000_000_000, 0.01 => 5648  // 1,284 stamps of 4 bytes
+  65_536, 0.05        => 552   // 148 stamps of 2 bytes
+  65_537, 0.05        => 1108  // 149 stamps of 4 bytes
 }
+
+test "an exact counter's inbox grows with it" { expect bytes_needed(86_400, 0.0) == 367_264 }
 
 test "the longest windows take few bytes" {
   expect bytes_needed(1 << 40, 0.05) == 4320

@@ -1,5 +1,5 @@
 // Examples of the routine with two pages. routine_model.tests tries it on generated lives.
-import beehive { EarlierClock, OtherSettings }
+import beehive { EarlierClock, OtherSettings, ShortBuffer }
 import system { FakeLog, FakeStdout }
 import ../tests/helpers { after_swarm, blank_pages, estimates, three_bee_save, save_of, three_bees }
 
@@ -96,6 +96,48 @@ test "a device whose window is lengthened is refused, unless it was off for long
   expect bees_at_start_up([short, short], 1029) fails OtherSettings { window: 30, one_in: 10 }
   expect bees_at_start_up([short, short], 1030) == 5
   expect page_saved_next([short, short], 1030) == 1
+}
+
+test "page 0 is the last if both have the same reading" {
+  (three, five) = (three_bee_save(), save_of(after_swarm(60, 0.1, bees: 5), 1000))
+  expect bees_at_start_up([three, five], 1000) == 3
+  expect bees_at_start_up([five, three], 1000) == 5
+}
+
+test "starting empty clears the bees since the refusal, and leaves the pages alone" {
+  pages = [three_bee_save(), three_bee_save()]
+  var flash = Flash { pages }, counter = Counter(60, 0.1)
+  expect flash.start_up(edit counter, 0) fails EarlierClock { saved: 1000, present: 0 }
+  for _ in 0..7 { counter.tick(true) }
+  expect counter.estimate(60) == 7
+
+  flash.start_empty(edit counter)
+  expect counter.estimate(60) == 0 and flash.pages == pages
+  expect bees_at_start_up(flash.pages, 1000) == 3
+}
+
+test "a save that's too large for a page changes neither" {
+  pages = [three_bee_save(), three_bee_save()]
+  var flash = Flash { pages }, counter = Counter(100, 0.1)
+  flash.start_up(edit counter, 1040)
+  expect counter.estimate(100) == 3
+  expect flash.save(counter, 1040) fails ShortBuffer { size: 100, needed: 110 }
+  expect flash.pages == pages
+}
+
+test "blank pages empty the counter, and both get its first save" {
+  blank = List.filled(100, u8(255))
+  var flash = Flash { pages: [blank, blank] }, counter = after_swarm(60, 0.1, bees: 7)
+  flash.start_up(edit counter, -5)
+  expect counter.estimate(60) == 0
+
+  counter.tick(true)
+  flash.save(counter, -4)
+  expect reading_of(flash.pages[0]) == -4 and reading_of(flash.pages[1]) == -4
+
+  counter.tick(true)
+  flash.save(counter, -3)
+  expect reading_of(flash.pages[0]) == -4 and reading_of(flash.pages[1]) == -3
 }
 
 const day = 86_400

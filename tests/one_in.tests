@@ -73,6 +73,17 @@ test "a 1 in k is refused or tightened as its error would be" {
   expect one_in_of(Counter.with_one_in(60, each(61, Int.max_value()))) == 60
 }
 
+fn refusal_of(window: Int, one_in: Int) -> Text {
+  _ = Counter.with_one_in(window, one_in) catch e { return "{e}" }
+  panic("it wasn't refused")
+}
+
+test refusal_of {
+  60, 1   => "the error has to be at least 0 and below 1 (0.05 is 5%), but it's 1"
+  60, -20 => "the error has to be at least 0 and below 1 (0.05 is 5%), but it's -0.05"
+  0, 1    => "the window has to be at least 1 tick, but it's 0"
+}
+
 test "a 1 in k allocates what its error would" {
   expect sim.bytes_allocated(() => { _ = Counter.with_one_in(86_400, 34) })
     == bytes_needed(86_400, 0.03)

@@ -26,6 +26,9 @@ test save_size {
   60, 0.1      => 100
   86_400, 0.05 => 664
   86_400, 0.01 => 2428
+  86_400, 0.0  => 345_648
+  65_536, 0.05 => 344
+  65_537, 0.05 => 644
 }
 
 test "a save's size is refused for the same settings as a counter" {
