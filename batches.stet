@@ -61,16 +61,23 @@ spec fn Past.has_batch(self, batch: Batch) -> Bool {
     and batch >> @ticks_of(batch) == no_batch >> @batch_size
 }
 
+// These say what a batch holds. The code has its own versions, such as `ticks_in`, which these
+// check.
 spec fn Past.ticks_of(self, batch: Batch) -> Int { max(@batch_size - batch.leading_zeros(), 0) }
+spec fn Past.word_of(self, batch: Batch) -> u64 { batch & history.low_bits(@ticks_of(batch)) }
+spec fn waiting_of(batch: Batch) -> Int { batch.count_ones() - 1 }
+
+spec fn Past.latest_of(self, batch: Batch) -> u64 {
+  (@last_ticks <<% @ticks_of(batch)) | @word_of(batch)
+}
 
 // Every tick so far, including the batch's.
 pub spec fn Past.history(self, batch: Batch) -> History {
-  ticks = @ticks_of(batch)
-  @told.after_batch(batch & history.low_bits(ticks), ticks)
+  @told.after_batch(@word_of(batch), @ticks_of(batch))
 }
 
 // The bees in all the buckets, including the batch's.
-pub spec fn Past.bees(self, batch: Batch) -> Int { @histogram.bees + batch.count_ones() - 1 }
+pub spec fn Past.bees(self, batch: Batch) -> Int { @histogram.bees + waiting_of(batch) }
 
 // How many of those would be left after some silent ticks.
 pub spec fn Past.bees_after(self, batch: Batch, ticks: Int) -> Int {
@@ -127,10 +134,10 @@ pub inline fn Past.estimate(self, batch: Batch, span: Int) -> Int {
 
   proof @batch_is_recorded(batch)
   proof @span_is_in_buckets(batch, span)
-  waiting = batch.count_ones() - 1
+  waiting = waiting_in(batch)
   ticks = @ticks_in(batch)
   found = if span <= max_batch {
-    (((@last_ticks <<% ticks) | (batch & low_bits(ticks))) & low_bits(span)).count_ones()
+    (@latest_in(batch, ticks) & low_bits(span)).count_ones()
   } else if span == @histogram.layout.window {
     waiting + @histogram.bees
   } else {
@@ -173,13 +180,11 @@ pub fn Past.header(self, batch: Batch, reading: Int) -> Header {
   proved require @is_valid(batch)
 
   proof @batch_is_recorded(batch)
-  ticks = @ticks_in(batch)
-  latest = (@last_ticks <<% ticks) | (batch & low_bits(ticks))
   Header {
     plan: @histogram.layout,
     reading,
-    bees: @histogram.bees + (batch.count_ones() - 1),
-    recent: latest & low_bits(saves.recent_ticks),
+    bees: @histogram.bees + waiting_in(batch),
+    recent: @latest_in(batch, @ticks_in(batch)) & low_bits(saves.recent_ticks),
   }
 }
 
@@ -214,14 +219,14 @@ pub fn Past.restore(
 // Returns how many ticks ago a bucket's head passed, which may have been in the batch.
 fn Past.age_of(self, batch: Batch, rank: Count) -> Int {
   spec whole = @history(batch)
-  spec bees = @histogram.bees + batch.count_ones() - 1
+  spec bees = @bees(batch)
 
   proved require @is_valid(batch), rank < bees, @histogram.layout.is_head(rank, bees)
   claim result == whole.now - whole.time_of(rank) and 0 <= result < @histogram.layout.window
 
   proof @batch_is_recorded(batch)
   proof @head_is_in_window(batch, rank)
-  waiting = batch.count_ones() - 1
+  waiting = waiting_in(batch)
   if rank >= waiting {
     return @histogram.age_of(rank - waiting, @time, @told) + @ticks_in(batch)
   }
@@ -291,7 +296,7 @@ inline fn Past.end_batch(edit self, batch: Batch, ticks: BatchSize) {
   proof @batch_is_ready(batch)
   bees = batch & low_bits(ticks)
   @time = @time +% u64(ticks)
-  @last_ticks = (@last_ticks <<% ticks) | bees
+  @last_ticks = @latest_in(batch, ticks)
   @safe_ticks -= ticks
   if bees != 0 {
     @histogram.add_bees(bees, @time, proof_only(@told.after_silence(ticks)))
@@ -305,7 +310,7 @@ inline fn Past.start_batch(edit self) -> Batch {
   proved require @safe_ticks >= 0
   claim self == Past { ..old self, batch_size: @batch_size }
   claim @has_batch(result) and @history(result) == @told and (@safe_ticks == 0 or result < no_batch)
-  claim result.count_ones() == 1
+  claim waiting_of(result) == 0
 
   proof empty_batch(min(@safe_ticks, max_batch))
   @batch_size = u8(min(@safe_ticks, max_batch))
@@ -313,5 +318,15 @@ inline fn Past.start_batch(edit self) -> Batch {
 }
 
 inline fn Past.ticks_in(self, batch: Batch) -> BatchSize { u8(@batch_size - batch.leading_zeros()) }
+
+// Returns the bees that the histogram hasn't been given yet, which are all the set bits but the
+// marker.
+inline fn waiting_in(batch: Batch) -> Int { batch.count_ones() - 1 }
+
+// Returns a bit for each of the latest 64 ticks, of which the batch has `ticks`. That's passed in
+// because a full batch's is known without counting.
+inline fn Past.latest_in(self, batch: Batch, ticks: BatchSize) -> u64 {
+  (@last_ticks <<% ticks) | (batch & low_bits(ticks))
+}
 
 inline fn low_bits(count: Int) -> u64 { (u64(1) << count) - 1 }

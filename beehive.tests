@@ -263,7 +263,7 @@ test "no bucket's slot is spare, since a swarm reaches the deepest" {
   var deepest = 0
   for _ in 0..4 * window {
     counter.tick(true)
-    bees = counter.past.histogram.bees + counter.batch.count_ones() - 1
+    bees = counter.past.header(counter.batch, reading: 0).bees
     deepest = max(deepest, plan.depth_of(bees - 1, bees))
   }
 

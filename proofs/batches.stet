@@ -8,7 +8,7 @@ proof fn empty_batch(size: Int) {
   require 0 <= size <= max_batch
 
   claim batch.leading_zeros() == size and (size == 0 or batch < no_batch) by bits
-  claim batch.count_ones() == 1 by { cases size }
+  claim waiting_of(batch) == 0 by { cases size }
 }
 
 // A batch is its marker, and below that a bit for each of its ticks.
@@ -18,7 +18,7 @@ proof fn parts_of_batch(batch: Batch, size: Int, ticks: Int) {
   require 0 <= ticks <= size <= max_batch, batch >> ticks == no_batch >> size
 
   claim bees >> ticks == 0 by bits
-  claim batch.count_ones() == bees.count_ones() + 1 by {
+  claim waiting_of(batch) == bees.count_ones() by {
     history.ones_split(batch, ticks)
     prove (no_batch >> size).count_ones() == 1 by { cases size }
   }
@@ -54,13 +54,13 @@ proof fn shifting_batch(batch: Batch, size: Int, ticks: Int, more: Int, bee: Boo
 
 proof fn Past.batch_is_recorded(self, batch: Batch) {
   spec ticks = @ticks_of(batch)
-  spec bees = batch & history.low_bits(ticks)
+  spec bees = @word_of(batch)
   spec whole = @history(batch)
 
   require @is_valid(batch)
 
-  claim whole.is_possible() and whole.ends_with((@last_ticks <<% ticks) | bees)
-  claim batch.count_ones() - 1 == bees.count_ones() <= ticks
+  claim whole.is_possible() and whole.ends_with(@latest_of(batch))
+  claim waiting_of(batch) == bees.count_ones() <= ticks
   claim every rank in 0..bees.count_ones() { whole.time_of(rank) > @told.now }
 
   parts_of_batch(batch, @batch_size, ticks)
@@ -70,7 +70,7 @@ proof fn Past.batch_is_recorded(self, batch: Batch) {
 // No bee leaves the window during a batch, whether it's in the histogram or in the batch.
 proof fn Past.batch_is_ready(self, batch: Batch) {
   spec ticks = @ticks_of(batch)
-  spec bees = batch & history.low_bits(ticks)
+  spec bees = @word_of(batch)
   spec moved = @told.after_silence(ticks)
   spec whole = moved.with_bees(bees)
   spec limit = @told.now + @safe_ticks - @histogram.layout.window
@@ -89,8 +89,7 @@ proof fn Past.batch_is_ready(self, batch: Batch) {
 }
 
 proof fn batch_is_added(past: Past, after: Past, batch: Batch) {
-  spec ticks = past.ticks_of(batch)
-  spec bees = batch & history.low_bits(ticks)
+  spec bees = past.word_of(batch)
   spec whole = past.history(batch)
   spec added = after.histogram
   spec limit = past.told.now + past.safe_ticks - past.histogram.layout.window
@@ -104,7 +103,7 @@ proof fn batch_is_added(past: Past, after: Past, batch: Batch) {
       and added.oldest_time(whole) > limit
   }
 
-  claim whole.is_possible() and whole.ends_with((past.last_ticks <<% ticks) | bees)
+  claim whole.is_possible() and whole.ends_with(past.latest_of(batch))
   claim added.is_valid(whole) and added.is_complete_at(whole, whole.now)
   claim added.lasts_until(whole, past.told.now + past.safe_ticks)
 
@@ -122,10 +121,10 @@ proof fn Past.tick_fits(self, batch: Batch, bee: Bool) {
   require @has_batch(batch), batch < no_batch
 
   claim @has_batch(next) and @history(next) == @history(batch).after_tick(bee)
-  claim next.count_ones() == batch.count_ones() + Int(bee) by { history.ones_split(next, 1) }
+  claim waiting_of(next) == waiting_of(batch) + Int(bee) by { history.ones_split(next, 1) }
 
   ticks = @ticks_of(batch)
-  bees = batch & history.low_bits(ticks)
+  bees = @word_of(batch)
   prove batch.leading_zeros() >= 1 and next == (batch <<% 1) | u64(bee) by bits
   shifting_batch(batch, @batch_size, ticks, 1, bee)
   word = (bees <<% 1) | u64(bee)
@@ -139,7 +138,7 @@ proof fn Past.silence_fits(self, batch: Batch, silence: Int) {
 
   claim next == batch << silence
   claim @has_batch(next) and @history(next) == @history(batch).after_silence(silence)
-  claim next.count_ones() == batch.count_ones() by {
+  claim waiting_of(next) == waiting_of(batch) by {
     history.ones_split(next, silence)
     prove next >> silence == batch and next & history.low_bits(silence) == 0
   }
@@ -147,7 +146,7 @@ proof fn Past.silence_fits(self, batch: Batch, silence: Int) {
   ticks = @ticks_of(batch)
   parts_of_batch(batch, @batch_size, ticks)
   shifting_batch(batch, @batch_size, ticks, silence, false)
-  @told.batch_takes_silence(batch & history.low_bits(ticks), ticks, silence)
+  @told.batch_takes_silence(@word_of(batch), ticks, silence)
 }
 
 // No bee that's in a span has been dropped.
@@ -155,7 +154,7 @@ pub proof fn Past.span_is_in_buckets(self, batch: Batch, span: Int) {
   require @is_valid(batch), 0 <= span <= @histogram.layout.window
 
   claim @history(batch).bees_in(span) <= span
-  claim 0 <= @history(batch).bees_in(span) <= @histogram.bees + batch.count_ones() - 1
+  claim 0 <= @history(batch).bees_in(span) <= @bees(batch)
 
   @batch_is_recorded(batch)
   @history(batch).span_has_newest(span)
@@ -165,7 +164,7 @@ pub proof fn Past.span_is_in_buckets(self, batch: Batch, span: Int) {
 proof fn Past.edge_is_found(self, batch: Batch, span: Int, found: Int) {
   spec plan = @histogram.layout
   spec whole = @history(batch)
-  spec waiting = batch.count_ones() - 1
+  spec waiting = waiting_of(batch)
   spec stored = found - waiting
 
   require @is_valid(batch), max_batch < span <= plan.window, 0 <= stored <= @histogram.bees
@@ -179,10 +178,10 @@ proof fn Past.edge_is_found(self, batch: Batch, span: Int, found: Int) {
     if plan.is_head(rank, @histogram.bees) { @told.time_of(rank) <= whole.now - span }
   }
 
-  claim plan.is_in_one_bucket(found, whole.bees_in(span), @histogram.bees + waiting)
+  claim plan.is_in_one_bucket(found, whole.bees_in(span), @bees(batch))
 
   exact = whole.bees_in(span)
-  bees = @histogram.bees + waiting
+  bees = @bees(batch)
   @batch_is_recorded(batch)
   @span_is_in_buckets(batch, span)
   whole.span_has_newest(span)
@@ -211,7 +210,7 @@ proof fn Past.batch_reaches(self, batch: Batch, rank: Int, span: Int) {
   spec whole = @history(batch)
   spec age = whole.now - whole.time_of(rank)
 
-  require @is_valid(batch), 0 <= rank < batch.count_ones() - 1, 0 <= span <= ticks
+  require @is_valid(batch), 0 <= rank < waiting_of(batch), 0 <= span <= ticks
 
   claim ((batch & history.low_bits(span)).count_ones() > rank) == (span > age)
 
@@ -224,10 +223,10 @@ proof fn Past.batch_reaches(self, batch: Batch, rank: Int, span: Int) {
 proof fn Past.head_is_in_window(self, batch: Batch, rank: Int) {
   spec plan = @histogram.layout
   spec whole = @history(batch)
-  spec waiting = batch.count_ones() - 1
+  spec waiting = waiting_of(batch)
 
-  require @is_valid(batch), 0 <= rank < @histogram.bees + waiting
-  require plan.is_head(rank, @histogram.bees + waiting)
+  require @is_valid(batch), 0 <= rank < @bees(batch)
+  require plan.is_head(rank, @bees(batch))
 
   claim rank <= whole.now - whole.time_of(rank) < plan.window
   claim rank < waiting or plan.is_head(rank - waiting, @histogram.bees)
@@ -235,7 +234,7 @@ proof fn Past.head_is_in_window(self, batch: Batch, rank: Int) {
 
   @batch_is_recorded(batch)
   if rank >= waiting {
-    plan.heads_were_heads(rank, @histogram.bees + waiting, waiting, @histogram.bees)
+    plan.heads_were_heads(rank, @bees(batch), waiting, @histogram.bees)
     @histogram.head_is_stored(@told, rank - waiting)
   }
 }
@@ -243,9 +242,8 @@ proof fn Past.head_is_in_window(self, batch: Batch, rank: Int) {
 pub proof fn Past.header_is_true(self, batch: Batch) {
   spec plan = @histogram.layout
   spec whole = @history(batch)
-  spec bees = @histogram.bees + batch.count_ones() - 1
-  spec ticks = @ticks_of(batch)
-  spec latest = (@last_ticks <<% ticks) | (batch & history.low_bits(ticks))
+  spec bees = @bees(batch)
+  spec latest = @latest_of(batch)
   spec recent = latest & history.low_bits(saves.recent_ticks)
 
   require @is_valid(batch)
@@ -271,7 +269,7 @@ pub proof fn Past.header_is_true(self, batch: Batch) {
 proof fn Past.none_leave(self, batch: Batch, ticks: Int) {
   spec plan = @histogram.layout
   spec bees = @bees(batch)
-  spec waiting = batch.count_ones() - 1
+  spec waiting = waiting_of(batch)
 
   require @is_valid(batch), 0 <= ticks <= batch.leading_zeros()
 
