@@ -9,7 +9,8 @@ import ./history { History }
 import ./layout { Count, Layout }
 import ./saves { Header }
 
-const max_batch = 63
+// The most ticks in a batch, which leaves a bit of its word for the marker.
+pub const max_batch = 63
 
 type BatchSize = u8 where it <= max_batch
 
@@ -29,7 +30,7 @@ pub type Past {
   time: u64,
 
   // A bit for each of the 64 ticks up to that time.
-  last_ticks: u64 = 0,
+  earlier_word: u64 = 0,
 
   // No bucket leaves the window in this many ticks from that time. A merge can make it too few,
   // which only costs a sweep that drops nothing.
@@ -49,7 +50,7 @@ pub spec fn Past.is_valid(self, batch: Batch) -> Bool {
 
 spec fn Past.is_settled(self) -> Bool {
   @told.is_possible()
-    and @told.ends_with(@last_ticks)
+    and @told.ends_with(@earlier_word)
     and @time == u64.wrap(@told.now)
     and 0 <= @safe_ticks <= @histogram.layout.window
     and @histogram.is_valid(@told)
@@ -61,14 +62,13 @@ spec fn Past.has_batch(self, batch: Batch) -> Bool {
     and batch >> @ticks_of(batch) == no_batch >> @batch_size
 }
 
-// These say what a batch holds. The code has its own versions, such as `ticks_in`, which these
-// check.
+// These say what a batch holds. They check the code's own versions, such as `ticks_in`.
 spec fn Past.ticks_of(self, batch: Batch) -> Int { max(@batch_size - batch.leading_zeros(), 0) }
 spec fn Past.word_of(self, batch: Batch) -> u64 { batch & history.low_bits(@ticks_of(batch)) }
 spec fn waiting_of(batch: Batch) -> Int { batch.count_ones() - 1 }
 
 spec fn Past.latest_of(self, batch: Batch) -> u64 {
-  (@last_ticks <<% @ticks_of(batch)) | @word_of(batch)
+  (@earlier_word <<% @ticks_of(batch)) | @word_of(batch)
 }
 
 // Every tick so far, including the batch's.
@@ -210,7 +210,7 @@ pub fn Past.restore(
   proof dated.silence_is_recorded(header.recent, downtime)
   @told = proof_only(dated.after_silence(downtime))
   @time = u64.wrap(header.reading) +% downtime
-  @last_ticks = if downtime < 64 { header.recent <<% downtime } else { 0 }
+  @earlier_word = if downtime < 64 { header.recent <<% downtime } else { 0 }
   @safe_ticks = 0
   @histogram.restore(header, bytes, downtime, proof_only(dated))
   @start_batch()
@@ -279,11 +279,11 @@ inline fn Past.pass_silence(edit self, ticks: Int) {
     @histogram.sweep(@time, ticks, @told)
   }
 
-  proof @told.silence_is_recorded(@last_ticks, ticks)
+  proof @told.silence_is_recorded(@earlier_word, ticks)
   proof @histogram.only_times_matter(@told, @told.after_silence(ticks))
   @told = proof_only(@told.after_silence(ticks))
   @time = @time +% u64(ticks)
-  @last_ticks = if ticks < 64 { @last_ticks <<% ticks } else { 0 }
+  @earlier_word = if ticks < 64 { @earlier_word <<% ticks } else { 0 }
 }
 
 inline fn Past.end_batch(edit self, batch: Batch, ticks: BatchSize) {
@@ -294,16 +294,16 @@ inline fn Past.end_batch(edit self, batch: Batch, ticks: BatchSize) {
 
   proof @batch_is_recorded(batch)
   proof @batch_is_ready(batch)
-  bees = batch & low_bits(ticks)
+  word = batch & low_bits(ticks)
   @time = @time +% u64(ticks)
-  @last_ticks = @latest_in(batch, ticks)
+  @earlier_word = @latest_in(batch, ticks)
   @safe_ticks -= ticks
-  if bees != 0 {
-    @histogram.add_bees(bees, @time, proof_only(@told.after_silence(ticks)))
+  if word != 0 {
+    @histogram.add_bees(word, @time, proof_only(@told.after_silence(ticks)))
   }
 
   proof batch_is_added(old self, self, batch)
-  @told = proof_only(@told.after_batch(bees, ticks))
+  @told = proof_only(@told.after_batch(word, ticks))
 }
 
 inline fn Past.start_batch(edit self) -> Batch {
@@ -326,7 +326,7 @@ inline fn waiting_in(batch: Batch) -> Int { batch.count_ones() - 1 }
 // Returns a bit for each of the latest 64 ticks, of which the batch has `ticks`. That's passed in
 // because a full batch's is known without counting.
 inline fn Past.latest_in(self, batch: Batch, ticks: BatchSize) -> u64 {
-  (@last_ticks <<% ticks) | (batch & low_bits(ticks))
+  (@earlier_word <<% ticks) | (batch & low_bits(ticks))
 }
 
 inline fn low_bits(count: Int) -> u64 { (u64(1) << count) - 1 }

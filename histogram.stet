@@ -10,6 +10,7 @@
 part proofs/histogram
 
 import ./accuracy { best_guess, is_close }
+import ./batches { max_batch }
 import ./history { History, times_in }
 import ./layout { Count, Layout }
 import ./merging { has_stamps, spare_slots }
@@ -17,7 +18,7 @@ import ./saves { Header }
 import ./stamps { Stamps, stamp_bytes }
 
 // An estimate adds the bees of a batch to these, and the sum has to fit in an Int.
-const max_bees = Int.max_value() - 63
+const max_bees = Int.max_value() - max_batch
 
 // It would take centuries of ticks to get here, at one for each nanosecond.
 pub fn too_many_bees(told: ProofOnly<History>) -> never {
@@ -195,27 +196,27 @@ fn saved_bees_left(
 }
 
 // Adds a bee for each set bit. Bit 0 is for `now`, bit 1 for the tick before, and so on.
-pub inline fn Histogram.add_bees(edit self, ticks: u64, now: u64, told: ProofOnly<History>) {
-  spec next = told.with_bees(ticks)
+pub inline fn Histogram.add_bees(edit self, word: u64, now: u64, told: ProofOnly<History>) {
+  spec next = told.with_bees(word)
   spec oldest = if old @bees > 0 {
     (old self).oldest_time(told)
   } else {
-    next.time_of(ticks.count_ones() - 1)
+    next.time_of(word.count_ones() - 1)
   }
 
-  proved require @is_valid(told), now == u64.wrap(told.now), ticks != 0
+  proved require @is_valid(told), now == u64.wrap(told.now), word != 0
   proved require told.is_possible(), next.is_possible(), oldest > told.now - @layout.window
-  claim @layout == old @layout and @bees == old @bees + ticks.count_ones()
+  claim @layout == old @layout and @bees == old @bees + word.count_ones()
   claim @is_valid(next) and @oldest_time(next) >= oldest
 
-  count = ticks.count_ones()
+  count = word.count_ones()
   if @bees > max_bees - count { too_many_bees(proof_only(next)) }
   if @unmerged() + count > inbox_size(@layout) { @merge(told) }
   spec was = self
-  @stamps.set_each(@end, ticks, now)
+  @stamps.set_each(@end, word, now)
   @end += count
   @bees += count
-  proof adding_keeps_buckets(was, self, told, ticks)
+  proof adding_keeps_buckets(was, self, told, word)
 }
 
 // Counts the bees back to the oldest stamp in a span. Any others in the span share its bucket.

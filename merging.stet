@@ -135,9 +135,9 @@ inline fn move_alternate<S: Stamp>(edit slots: [S], from: Size, to: Size, count:
   if count <= row_size {
     var row = alternate_row(slots, from)
     edit target = slots[to..to + row_size]
-    wanted = S.low_bits(u64(count))
+    wanted = S.cut_down(u64(count))
     for k in 0..row_size {
-      row[k] = if S.low_bits(u64(k)) < wanted { row[k] } else { target[k] }
+      row[k] = if S.cut_down(u64(k)) < wanted { row[k] } else { target[k] }
     }
 
     for k in 0..row_size { target[k] = row[k] }
@@ -166,7 +166,7 @@ inline fn alternate_row<S: Stamp>(slots: [S], from: Size) -> [S; row_size] {
   claim every k in 0..row_size { result[k] == slots[from + 2 * k] }
 
   source = slots[from..from + 2 * row_size]
-  var row = [S.low_bits(0); row_size]
+  var row = [S.cut_down(0); row_size]
   for k in 0..row_size { row[k] = source[2 * k] }
   row
 }

@@ -32,7 +32,7 @@ const header_check_at = 44
 pub const header_size = 48
 
 // A restored counter has to have room for centuries more bees.
-const too_many_bees = 1 << 62
+const max_saved_bees = (1 << 62) - 1
 
 pub const recent_ticks = 63
 
@@ -85,7 +85,7 @@ pub spec fn Header.suits(self, plan: Layout, downtime: Int) -> Bool {
 pub spec fn Header.is_sound_in(self, bytes: [u8]) -> Bool {
   @is_written_in(bytes)
     and @plan.is_for_an_error()
-    and @bees < too_many_bees
+    and @bees <= max_saved_bees
     and @is_possible_in(bytes)
 }
 
@@ -238,11 +238,11 @@ pub fn read_age(bytes: [u8], plan: Layout, depth: Size) -> u64 {
 
 // Whether the buckets can hold the bees, and include each recent one that's still in the window.
 fn Header.has_possible_bees(self) -> Bool {
-  claim result == (@bees_are_possible() and @bees < too_many_bees)
+  claim result == (@bees_are_possible() and @bees <= max_saved_bees)
 
   @recent >> recent_ticks == 0
     and @recent_bees(min(@plan.window, recent_ticks)) <= @bees
-    and @bees < too_many_bees
+    and @bees <= max_saved_bees
     and @bees - (1 << (@plan.levels - 1)) < @plan.window
 }
 

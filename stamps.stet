@@ -60,7 +60,7 @@ pub spec fn Stamps.has(self, slot: Int, time: Int) -> Bool {
 }
 
 pub spec fn has_stamp<S: Stamp>(stamps: [S], slot: Int, time: Int) -> Bool {
-  0 <= slot < stamps.size and stamps[slot] == S.low_bits(u64.wrap(time))
+  0 <= slot < stamps.size and stamps[slot] == S.cut_down(u64.wrap(time))
 }
 
 // The age that a slot's stamp shows, which is its true age if that's less than the period.
@@ -106,18 +106,18 @@ pub fn Stamps.set(edit self, slot: Size, time: u64) {
 
 // Stores a time for each set bit, with the oldest in `slot`. Bit n is for n ticks before `now`. It
 // may also overwrite the `row_size` slots after those.
-pub inline fn Stamps.set_each(edit self, slot: Size, ticks: u64, now: u64) {
-  spec end = slot + ticks.count_ones()
+pub inline fn Stamps.set_each(edit self, slot: Size, word: u64, now: u64) {
+  spec end = slot + word.count_ones()
 
   proved require end + row_size <= @size()
   claim @size() == (old self).size() and @period() == (old self).period()
-  claim every at in slot..end { @has(at, times_in(ticks, now)[end - 1 - at]) }
+  claim every at in slot..end { @has(at, times_in(word, now)[end - 1 - at]) }
   claim every at in 0..slot { @value(at) == (old self).value(at) }
 
   match edit self {
-    :narrow(stamps) => spread(edit stamps, slot, ticks, now)
-    :medium(stamps) => spread(edit stamps, slot, ticks, now)
-    :wide(stamps) => spread(edit stamps, slot, ticks, now)
+    :narrow(stamps) => spread(edit stamps, slot, word, now)
+    :medium(stamps) => spread(edit stamps, slot, word, now)
+    :wide(stamps) => spread(edit stamps, slot, word, now)
   }
 }
 
@@ -154,25 +154,25 @@ pub inline fn Stamps.first_within(self, start: Size, end: Size, now: u64, age: u
 }
 
 pub trait Stamp: Plain + Ordered {
-  low_bits(time: u64) -> Self
+  cut_down(time: u64) -> Self
   age(self, now: u64) -> Self
   minus(self, other: Self) -> Self
 }
 
 u16 is Stamp {
-  fn low_bits(time: u64) -> u16 { u16.wrap(time) }
+  fn cut_down(time: u64) -> u16 { u16.wrap(time) }
   fn minus(self, other: u16) -> u16 { self -% other }
   fn age(self, now: u64) -> u16 { u16.wrap(now) -% self }
 }
 
 u32 is Stamp {
-  fn low_bits(time: u64) -> u32 { u32.wrap(time) }
+  fn cut_down(time: u64) -> u32 { u32.wrap(time) }
   fn minus(self, other: u32) -> u32 { self -% other }
   fn age(self, now: u64) -> u32 { u32.wrap(now) -% self }
 }
 
 u64 is Stamp {
-  fn low_bits(time: u64) -> u64 { time }
+  fn cut_down(time: u64) -> u64 { time }
   fn minus(self, other: u64) -> u64 { self -% other }
   fn age(self, now: u64) -> u64 { now -% self }
 }
@@ -187,10 +187,10 @@ inline fn search<S: Stamp>(stamps: [S], start: Size, end: Size, now: u64, age: u
     stamps[older].age(now) >= stamps[newer].age(now)
   }
 
-  claim result is none or start <= found < end and stamps[found].age(now) <= S.low_bits(age)
-  claim every slot in start..found { stamps[slot].age(now) > S.low_bits(age) }
+  claim result is none or start <= found < end and stamps[found].age(now) <= S.cut_down(age)
+  claim every slot in start..found { stamps[slot].age(now) > S.cut_down(age) }
 
-  limit = S.low_bits(age)
+  limit = S.cut_down(age)
   if start >= end or stamps[end - 1].age(now) > limit { return none }
 
   // The answer is from `low` to `low + size`. A pass reads three stamps, so that they load
@@ -233,45 +233,45 @@ fn list_set_bits() -> [[u8; 8]; 256] {
   rows
 }
 
-// Writes a row of stamps for each byte of the ticks, and moves on by as many as were its bees.
-inline fn spread<S: Stamp>(edit stamps: [S], slot: Size, ticks: u64, now: u64) {
-  spec end = slot + ticks.count_ones()
-  spec bees = times_in(ticks, now)
+// Writes a row of stamps for each byte of the word, and moves on by as many as were its bees.
+inline fn spread<S: Stamp>(edit stamps: [S], slot: Size, word: u64, now: u64) {
+  spec end = slot + word.count_ones()
+  spec bee_times = times_in(word, now)
 
   proved require end + row_size <= stamps.size
-  claim every i in slot..end { has_stamp(stamps, i, bees[end - 1 - i]) }
+  claim every i in slot..end { has_stamp(stamps, i, bee_times[end - 1 - i]) }
   claim every i in 0..min(slot, stamps.size) { stamps[i] == (old stamps)[i] }
 
   // A lone bee is usual for a caller that skips, or if buckets leave so often that batches are
   // short.
-  if ticks.count_ones() == 1 {
-    proof history.time_of_bit(ticks, now, ticks.trailing_zeros())
-    stamps[slot] = S.low_bits(now -% u64(ticks.trailing_zeros()))
+  if word.count_ones() == 1 {
+    proof history.time_of_bit(word, now, word.trailing_zeros())
+    stamps[slot] = S.cut_down(now -% u64(word.trailing_zeros()))
     return
   }
 
   var at = slot
-  var times = [S.low_bits(now -% 56); 8]
+  var times = [S.cut_down(now -% 56); 8]
   for part in 0..8 {
-    invariant at == slot + if part == 0 { 0 } else { (ticks >> (64 - 8 * part)).count_ones() }
-    invariant every k in 0..8 { times[k] == S.low_bits(u64.wrap(now - 56 + 8 * part)) }
-    invariant every i in slot..at { has_stamp(stamps, i, bees[end - 1 - i]) }
+    invariant at == slot + if part == 0 { 0 } else { (word >> (64 - 8 * part)).count_ones() }
+    invariant every k in 0..8 { times[k] == S.cut_down(u64.wrap(now - 56 + 8 * part)) }
+    invariant every i in slot..at { has_stamp(stamps, i, bee_times[end - 1 - i]) }
 
     spec shift = 56 - 8 * part
-    proof counting_a_byte(ticks, shift, 0)
-    byte = Int((ticks >> (56 - 8 * part)) & 255)
+    proof counting_a_byte(word, shift, 0)
+    byte = Int((word >> (56 - 8 * part)) & 255)
     edit row = stamps[at..at + 8]
     ages = set_bits[byte]
-    for k in 0..8 { row[k] = times[k].minus(S.low_bits(ages[k])) }
+    for k in 0..8 { row[k] = times[k].minus(S.cut_down(ages[k])) }
     prove every k in 0..byte.count_ones() {
-      k < 8 and has_stamp(stamps, at + k, bees[end - 1 - at - k])
+      k < 8 and has_stamp(stamps, at + k, bee_times[end - 1 - at - k])
     } by {
       table_is_right(byte, k)
-      counting_a_byte(ticks, shift, ages[k])
-      history.time_of_bit(ticks, now, shift + ages[k])
+      counting_a_byte(word, shift, ages[k])
+      history.time_of_bit(word, now, shift + ages[k])
     }
 
-    for k in 0..8 { times[k] = times[k].minus(S.low_bits(u64.wrap(-8))) }
+    for k in 0..8 { times[k] = times[k].minus(S.cut_down(u64.wrap(-8))) }
     at += byte.count_ones()
   }
 }

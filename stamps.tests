@@ -64,12 +64,12 @@ test "a search finds each stamp, whatever is in the slots around them" {
 }
 
 test "each set bit is stored as its time, after the stamps that were there" (bits: u64) {
-  ticks = each(bits, ~bits, u64(1) << (bits % 64))
-  var stamps = numbered(3 + max(ticks.count_ones() + row_size, search_block), each(longest_windows))
-  stamps.set_each(3, ticks, 0)
+  word = each(bits, ~bits, u64(1) << (bits % 64))
+  var stamps = numbered(3 + max(word.count_ones() + row_size, search_block), each(longest_windows))
+  stamps.set_each(3, word, 0)
   var expected: List<Int> = [0, 1, 2]
   for age in reverse 0..64 {
-    if (ticks >> age) & 1 == 1 { expected.push(age) }
+    if (word >> age) & 1 == 1 { expected.push(age) }
   }
 
   expect ages(stamps, expected.size) == expected

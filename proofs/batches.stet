@@ -13,12 +13,12 @@ proof fn empty_batch(size: Int) {
 
 // A batch is its marker, and below that a bit for each of its ticks.
 proof fn parts_of_batch(batch: Batch, size: Int, ticks: Int) {
-  spec bees = batch & history.low_bits(ticks)
+  spec word = batch & history.low_bits(ticks)
 
   require 0 <= ticks <= size <= max_batch, batch >> ticks == no_batch >> size
 
-  claim bees >> ticks == 0 by bits
-  claim waiting_of(batch) == bees.count_ones() by {
+  claim word >> ticks == 0 by bits
+  claim waiting_of(batch) == word.count_ones() by {
     history.ones_split(batch, ticks)
     prove (no_batch >> size).count_ones() == 1 by { cases size }
   }
@@ -54,25 +54,25 @@ proof fn shifting_batch(batch: Batch, size: Int, ticks: Int, more: Int, bee: Boo
 
 proof fn Past.batch_is_recorded(self, batch: Batch) {
   spec ticks = @ticks_of(batch)
-  spec bees = @word_of(batch)
+  spec word = @word_of(batch)
   spec whole = @history(batch)
 
   require @is_valid(batch)
 
   claim whole.is_possible() and whole.ends_with(@latest_of(batch))
-  claim waiting_of(batch) == bees.count_ones() <= ticks
-  claim every rank in 0..bees.count_ones() { whole.time_of(rank) > @told.now }
+  claim waiting_of(batch) == word.count_ones() <= ticks
+  claim every rank in 0..word.count_ones() { whole.time_of(rank) > @told.now }
 
   parts_of_batch(batch, @batch_size, ticks)
-  @told.batch_is_recorded(@last_ticks, bees, ticks)
+  @told.batch_is_recorded(@earlier_word, word, ticks)
 }
 
 // No bee leaves the window during a batch, whether it's in the histogram or in the batch.
 proof fn Past.batch_is_ready(self, batch: Batch) {
   spec ticks = @ticks_of(batch)
-  spec bees = @word_of(batch)
+  spec word = @word_of(batch)
   spec moved = @told.after_silence(ticks)
-  spec whole = moved.with_bees(bees)
+  spec whole = moved.with_bees(word)
   spec limit = @told.now + @safe_ticks - @histogram.layout.window
 
   require @is_valid(batch)
@@ -80,25 +80,25 @@ proof fn Past.batch_is_ready(self, batch: Batch) {
   claim @histogram.is_valid(moved) and moved.is_possible() and whole.is_possible()
   claim @time +% u64(ticks) == u64.wrap(moved.now)
   claim @histogram.bees == 0 or @histogram.oldest_time(moved) > limit
-  claim bees == 0 or whole.time_of(bees.count_ones() - 1) > limit
+  claim word == 0 or whole.time_of(word.count_ones() - 1) > limit
 
   @batch_is_recorded(batch)
   @histogram.only_times_matter(@told, moved)
-  @told.silence_is_recorded(@last_ticks, ticks)
-  prove bees == 0 or bees.count_ones() > 0
+  @told.silence_is_recorded(@earlier_word, ticks)
+  prove word == 0 or word.count_ones() > 0
 }
 
 proof fn batch_is_added(past: Past, after: Past, batch: Batch) {
-  spec bees = past.word_of(batch)
+  spec word = past.word_of(batch)
   spec whole = past.history(batch)
   spec added = after.histogram
   spec limit = past.told.now + past.safe_ticks - past.histogram.layout.window
 
   require past.is_valid(batch), added.layout == past.histogram.layout
-  require if bees == 0 {
+  require if word == 0 {
     added == past.histogram
   } else {
-    added.bees == past.histogram.bees + bees.count_ones()
+    added.bees == past.histogram.bees + word.count_ones()
       and added.is_valid(whole)
       and added.oldest_time(whole) > limit
   }
@@ -108,10 +108,10 @@ proof fn batch_is_added(past: Past, after: Past, batch: Batch) {
   claim added.lasts_until(whole, past.told.now + past.safe_ticks)
 
   past.batch_is_recorded(batch)
-  if bees == 0 {
+  if word == 0 {
     prove whole.times == past.told.times
   } else {
-    prove whole.times.size == past.told.times.size + bees.count_ones()
+    prove whole.times.size == past.told.times.size + word.count_ones()
   }
 }
 
@@ -124,11 +124,11 @@ proof fn Past.tick_fits(self, batch: Batch, bee: Bool) {
   claim waiting_of(next) == waiting_of(batch) + Int(bee) by { history.ones_split(next, 1) }
 
   ticks = @ticks_of(batch)
-  bees = @word_of(batch)
+  word = @word_of(batch)
   prove batch.leading_zeros() >= 1 and next == (batch <<% 1) | u64(bee) by bits
   shifting_batch(batch, @batch_size, ticks, 1, bee)
-  word = (bees <<% 1) | u64(bee)
-  prove word >> 1 == bees and (word & 1 == 1) == bee by bits
+  next_word = (word <<% 1) | u64(bee)
+  prove next_word >> 1 == word and (next_word & 1 == 1) == bee by bits
 }
 
 proof fn Past.silence_fits(self, batch: Batch, silence: Int) {
@@ -215,7 +215,7 @@ proof fn Past.batch_reaches(self, batch: Batch, rank: Int, span: Int) {
   claim ((batch & history.low_bits(span)).count_ones() > rank) == (span > age)
 
   @batch_is_recorded(batch)
-  latest_ends_with_batch(@last_ticks, batch, ticks, span)
+  latest_ends_with_batch(@earlier_word, batch, ticks, span)
   whole.span_has_newest(span)
 }
 

@@ -116,9 +116,9 @@ proof fn Histogram.heads_before(self, told: History, first: Int, span: Int) {
 }
 
 // Putting some bees in the inbox turns `was` into `now`.
-proof fn adding_keeps_buckets(was: Histogram, now: Histogram, told: History, ticks: u64) {
-  spec count = ticks.count_ones()
-  spec next = told.with_bees(ticks)
+proof fn adding_keeps_buckets(was: Histogram, now: Histogram, told: History, word: u64) {
+  spec count = word.count_ones()
+  spec next = told.with_bees(word)
   spec plan = was.layout
   spec oldest = if was.bees > 0 { was.oldest_time(told) } else { next.time_of(count - 1) }
 
@@ -130,7 +130,7 @@ proof fn adding_keeps_buckets(was: Histogram, now: Histogram, told: History, tic
   require now.stamps.size() == was.stamps.size(), now.stamps.period() == was.stamps.period()
   require every slot in 0..was.end { now.stamps.value(slot) == was.stamps.value(slot) }
   require every slot in was.end..now.end {
-    now.stamps.has(slot, times_in(ticks, u64.wrap(told.now))[now.end - 1 - slot])
+    now.stamps.has(slot, times_in(word, u64.wrap(told.now))[now.end - 1 - slot])
   }
 
   claim now.is_valid(next) and now.oldest_time(next) == oldest
@@ -146,7 +146,7 @@ proof fn adding_keeps_buckets(was: Histogram, now: Histogram, told: History, tic
 
   prove now.bees <= plan.most_bees()
 
-  history.times_move_with_now(ticks, told.now, u64.wrap(told.now))
+  history.times_move_with_now(word, told.now, u64.wrap(told.now))
   prove every slot in 0..now.end {
     now.rank_in(slot) >= now.bees or now.stamps.has(slot, next.time_of(now.rank_in(slot)))
   } by {
