@@ -3,12 +3,15 @@
 // This is an exponential histogram (Datar, Gionis, Indyk and Motwani, 2002). Bees are grouped into
 // buckets whose sizes are powers of two, with larger buckets for older bees. All that's stored of a
 // bucket is when its newest bee passed, since the level that it's in gives its size.
+//
+// This file has the calls. Their failures are in failures.stet, the terms of their claims are in
+// specs.stet, and the laws about several calls are in proved.stet.
 
 pub module
 
 must only panic explicitly
 
-part proofs/beehive
+part failures, specs, proofs/beehive
 
 import ./batches { Batch, Past, no_batch }
 import ./histogram
@@ -16,127 +19,11 @@ import ./history
 import ./layout { Layout, OneIn, Window, one_in_for }
 import ./saves
 
-pub type SetupError = bad_window(Int) | bad_error(F64) | too_precise
-
-SetupError is Shown {
-  fn text(self) -> Text {
-    match self {
-      :bad_window(window) => "the window has to be at least 1 tick, but it's {window}"
-      :bad_error(error) =>
-        "the error has to be at least 0 and below 1 (0.05 is 5%), but it's {error}"
-      :too_precise => "such a small error needs 2^32 or more buckets of one size"
-    }
-  }
-}
-
-pub data BadSpan { span: Int, window: Int }
-
-BadSpan is Shown {
-  fn text(self) -> Text {
-    "a span has to be from 0 to {@window} ticks, but it's {@span}"
-  }
-}
-
-pub data BadSkip { ticks: Int }
-
-BadSkip is Shown {
-  fn text(self) -> Text { "a skip has to be at least 0 ticks, but it's {@ticks}" }
-}
-
-pub data ShortBuffer { size: Int, needed: Int }
-
-ShortBuffer is Shown {
-  fn text(self) -> Text { "a save needs {@needed} bytes, but the buffer has {@size}" }
-}
-
-// Why some bytes aren't a sound save. Another language can't be given a failure that's declared in
-// a private module, even through an alias, so this can't go in saves.stet.
-pub type BadSave = blank | cut_short | damaged | unknown_version(Int) | impossible
-
-BadSave is Shown {
-  fn text(self) -> Text {
-    match self {
-      :blank => "there's no save, since the bytes are blank"
-      :cut_short => "the save is cut short"
-      :damaged => "the bytes are damaged, or aren't a save"
-      :unknown_version(found) =>
-        "the save has version {found}, but only version {saves.version} is known"
-      :impossible => "the save has the right check values, but no counter could have written it"
-    }
-  }
-}
-
-// These are the save's settings, and not the counter's.
-pub data OtherSettings { window: Int, one_in: Int }
-
-OtherSettings is Shown {
-  fn text(self) -> Text {
-    "the save is for other settings: a window of {@window} ticks, and an error of 1 in {@one_in}"
-  }
-}
-
-pub data EarlierClock { saved: Int, present: Int }
-
-EarlierClock is Shown {
-  fn text(self) -> Text {
-    "the clock reads {@present}, which is before the save's reading of {@saved}"
-  }
-}
-
-// A save is of a counter with this window and an error of 1 in `one_in`, at this reading.
-pub data SaveInfo { window: Int, one_in: Int, reading: Int }
-
-// Every tick that a counter has been given. It's only for claims, and is never stored.
-pub type History = history.History
-
 pub type Counter { batch: Batch, past: Past }
   claim @past.is_valid(@batch)
   claim every method {
     @window() == (old self).window() and @one_in() == (old self).one_in()
   }
-
-// The claims of `new`, `tick` and `skip` say what this is, and `estimate` is judged against it.
-pub spec fn Counter.history(self) -> History { @past.history(@batch) }
-
-// The bees in all of its buckets. This and its history decide every estimate.
-pub spec fn Counter.bees(self) -> Int { @past.bees(@batch) }
-
-// How many of those would be left after some silent ticks.
-pub spec fn Counter.bees_after(self, ticks: Int) -> Int { @past.bees_after(@batch, ticks) }
-
-// Whether two counters have the same settings, the same bees at the same ages, and the same
-// buckets.
-pub spec fn Counter.is_like(self, other: Counter) -> Bool {
-  @window() == other.window()
-    and @one_in() == other.one_in()
-    and @bees() == other.bees()
-    and other.history() == @history().dated(other.history().now)
-}
-
-// Whether a span has more bees than k of every k + 1 ticks of the whole window, at an error of 1 in
-// k.
-pub spec fn Counter.has_swarm_in(self, span: Int) -> Bool {
-  @history().bees_in(span) * (@one_in() + 1) > @window() * @one_in()
-}
-
-// An estimate may be off by one bee in this many.
-pub spec fn Counter.one_in(self) -> Int { @past.histogram.layout.one_in }
-
-// The size of the one array that a counter allocates.
-pub spec fn Counter.bytes(self) -> Int { @past.histogram.bytes() }
-
-pub spec fn Counter.save_size(self) -> Int { saves.size_for(@past.histogram.layout) }
-
-// Whether the bytes begin with a save of this counter, which is right for its history.
-pub spec fn Counter.is_saved_in(self, bytes: [u8], reading: Int) -> Bool {
-  header = @past.header(@batch, reading)
-  header.is_written_in(bytes) and header.records(bytes, @history())
-}
-
-// The first part holds of every counter, but that's only tested (see `one_in_for`).
-pub spec fn Counter.can_be_restored(self) -> Bool {
-  @past.histogram.layout.is_for_an_error() and @history().times.size < 1 << 62
-}
 
 // Makes a counter for spans of up to `window` ticks. The error is relative, so 0.05 means 5%. All
 // of the counter's memory is allocated here.
@@ -186,40 +73,6 @@ pub fn save_size(window: Int, error: F64) -> Size fails SetupError {
   claim if succeeds { result < bytes_needed(window, error) }
 
   saves.size_for(layout_for(window, error))
-}
-
-// Memory grows with the logarithm of the window. At an error of 1 in `one_in`, or a rougher one, a
-// size of bucket has about `one_in / 2` stamps. Doubling the window adds at most that many, and a
-// sixteenth more for the inbox. The longer window also does for `one_in`, since that's exact.
-pub proof fn doubling_adds_one_size(short: Int, long: Int, error: F64, one_in: Int) {
-  spec buckets = one_in / 2 + 3
-
-  require 1 <= short <= long <= 2 * short
-  require one_in >= long or one_in >= 1 and F64(one_in).mul_add(error, -1.0) >= 0.0
-
-  claim if bytes_needed(short, error) returns before and bytes_needed(long, error) returns after {
-    after / stamp_width(long) - before / stamp_width(short) <= buckets + buckets / 16 + 1
-  }
-
-  if layout_for(short, error) returns small and layout_for(long, error) returns large {
-    layout.precision_is_shared(error, short, long)
-    layout.precision_is_enough(error, long, one_in)
-    layout.doubling_adds_few_slots(small, large)
-  }
-}
-
-// The bytes in a stamp. This is apart from `stamp_bytes`, so that the claim above judges that too.
-pub spec fn stamp_width(window: Int) -> Int {
-  if window <= 1 << 16 { 2 } else if window <= 1 << 32 { 4 } else { 8 }
-}
-
-fn layout_for(window: Int, error: F64) -> Layout fails SetupError {
-  ticks = Window.of(window) else fail :bad_window(window)
-
-  // An error of 1 or more is most likely a percentage, and would give far rougher answers than
-  // meant.
-  if not (0.0 <= error < 1.0) { fail :bad_error(error) }
-  Layout(ticks, one_in_for(error, ticks) else fail :too_precise)
 }
 
 // Returns the longest span that can be asked about.
@@ -367,6 +220,9 @@ pub fn Counter.restore(
 
 fn no_history() -> ProofOnly<History> { proof_only(History { now: 0, times: [] }) }
 
+// A save is of a counter with this window and an error of 1 in `one_in`, at this reading.
+pub data SaveInfo { window: Int, one_in: Int, reading: Int }
+
 // Says what save the bytes begin with, after checking all of it.
 pub fn describe_save(bytes: [u8]) -> SaveInfo fails BadSave {
   claim never panics
@@ -375,4 +231,13 @@ pub fn describe_save(bytes: [u8]) -> SaveInfo fails BadSave {
 
   header = saves.read(bytes)
   SaveInfo { window: header.plan.window, one_in: header.plan.one_in, reading: header.reading }
+}
+
+internal fn layout_for(window: Int, error: F64) -> Layout fails SetupError {
+  ticks = Window.of(window) else fail :bad_window(window)
+
+  // An error of 1 or more is most likely a percentage, and would give far rougher answers than
+  // meant.
+  if not (0.0 <= error < 1.0) { fail :bad_error(error) }
+  Layout(ticks, one_in_for(error, ticks) else fail :too_precise)
 }

@@ -1,7 +1,8 @@
 // Laws about the calls that a user can make. This file is only for proofs, and can't be imported.
 
-import ./beehive { Counter, bytes_needed, describe_save, save_size }
+import ./beehive { Counter, bytes_needed, describe_save, layout_for, save_size }
 import ./histogram
+import ./layout
 import ./saves
 
 // A function's own `claim never panics` leaves out the calls that break a `require`. These make
@@ -30,6 +31,31 @@ pub fn no_bytes_panic(edit counter: Counter, edit bytes: [u8], reading: Int) {
   _ = describe_save(bytes) catch _ {}
   counter.restore(bytes, reading) catch _ {}
   counter.save(edit bytes, reading) catch _ {}
+}
+
+// Memory grows with the logarithm of the window. At an error of 1 in `one_in`, or a rougher one, a
+// size of bucket has about `one_in / 2` stamps. Doubling the window adds at most that many, and a
+// sixteenth more for the inbox. The longer window also does for `one_in`, since that's exact.
+pub proof fn doubling_adds_one_size(short: Int, long: Int, error: F64, one_in: Int) {
+  spec buckets = one_in / 2 + 3
+
+  require 1 <= short <= long <= 2 * short
+  require one_in >= long or one_in >= 1 and F64(one_in).mul_add(error, -1.0) >= 0.0
+
+  claim if bytes_needed(short, error) returns before and bytes_needed(long, error) returns after {
+    after / stamp_width(long) - before / stamp_width(short) <= buckets + buckets / 16 + 1
+  }
+
+  if layout_for(short, error) returns small and layout_for(long, error) returns large {
+    layout.precision_is_shared(error, short, long)
+    layout.precision_is_enough(error, long, one_in)
+    layout.doubling_adds_few_slots(small, large)
+  }
+}
+
+// The bytes in a stamp. This is apart from `stamp_bytes`, so that the claim above judges that too.
+pub spec fn stamp_width(window: Int) -> Int {
+  if window <= 1 << 16 { 2 } else if window <= 1 << 32 { 4 } else { 8 }
 }
 
 // Any one changed byte of a save is caught, whatever comes after the save.
