@@ -16,7 +16,7 @@ part failures, specs, proofs/beehive
 import ./batches { Batch, Past, no_batch }
 import ./histogram
 import ./history
-import ./layout { Layout, OneIn, Window, one_in_for }
+import ./layout { Layout, OneIn, Window, is_allowed_one_in, one_in_for }
 import ./saves
 
 pub type Counter { batch: Batch, past: Past }
@@ -58,8 +58,9 @@ pub fn Counter.with_one_in(window: Int, one_in: Int) -> Counter fails SetupError
   claim if succeeds { result.history().times.size == 0 }
 
   ticks = Window.of(window) else fail :bad_window(window)
-  if one_in < min(2, window) { fail :bad_error(1.0 / F64(one_in)) }
-  plan = Layout(ticks, OneIn.of(min(one_in, window)) else fail :too_precise)
+  capped = min(one_in, window)
+  if not is_allowed_one_in(capped, ticks) { fail :bad_error(1.0 / F64(one_in)) }
+  plan = Layout(ticks, OneIn.of(capped) else fail :too_precise)
   Counter { batch: no_batch, past: Past(plan) }
 }
 

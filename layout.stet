@@ -59,8 +59,9 @@ pub spec fn is_sized(window: Window, one_in: OneIn, levels: Int, slots: Int) -> 
     and slots - 1 + shortfall == top * (kept + 1) + (oldest >> top)
 }
 
-// Whether its precision is one that `one_in_for` can give.
-pub spec fn Layout.is_for_an_error(self) -> Bool { min(2, @window) <= @one_in <= @window }
+// Whether a counter may have these settings. This is apart from `is_allowed_one_in`, which it
+// checks.
+pub spec fn Layout.has_allowed_one_in(self) -> Bool { min(2, @window) <= @one_in <= @window }
 
 // The oldest bucket's head is in the window, though its other bees may not be.
 pub spec fn Layout.most_bees(self) -> Int { @window - 1 + (1 << (@levels - 1)) }
@@ -269,6 +270,10 @@ inline fn Layout.level_of(self, rank: Count, bees: Count) -> Level {
   proof width_gives_level(@kept, @kept_bits, place, bees + @shortfall, level)
   level - Int((place - @extra_bees_below(level, bees)) >> level < @kept)
 }
+
+// 1 in the window is already exact, so no counter is finer. 1 in 1 would be an error of 100%, so
+// it's only for a window of one tick.
+pub fn is_allowed_one_in(one_in: Int, window: Window) -> Bool { min(2, window) <= one_in <= window }
 
 // Turns a relative error into the nearest "one in n" that's at least as strict. One in a whole
 // window is already exact, so it goes no further. Returns none if n would be over `max_one_in`.

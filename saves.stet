@@ -9,7 +9,7 @@ part proofs/saves
 import crc
 import ./beehive { BadSave }
 import ./history { History }
-import ./layout { Count, Layout, OneIn, Window }
+import ./layout { Count, Layout, OneIn, Window, is_allowed_one_in }
 import ./stamps { stamp_bytes }
 
 const magic: [u8; 3] = ['B', 'E', 'E']
@@ -84,7 +84,7 @@ pub spec fn Header.suits(self, plan: Layout, downtime: Int) -> Bool {
 // Whether the bytes begin with a sound save that has this header.
 pub spec fn Header.is_sound_in(self, bytes: [u8]) -> Bool {
   @is_written_in(bytes)
-    and @plan.is_for_an_error()
+    and @plan.has_allowed_one_in()
     and @bees <= max_saved_bees
     and @is_possible_in(bytes)
 }
@@ -191,11 +191,11 @@ pub fn read(bytes: [u8]) -> Header fails BadSave {
 
 fn read_header(bytes: [u8]) -> Header fails BadSave {
   claim if succeeds {
-    result.has_fields_in(bytes) and result.plan.is_for_an_error()
+    result.has_fields_in(bytes) and result.plan.has_allowed_one_in()
   }
 
   claim every written: Header {
-    if written.has_fields_in(bytes) and written.plan.is_for_an_error() {
+    if written.has_fields_in(bytes) and written.plan.has_allowed_one_in() {
       succeeds and result == written
     }
   } by {
@@ -214,9 +214,7 @@ fn read_header(bytes: [u8]) -> Header fails BadSave {
 
   window = Window.of(Int.wrap(bytes.load_le64(window_at))) else fail :impossible
   one_in = OneIn.of(bytes.load_le32(one_in_at)) else fail :impossible
-
-  // No error is as rough as 1 in 1, or is tightened further than 1 in the window.
-  if not (min(2, window) <= one_in <= window) { fail :impossible }
+  if not is_allowed_one_in(one_in, window) { fail :impossible }
   Header {
     plan: Layout(window, one_in),
     reading: Int.wrap(bytes.load_le64(reading_at)),

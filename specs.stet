@@ -43,7 +43,8 @@ pub spec fn Counter.is_saved_in(self, bytes: [u8], reading: Int) -> Bool {
   header.is_written_in(bytes) and header.records(bytes, @history())
 }
 
-// The first part holds of every counter, but that's only tested (see `one_in_for`).
+// Whether its save is sure to be sound. Every counter has an allowed k. That's proved of one from
+// `with_one_in`, but only tested of one that's made from an error (see `one_in_for`).
 pub spec fn Counter.can_be_restored(self) -> Bool {
-  @past.histogram.layout.is_for_an_error() and @history().times.size < 1 << 62
+  @past.histogram.layout.has_allowed_one_in() and @history().times.size < 1 << 62
 }
