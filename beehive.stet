@@ -17,7 +17,7 @@ import ./batches { Batch, Past, no_batch }
 import ./histogram
 import ./history
 import ./layout { Layout, OneIn, Window, is_allowed_one_in, one_in_for }
-import ./saves
+import ./saves { Header }
 
 pub type Counter { batch: Batch, past: Past }
   claim @past.is_valid(@batch)
@@ -149,16 +149,8 @@ pub fn Counter.save(self, edit buffer: [u8], reading: Int) fails ShortBuffer {
 //
 // The save needs this counter's 1 in k. It may have another window, if that and the downtime add up
 // to this one's at least.
-//
-// Leave out `saved`, which is only for proofs. It lets one say which history the save came from.
-pub fn Counter.restore(
-  edit self,
-  bytes: [u8],
-  reading: Int,
-  saved: ProofOnly<History> = no_history(),
-) fails BadSave | OtherSettings | EarlierClock {
-  spec plan = old @past.histogram.layout
-
+pub fn Counter.restore(edit self, bytes: [u8], reading: Int)
+    fails BadSave | OtherSettings | EarlierClock {
   claim if describe_save(bytes) returns info {
     if info.one_in != @one_in() {
       fails OtherSettings { window: info.window, one_in: info.one_in }
@@ -176,29 +168,49 @@ pub fn Counter.restore(
   claim if fails { identical(self, old self) }
   claim @bytes() == (old self).bytes() and @save_size() == (old self).save_size()
 
-  // The counter goes on from the saved history, so all that's claimed of an estimate is about that.
-  claim if succeeds and saves.read(bytes) returns header and header.records(bytes, saved) {
-    @history() == saved.dated(header.reading).after_silence(reading - header.reading)
-      and @bees() == plan.fitted(histogram.bees_left(plan, @history(), header.bees))
-  }
-
-  // In the save's own window, the only buckets to go are those that left in the downtime.
-  claim if succeeds and saves.read(bytes) returns header and header.records(bytes, saved) {
-    if header.plan.window == @window() {
-      @bees() == histogram.bees_left(header.plan, @history(), header.bees)
-    }
+  // It goes on from ticks that the save could have come from, and all that's claimed of an estimate
+  // is about those. proved.stet shows that the ticks it really came from do as well.
+  claim if succeeds and saves.read(bytes) returns header {
+    @goes_on_from(header, header.some_history(bytes), reading)
   }
 
   // No bytes bring it near the 2^63 bees at which a tick panics.
-  claim if succeeds {
-    @history().times.size <= max(saved.times.size, (1 << 62) - 1)
-  }
+  claim if succeeds { @history().times.size < 1 << 62 }
 
   claim never panics
   claim never allocates
   claim terminates
 
   header = saves.read(bytes)
+  proof header.possible_save_is_true(bytes)
+  @restore_from(header, bytes, reading, proof_only(header.some_history(bytes)))
+}
+
+// A save is of a counter with this window and an error of 1 in `one_in`, at this reading.
+pub data SaveInfo { window: Int, one_in: Int, reading: Int }
+
+// Says what save the bytes begin with, after checking all of it.
+pub fn describe_save(bytes: [u8]) -> SaveInfo fails BadSave {
+  claim never panics
+  claim never allocates
+  claim terminates
+
+  header = saves.read(bytes)
+  SaveInfo { window: header.plan.window, one_in: header.plan.one_in, reading: header.reading }
+}
+
+// Does all of `restore` after the save has been read. It's apart so that proved.stet's laws can say
+// which history the save came from. That's only for proofs, so it can't change what this does.
+internal fn Counter.restore_from(
+  edit self,
+  header: Header,
+  bytes: [u8],
+  reading: Int,
+  saved: ProofOnly<History>,
+) fails OtherSettings | EarlierClock {
+  proved require header.is_sound_in(bytes), header.records(bytes, saved)
+  claim if succeeds { @goes_on_from(header, saved, reading) }
+
   (window, one_in) = (header.plan.window, header.plan.one_in)
   if one_in != @past.histogram.layout.one_in { fail OtherSettings { window, one_in } }
 
@@ -214,24 +226,7 @@ pub fn Counter.restore(
   if i128(window) + downtime < @window() { fail OtherSettings { window, one_in } }
 
   proof layout.settings_fix_layout(header.plan, @past.histogram.layout)
-  proof header.possible_save_is_true(bytes)
-  spec told = if header.records(bytes, saved) { saved } else { header.some_history(bytes) }
-  @batch = @past.restore(header, bytes, downtime, proof_only(told))
-}
-
-fn no_history() -> ProofOnly<History> { proof_only(History { now: 0, times: [] }) }
-
-// A save is of a counter with this window and an error of 1 in `one_in`, at this reading.
-pub data SaveInfo { window: Int, one_in: Int, reading: Int }
-
-// Says what save the bytes begin with, after checking all of it.
-pub fn describe_save(bytes: [u8]) -> SaveInfo fails BadSave {
-  claim never panics
-  claim never allocates
-  claim terminates
-
-  header = saves.read(bytes)
-  SaveInfo { window: header.plan.window, one_in: header.plan.one_in, reading: header.reading }
+  @batch = @past.restore(header, bytes, downtime, saved)
 }
 
 internal fn layout_for(window: Int, error: F64) -> Layout fails SetupError {

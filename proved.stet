@@ -87,7 +87,7 @@ pub fn a_save_comes_back(cut: Counter, edit next: Counter, edit page: [u8], save
 
   proof cut.loses_the_same_bees_by_any_clock(saved, now - saved)
   cut.save(edit page, saved)
-  next.restore(page, now, proof_only(cut.history()))
+  next.restore_from(saves.read(page), page, now, proof_only(cut.history()))
 }
 
 // A counter can be made with any sound save's own settings, and accepts it.
@@ -124,7 +124,7 @@ pub fn another_window_reads_the_same(
   }
 
   steady.save(edit page, saved)
-  next.restore(page, now, proof_only(steady.history()))
+  next.restore_from(saves.read(page), page, now, proof_only(steady.history()))
   prove next.history() == steady.history().after_silence(now - saved).dated(now)
   prove next.follows(steady, now - saved)
   steady.skip(now - saved)

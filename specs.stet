@@ -43,6 +43,17 @@ pub spec fn Counter.is_saved_in(self, bytes: [u8], reading: Int) -> Bool {
   header.is_written_in(bytes) and header.records(bytes, @history())
 }
 
+// Whether it has a save's history, and then silence up to this reading, with the buckets that its
+// window keeps. In the save's own window, the only buckets to go are those that left in the
+// silence.
+internal spec fn Counter.goes_on_from(self, header: Header, saved: History, reading: Int) -> Bool {
+  plan = @past.histogram.layout
+  @history() == saved.dated(header.reading).after_silence(reading - header.reading)
+    and @bees() == plan.fitted(histogram.bees_left(plan, @history(), header.bees))
+    and (header.plan.window != @window()
+      or @bees() == histogram.bees_left(header.plan, @history(), header.bees))
+}
+
 // Whether its save is sure to be sound. Every counter has an allowed k. That's proved of one from
 // `with_one_in`, but only tested of one that's made from an error (see `one_in_for`).
 pub spec fn Counter.can_be_restored(self) -> Bool {
