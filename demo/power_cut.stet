@@ -35,7 +35,7 @@ pub fn Flash.save(edit self, counter: Counter, reading: Int) {
   claim if succeeds and counter.can_be_restored() {
     @last_page() is some(last)
       and counter.is_saved_in(@pages[last], reading)
-      and reading_of(@pages[1 - last]) is not none
+      and is_sound(@pages[other_than(last)])
   }
 
   if not @is_started { fail NotStarted {} }
@@ -44,17 +44,18 @@ pub fn Flash.save(edit self, counter: Counter, reading: Int) {
   @write(spare, counter, reading)
 
   // Unless the other page has an earlier save, it could pass for the last, so it gets this one too.
-  is_earlier = reading_of(@pages[1 - spare]) is some(other) and other < reading
-  if not is_earlier and reading_of(@pages[spare]) is not none {
-    @write(1 - spare, counter, reading)
-  }
+  // But it's left alone if what was just written is unsound, as the save of 2^62 bees is, since it
+  // may then have the only sound save.
+  other = other_than(spare)
+  is_earlier = reading_of(@pages[other]) is some(saved) and saved < reading
+  if not is_earlier and is_sound(@pages[spare]) { @write(other, counter, reading) }
 }
 
 // On a device, this erases and programs the page, and has to finish before it returns.
 fn Flash.write(edit self, page: Page, counter: Counter, reading: Int) {
   // The power may fail, so the last save is only written over once the other page has this one.
   proved require @last_page() != page
-    or reading_of(@pages[1 - page]) is not none and counter.is_saved_in(@pages[1 - page], reading)
+    or is_sound(@pages[other_than(page)]) and counter.is_saved_in(@pages[other_than(page)], reading)
 
   counter.save(edit @pages[page], reading)
 }
@@ -69,6 +70,15 @@ pub fn Flash.last_page(self) -> Page? {
   }
 }
 
+fn other_than(page: Page) -> Page {
+  claim result != page
+
+  1 - page
+}
+
+fn is_sound(page: [u8]) -> Bool { reading_of(page) is not none }
+
+// Returns none if the page doesn't begin with a sound save.
 fn reading_of(page: [u8]) -> Int? {
   describe_save(page).reading catch _ { none }
 }

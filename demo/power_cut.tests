@@ -1,7 +1,9 @@
 // Examples of the routine with two pages. routine_model.tests tries it on generated lives.
 import beehive { EarlierClock, OtherSettings, ShortBuffer }
 import system { FakeLog, FakeStdout }
-import ../tests/helpers { after_swarm, blank_pages, estimates, three_bee_save, save_of, three_bees }
+import ../tests/helpers {
+  after_swarm, blank_pages, estimates, forge_swarm, three_bee_save, save_of, three_bees,
+}
 
 const guide: Str = embed "../docs/power-cuts.md"
 const example: Str = embed "power_cut.stet"
@@ -138,6 +140,16 @@ test "blank pages empty the counter, and both get its first save" {
   counter.tick(true)
   flash.save(counter, -3)
   expect reading_of(flash.pages[0]) == -4 and reading_of(flash.pages[1]) == -3
+}
+
+// One more bee makes 2^62, which is too many for a save.
+test "an unsound save doesn't go over the only sound one" {
+  most = forge_swarm((1 << 62) - 1)
+  var flash = Flash { pages: [most, most] }, counter = Counter(Int.max_value(), 0.5)
+  flash.start_up(edit counter, 0)
+  counter.tick(true)
+  flash.save(counter, 0)
+  expect flash.pages[0] == most and not is_sound(flash.pages[1])
 }
 
 const day = 86_400
