@@ -229,14 +229,24 @@ pub fn Layout.slots_in_use(self, bees: Count) -> Int {
   if bees == 0 { 0 } else { @depth_of(bees - 1, bees) + 1 }
 }
 
-// A longer window can merge two buckets of this layout's largest size, the older of which would
-// have left this window first. This leaves that half out, and returns the other bees.
+// Whether the slots have room for this many bees. The largest bucket is taken off the bees, and not
+// added to the window as in `most_bees`, since that sum can overflow in the longest windows.
+pub inline fn Layout.can_hold(self, bees: Count) -> Bool {
+  claim result == (bees <= @most_bees())
+
+  bees - @largest_bucket() < @window
+}
+
+// Returns how many of a save's bees this layout keeps. If the save is from a longer window, its
+// oldest bucket may be twice the size of any that there's room for here. The older half of such a
+// bucket is already outside this window, so only the newer half is kept.
 pub fn Layout.fit(self, bees: Count) -> Count {
   claim result == @fitted(bees)
 
-  largest = 1 << (@levels - 1)
-  if bees - largest < @window { bees } else { bees - largest }
+  if @can_hold(bees) { bees } else { bees - @largest_bucket() }
 }
+
+inline fn Layout.largest_bucket(self) -> Int { 1 << (@levels - 1) }
 
 // Returns 1 if a level has one more bucket than it keeps, and otherwise 0.
 pub inline fn Layout.extra_buckets(self, level: Level, bees: Count) -> Int {

@@ -241,7 +241,7 @@ fn Header.has_possible_bees(self) -> Bool {
   @recent >> recent_ticks == 0
     and @recent_bees(min(@plan.window, recent_ticks)) <= @bees
     and @bees <= max_saved_bees
-    and @bees - (1 << (@plan.levels - 1)) < @plan.window
+    and @plan.can_hold(@bees)
 }
 
 // Whether the bees could have passed one to a tick, with each bucket's head at its age.
