@@ -156,23 +156,27 @@ pub inline fn Stamps.first_within(self, start: Size, end: Size, now: u64, age: u
 pub trait Stamp: Plain + Ordered {
   cut_down(time: u64) -> Self
   age(self, now: u64) -> Self
+  plus(self, other: Self) -> Self
   minus(self, other: Self) -> Self
 }
 
 u16 is Stamp {
   fn cut_down(time: u64) -> u16 { u16.wrap(time) }
+  fn plus(self, other: u16) -> u16 { self +% other }
   fn minus(self, other: u16) -> u16 { self -% other }
   fn age(self, now: u64) -> u16 { u16.wrap(now) -% self }
 }
 
 u32 is Stamp {
   fn cut_down(time: u64) -> u32 { u32.wrap(time) }
+  fn plus(self, other: u32) -> u32 { self +% other }
   fn minus(self, other: u32) -> u32 { self -% other }
   fn age(self, now: u64) -> u32 { u32.wrap(now) -% self }
 }
 
 u64 is Stamp {
   fn cut_down(time: u64) -> u64 { time }
+  fn plus(self, other: u64) -> u64 { self +% other }
   fn minus(self, other: u64) -> u64 { self -% other }
   fn age(self, now: u64) -> u64 { now -% self }
 }
@@ -251,6 +255,8 @@ inline fn spread<S: Stamp>(edit stamps: [S], slot: Size, word: u64, now: u64) {
   }
 
   var at = slot
+
+  // Each lane has the time of a byte's latest tick, starting with the oldest byte's.
   var times = [S.cut_down(now -% 56); 8]
   for part in 0..8 {
     invariant at == slot + if part == 0 { 0 } else { (word >> (64 - 8 * part)).count_ones() }
@@ -271,7 +277,7 @@ inline fn spread<S: Stamp>(edit stamps: [S], slot: Size, word: u64, now: u64) {
       history.time_of_bit(word, now, shift + ages[k])
     }
 
-    for k in 0..8 { times[k] = times[k].minus(S.cut_down(u64.wrap(-8))) }
+    for k in 0..8 { times[k] = times[k].plus(S.cut_down(8)) }
     at += byte.count_ones()
   }
 }
