@@ -100,7 +100,7 @@ inline fn merge_levels<S: Stamp>(
 
   // Going down, each level slides along to take in its arrivals.
   while level > 0 {
-    invariant job.is_at(level, first, if level > 0 { end } else { plan.slots }, arrivals)
+    invariant job.is_at(level, first, end, arrivals)
 
     // The levels above this one are finished.
     invariant every slot in 0..first { job.has(slots, slot, job.new_rank(slot)) }
@@ -111,13 +111,17 @@ inline fn merge_levels<S: Stamp>(
     spec was = slots
     slots.copy_items(first + arrivals, first, end - first)
     proof job.level_slides(was, slots, level)
-    (level, first, end) = (level - 1, end, end + level_size)
+    first = end
+    if level == 1 { break }
+    (level, end) = (level - 1, first + level_size)
 
     // They hold the inbox's bees, less what the levels below gain.
     gained = plan.extra_bees_below(level, after) - plan.extra_bees_below(level, before)
     arrivals = (unmerged - gained) >> level
   }
 
+  // Level 0 is longer than the others, and takes in the whole inbox. Sliding it in the loop would
+  // need a test for that at each level, which adds at least 2% to a merge's instructions.
   spec was = slots
   slots.copy_items(first + unmerged, first, plan.slots - first)
   proof job.level_slides(was, slots, 0)
