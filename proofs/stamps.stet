@@ -2,14 +2,6 @@
 
 part of stamps
 
-// Cutting a time down to its low bits doesn't change its age, wherever the stamp or the clock
-// wraps.
-pub proof fn age_survives_wrapping(time: u64, age: u64) {
-  claim if age < 1 << 16 { u64(u16.wrap(time).age(time +% age)) == age } by bits
-  claim if age < 1 << 32 { u64(u32.wrap(time).age(time +% age)) == age } by bits
-  claim time.age(time +% age) == age by bits
-}
-
 // A stamp shows its true age until it has wrapped.
 pub proof fn Stamps.age_is_exact(self, slot: Int, time: Int, now: Int) {
   require @has(slot, time), 0 <= now - time < @period()

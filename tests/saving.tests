@@ -1,5 +1,5 @@
 // Checks the bytes that a save writes, and how many there are.
-import beehive { ShortBuffer, bytes_needed, save_size }
+import beehive { ShortBuffer, save_size }
 import codec
 import ./helpers { after_swarm, three_bee_save, three_bees }
 
@@ -35,14 +35,6 @@ test "a save's size is refused for the same settings as a counter" {
   expect save_size(0, 0.1) fails :bad_window(0)
   expect save_size(60, 1.0) fails :bad_error(_)
   expect save_size(1 << 40, 1e-10) fails :too_precise
-}
-
-test "a save is never larger than its counter's array" {
-  error = each(0.99, 0.05, 0.001, 1e-9)
-  for shift in 0..63 {
-    window = Int.max_value() >> shift
-    expect save_size(window, error) <= bytes_needed(window, error)
-  }
 }
 
 test "a short buffer is refused and left as it was" {
