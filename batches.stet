@@ -160,7 +160,8 @@ pub fn Past.save(self, batch: Batch, edit bytes: [u8], reading: Int) {
   claim @header(batch, reading).records(bytes, whole)
   claim every at in size..bytes.size { bytes[at] == (old bytes)[at] }
 
-  proof @header_is_true(batch)
+  proof @bees_match_history(batch)
+  proof @recent_matches_history(batch)
   header = @header(batch, reading)
   (plan, bees) = (header.plan, header.bees)
   in_use = plan.slots_in_use(bees)

@@ -239,17 +239,33 @@ proof fn Past.head_is_in_window(self, batch: Batch, rank: Int) {
   }
 }
 
-pub proof fn Past.header_is_true(self, batch: Batch) {
+// The buckets fit in the layout, and have each of the history's bees that's still in the window.
+pub proof fn Past.bees_match_history(self, batch: Batch) {
   spec plan = @histogram.layout
   spec whole = @history(batch)
   spec bees = @bees(batch)
-  spec latest = @latest_of(batch)
-  spec recent = latest & history.low_bits(saves.recent_ticks)
 
   require @is_valid(batch)
 
   claim whole.is_possible() and bees <= min(whole.times.size, plan.most_bees())
   claim bees == whole.times.size or whole.time_of(bees) <= whole.now - plan.window
+
+  @batch_is_recorded(batch)
+  if @histogram.bees > 0 {
+    plan.head_of_bucket(@histogram.bees - 1, @histogram.bees)
+    plan.bucket_fits(@histogram.bees - 1, @histogram.bees)
+    @histogram.head_is_stored(@told, plan.head(@histogram.bees - 1, @histogram.bees))
+  }
+}
+
+// The latest ticks that go in a save's header are the history's.
+proof fn Past.recent_matches_history(self, batch: Batch) {
+  spec whole = @history(batch)
+  spec latest = @latest_of(batch)
+  spec recent = latest & history.low_bits(saves.recent_ticks)
+
+  require @is_valid(batch)
+
   claim recent >> saves.recent_ticks == 0 by bits
   claim every span in 0..64 {
     (recent & history.low_bits(span)).count_ones() == whole.bees_in(span)
@@ -258,11 +274,6 @@ pub proof fn Past.header_is_true(self, batch: Batch) {
   }
 
   @batch_is_recorded(batch)
-  if @histogram.bees > 0 {
-    plan.head_of_bucket(@histogram.bees - 1, @histogram.bees)
-    plan.bucket_fits(@histogram.bees - 1, @histogram.bees)
-    @histogram.head_is_stored(@told, plan.head(@histogram.bees - 1, @histogram.bees))
-  }
 }
 
 // No bucket leaves in the ticks that the batch has room for.
