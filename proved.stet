@@ -126,7 +126,7 @@ pub fn another_window_reads_the_same(
   steady.save(edit page, saved)
   next.restore_from(saves.read(page), page, now, proof_only(steady.history()))
   prove next.history() == steady.history().after_silence(now - saved).dated(now)
-  prove next.follows(steady, now - saved)
+  prove next.follows(steady, now - saved)  // This is what `reads_like` starts from.
   steady.skip(now - saved)
 }
 

@@ -252,6 +252,7 @@ fn Header.has_possible_ages(self, bytes: [u8]) -> Bool {
   in_use = @plan.slots_in_use(@bees)
   var newer_rank = -1, newer_age = -1
   for depth in 0..in_use {
+    // The slots so far have passed, and the last of them is kept to compare with this one.
     invariant every newer in 0..depth { @slot_is_possible(bytes, newer) }
     invariant newer_rank == @plan.head_at(depth - 1, @bees) and newer_rank >= -1
     invariant newer_age == if depth == 0 { -1 } else { age_in(bytes, @plan, depth - 1) }

@@ -8,7 +8,7 @@ proof fn empty_batch(size: Int) {
   require 0 <= size <= max_batch
 
   claim batch.leading_zeros() == size and (size == 0 or batch < no_batch) by bits
-  claim waiting_of(batch) == 0 by { cases size }
+  claim waiting_of(batch) == 0
 }
 
 // A batch is its marker, and below that a bit for each of its ticks.
@@ -108,11 +108,7 @@ proof fn batch_is_added(past: Past, after: Past, batch: Batch) {
   claim added.lasts_until(whole, past.told.now + past.safe_ticks)
 
   past.batch_is_recorded(batch)
-  if word == 0 {
-    prove whole.times == past.told.times
-  } else {
-    prove whole.times.size == past.told.times.size + word.count_ones()
-  }
+  if word == 0 { prove whole.times == past.told.times }
 }
 
 proof fn Past.tick_fits(self, batch: Batch, bee: Bool) {
@@ -189,7 +185,6 @@ proof fn Past.edge_is_found(self, batch: Batch, span: Int, found: Int) {
     if waiting > 0 { prove whole.times[waiting - 1] > @told.now }
   }
 
-  if span < plan.window and stored > 0 { prove whole.times[found - 1] == @told.time_of(stored - 1) }
   prove every rank in min(found, exact)..max(found, exact) { not plan.is_head(rank, bees) } by {
     plan.heads_were_heads(rank, bees, waiting, @histogram.bees)
     @histogram.head_is_stored(@told, rank - waiting)

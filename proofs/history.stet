@@ -109,7 +109,7 @@ pub proof fn History.batch_is_recorded(self, last: u64, word: u64, ticks: Int) {
     and every rank in 0..word.count_ones() { next.times[rank] > @now }
 
   if ticks == 0 {
-    prove next == self
+    prove next == self  // An empty batch changes nothing.
   } else {
     @batch_is_recorded(last, word >> 1, ticks - 1)
     @batch_is_ticks(word, ticks)

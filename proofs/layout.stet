@@ -164,6 +164,8 @@ pub proof fn doubling_adds_few_slots(short: Layout, long: Layout) {
   if short.one_in == long.one_in {
     doubling_adds_one_level(short, long)
     prove long.kept == short.kept and long.shortfall == short.shortfall
+
+    // The longer window has the same top level, or the next.
     prove if long_top == top { long.slots <= short.slots + long.kept + 1 }
     prove if long_top == top + 1 { long.slots <= short.slots + long.kept + 1 }
   } else {

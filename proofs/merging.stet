@@ -116,12 +116,7 @@ proof fn Merge.pairs_move_up<S: Stamp>(self, start: [S], was: [S], slots: [S], l
   }
 
   claim every lower in 0..level + 1 { @is_waiting(slots, lower) } by {
-    if lower == level {
-      @level_waits(slots, level)
-    } else {
-      @levels_are_in_order(lower, level)
-      @still_waiting(was, slots, lower)
-    }
+    if lower == level { @level_waits(slots, level) } else { @still_waiting(was, slots, lower) }
   }
 }
 

@@ -34,7 +34,6 @@ proof fn Header.recent_allows_true_age(self, told: History, rank: Int) {
 
   if age < recent_ticks {
     told.span_has_newest(age)
-    told.span_has_newest(age + 1)
     if rank > 0 { prove told.times[rank - 1] > told.now - age }
   } else {
     count = told.bees_in(recent_ticks)
