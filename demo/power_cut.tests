@@ -2,7 +2,7 @@
 import beehive { EarlierClock, OtherSettings, ShortBuffer }
 import system { FakeLog, FakeStdout }
 import ../tests/helpers {
-  after_swarm, blank_pages, estimates, forge_swarm, three_bee_save, save_of, three_bees,
+  after_swarm, blank_pages, estimates, forge_swarm, save_of, three_bee_save, three_bees,
 }
 
 const guide: Str = embed "../docs/power-cuts.md"

@@ -3,7 +3,7 @@ import beehive { BadSpan, Counter, EarlierClock, OtherSettings, SaveInfo, descri
 import random
 import sim
 import ./helpers {
-  after_swarm, error_for, estimates, forge_swarm, is_silent, restored, three_bee_save, save_of,
+  after_swarm, error_for, estimates, forge_swarm, is_silent, restored, save_of, three_bee_save,
   three_bees,
 }
 import ./spells { Spell }

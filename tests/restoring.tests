@@ -3,7 +3,7 @@ import beehive { Counter, EarlierClock, OtherSettings, describe_save }
 import random
 import sim
 import ./helpers {
-  after_swarm, estimates, forge_swarm, is_silent, restored, three_bee_save, save_of, three_bees,
+  after_swarm, estimates, forge_swarm, is_silent, restored, save_of, three_bee_save, three_bees,
 }
 import ./spells { Spell, random_bits }
 

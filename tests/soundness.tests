@@ -1,6 +1,6 @@
 // Checks which bytes are refused as blank, damaged or forged.
 import beehive { BadSave, Counter, SaveInfo, describe_save }
-import ./helpers { after_swarm, forge, forge_swarm, three_bee_save, save_of, with_checks }
+import ./helpers { after_swarm, forge, forge_swarm, save_of, three_bee_save, with_checks }
 
 fn expect_refused(bytes: [u8], reason: BadSave) {
   var reasons = List<BadSave>(), counter = after_swarm(60, 0.1, bees: 10)
