@@ -76,7 +76,11 @@ fn other_than(page: Page) -> Page {
   1 - page
 }
 
-fn is_sound(page: [u8]) -> Bool { reading_of(page) is not none }
+fn is_sound(page: [u8]) -> Bool {
+  claim result == (describe_save(page) succeeds)
+
+  reading_of(page) is not none
+}
 
 // Returns none if the page doesn't begin with a sound save.
 fn reading_of(page: [u8]) -> Int? {
